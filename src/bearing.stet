@@ -1,7 +1,7 @@
 // Relative bearings, and the sectors around a vessel that the steering rules speak of.
 
 // Tenths of a degree are exact, so the 112.5° of Rule 13 is too.
-type Degrees = Decimal(1)
+pub type Degrees = Decimal(1)
 
 // Where something lies from a vessel, measured clockwise from her bow.
 pub type Bearing = Degrees where 0 <= it < 360
@@ -15,6 +15,8 @@ pub fn sector(bearing: Bearing) -> Sector {
   if bearing <= 112.5 { return :starboard }
   if bearing < 247.5 { :astern } else { :port }
 }
+
+pub fn is_abaft_beam(bearing: Bearing) -> Bool { 90 < bearing < 270 }
 
 // Reads a bearing from 0 to 360, or up to 180 from the bow on one side, as in "red 30" or "G45".
 pub fn parse(text: Str) -> Bearing? {

@@ -1,0 +1,47 @@
+// What's known about one pair of vessels.
+//
+// An optional fact is one that's asked for only if it matters. A rule that needs a missing one
+// fails with the Question for it, so the rules themselves decide what the user is asked.
+import ./bearing { Bearing }
+import ./vessel { Vessel }
+
+// One vessel of a pair, by the order in which they were entered.
+pub type Who = first | second
+
+pub fn Who.other(self) -> Who {
+  if self is :first { :second } else { :first }
+}
+
+// The vessel that is coming up from astern, or that did and isn't yet past and clear.
+pub type Overtaker = neither | vessel(Who)
+
+pub type Question = overtaker
+
+pub data Encounter {
+  first: Vessel,
+  second: Vessel,
+  from_first: Bearing,   // Where the first vessel sees the second.
+  from_second: Bearing,  // Where the second vessel sees the first.
+  overtaker: Overtaker? = none,
+}
+
+pub fn Encounter.vessel(self, who: Who) -> read Vessel {
+  if who is :first { @first } else { @second }
+}
+
+// Returns where this vessel sees the other.
+pub fn Encounter.bearing_from(self, who: Who) -> Bearing {
+  if who is :first { @from_first } else { @from_second }
+}
+
+// Whether this vessel is in the other's stern sector, and heading toward her (Rule 13(b)).
+pub fn Encounter.is_following(self, who: Who) -> Bool {
+  bearing.sector(@bearing_from(who.other())) is :astern
+    and not bearing.is_abaft_beam(@bearing_from(who))
+}
+
+// Whether the two headings are less than 90° apart. On the same heading, the bearings would differ
+// by exactly 180°.
+pub fn Encounter.has_similar_headings(self) -> Bool {
+  90 < max(@from_first, @from_second) - min(@from_first, @from_second) < 270
+}

@@ -1,0 +1,73 @@
+// Who keeps out of whose way: Rules 12 to 18.
+import ./bearing { Sector }
+import ./encounter { Encounter, Question, Who }
+
+// Only one vessel can be named as giving way, and the other then stands on.
+pub type Verdict = gives_way(Who, Ground) | neither(Situation)
+
+// Why a vessel gives way.
+pub type Ground =
+  | overtaking          // Rule 13(a) and (b)
+  | not_past_and_clear  // Rule 13(d)
+  | lower_status        // Rule 18
+  | crossing            // Rule 15
+
+// Why neither vessel gives way or stands on.
+pub type Situation =
+  | not_closing    // Rule 7
+  | passing_clear  // Rule 7
+  | head_on        // Rule 14
+  | unranked       // Rule 2
+
+pub fn verdict(pair: Encounter) -> Verdict fails Question {
+  // Rule 13 applies "notwithstanding anything" in the others, so it comes first.
+  if overtaker(pair) is some(who) {
+    return :gives_way(who, if pair.is_following(who) { :overtaking } else { :not_past_and_clear })
+  }
+
+  if is_opening(pair) { return :neither(:not_closing) }
+
+  first = pair.first.status
+  second = pair.second.status
+  if first.rank < second.rank { return :gives_way(:first, :lower_status) }
+  if second.rank < first.rank { return :gives_way(:second, :lower_status) }
+
+  match first {
+    :power | :constrained =>
+      between_power_vessels(bearing.sector(pair.from_first), bearing.sector(pair.from_second))
+    :sail | :fishing | :restricted | :not_under_command => :neither(:unranked)
+  }
+}
+
+// Bearings can't show whether a follower is gaining, or whether a vessel that's now abeam came up
+// from astern, so the user is asked wherever either could be so.
+fn overtaker(pair: Encounter) -> Who? fails Question {
+  if pair.overtaker is none
+      and (pair.is_following(:first) or pair.is_following(:second) or pair.has_similar_headings()) {
+    fail Question.overtaker
+  }
+
+  if pair.overtaker is some(:vessel(who)) { who } else { none }
+}
+
+// Whether the range can't be closing, given that neither vessel is overtaking.
+fn is_opening(pair: Encounter) -> Bool {
+  pair.is_following(:first)
+    or pair.is_following(:second)
+    or (bearing.is_abaft_beam(pair.from_first) and bearing.is_abaft_beam(pair.from_second))
+}
+
+// Each column is where that vessel sees the other. A vessel that sees a red sidelight ahead has a
+// vessel crossing from her starboard side. Green to green, both have the other to starboard, but
+// their courses don't cross, so Rule 15 doesn't apply.
+table between_power_vessels(from_first: Sector, from_second: Sector) -> Verdict {
+  :ahead          | :ahead          => :neither(:head_on)
+  :starboard      | :port or :ahead => :gives_way(:first, :crossing)
+  :ahead          | :port           => :gives_way(:first, :crossing)
+  :port or :ahead | :starboard      => :gives_way(:second, :crossing)
+  :port           | :ahead          => :gives_way(:second, :crossing)
+  :starboard      | :starboard      => :neither(:passing_clear)
+  :port           | :port           => :neither(:passing_clear)
+  :astern         | _               => :neither(:not_closing)
+  _               | :astern         => :neither(:not_closing)
+}

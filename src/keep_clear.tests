@@ -1,0 +1,67 @@
+import ./bearing { Bearing }
+import ./encounter { Overtaker }
+import ./vessel { Status, Vessel }
+
+fn meeting(first: Status, from_first: Bearing, second: Status, from_second: Bearing) -> Encounter {
+  Encounter {
+    first: Vessel { name: "A", status: first },
+    second: Vessel { name: "B", status: second },
+    from_first,
+    from_second,
+  }
+}
+
+fn told(pair: Encounter, overtaker: Overtaker) -> Verdict {
+  verdict(Encounter { ..pair, overtaker })
+}
+
+test "an overtaking vessel keeps clear, whatever the statuses" {
+  pair = meeting(each(Status.all), 10, each(Status.all), each(180, 190, 247.4))
+  expect verdict(pair) fails :overtaker
+  expect told(pair, :vessel(:first)) == :gives_way(:first, :overtaking)
+  expect told(pair, :neither) == :neither(:not_closing)
+}
+
+test "exactly 22.5° abaft the beam is crossing, and any more is overtaking" {
+  expect told(meeting(:power, 112.5, :power, 320), :neither) == :gives_way(:first, :crossing)
+  expect told(meeting(:power, 112.6, :power, 320), :vessel(:second))
+    == :gives_way(:second, :overtaking)
+}
+
+test "an overtaking vessel that has drawn abeam doesn't become a crossing one" {
+  pair = meeting(:power, 80, :power, 275)
+  expect verdict(pair) fails :overtaker
+  expect told(pair, :vessel(:second)) == :gives_way(:second, :not_past_and_clear)
+  expect told(pair, :neither) == :gives_way(:first, :crossing)
+}
+
+test "stern to stern, neither is overtaking" {
+  expect verdict(meeting(each(Status.all), 180, each(Status.all), 180)) == :neither(:not_closing)
+}
+
+test "power-driven vessels meet and cross" {
+  first: Status = each(:power, :constrained)
+  second: Status = each(:power, :constrained)
+  expect verdict(meeting(first, each(354, 0, 6), second, each(354, 0, 6))) == :neither(:head_on)
+  expect verdict(meeting(first, each(0, 6.1, 45), second, 320)) == :gives_way(:first, :crossing)
+  expect verdict(meeting(first, 320, second, each(0, 6.1, 45))) == :gives_way(:second, :crossing)
+  expect verdict(meeting(first, 20, second, 20)) == :neither(:passing_clear)
+  expect verdict(meeting(first, 340, second, 340)) == :neither(:passing_clear)
+}
+
+// The first vessel has the second to port, so she'd stand on if both were power-driven.
+fn by_status(first: Status, second: Status) -> Verdict { verdict(meeting(first, 320, second, 40)) }
+
+test "Rule 18 comes before the crossing rule" {
+  gives_way: Verdict = :gives_way(:first, :lower_status)
+  hampered: Status = each(:restricted, :not_under_command)
+  expect by_status(each(:power, :constrained), each(:sail, :fishing, hampered)) == gives_way
+  expect by_status(:sail, each(:fishing, hampered)) == gives_way
+  expect by_status(:fishing, hampered) == gives_way
+}
+
+test "hampered vessels of one rank have no order" {
+  expect by_status(:fishing, :fishing) == :neither(:unranked)
+  expect by_status(each(:restricted, :not_under_command), each(:restricted, :not_under_command))
+    == :neither(:unranked)
+}

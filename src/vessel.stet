@@ -1,0 +1,14 @@
+// What the user says about one vessel.
+
+// `rank` is the order of Rule 18(a) to (c), in which the lower keeps out of the way of the higher.
+// A vessel constrained by her draft is power-driven (Rule 3(h)), and is only not to be impeded.
+pub table Status    | rank: Int | label: Str {
+  power             | 0         | "power-driven"
+  sail              | 1         | "sailing"
+  fishing           | 2         | "fishing"
+  restricted        | 3         | "restricted in ability to maneuver (RAM)"
+  not_under_command | 3         | "not under command (NUC)"
+  constrained       | 0         | "constrained by draft (CBD)"
+}
+
+pub data Vessel { name: Text, status: Status }
