@@ -15,7 +15,7 @@ pub fn Who.other(self) -> Who {
 // The vessel that is coming up from astern, or that did and isn't yet past and clear.
 pub type Overtaker = neither | vessel(Who)
 
-pub type Question = overtaker
+pub type Question = overtaker | tack(Who) | windward
 
 pub data Encounter {
   first: Vessel,
@@ -23,6 +23,7 @@ pub data Encounter {
   from_first: Bearing,   // Where the first vessel sees the second.
   from_second: Bearing,  // Where the second vessel sees the first.
   overtaker: Overtaker? = none,
+  windward: Who? = none,
 }
 
 pub fn Encounter.vessel(self, who: Who) -> read Vessel {

@@ -1,6 +1,7 @@
 // Who keeps out of whose way: Rules 12 to 18.
 import ./bearing { Sector }
 import ./encounter { Encounter, Question, Who }
+import ./vessel { Tack }
 
 // Only one vessel can be named as giving way, and the other then stands on.
 pub type Verdict = gives_way(Who, Ground) | neither(Situation)
@@ -10,6 +11,8 @@ pub type Ground =
   | overtaking          // Rule 13(a) and (b)
   | not_past_and_clear  // Rule 13(d)
   | lower_status        // Rule 18
+  | port_tack           // Rule 12(a)(i)
+  | to_windward         // Rule 12(a)(ii)
   | crossing            // Rule 15
 
 // Why neither vessel gives way or stands on.
@@ -35,7 +38,8 @@ pub fn verdict(pair: Encounter) -> Verdict fails Question {
   match first {
     :power | :constrained =>
       between_power_vessels(bearing.sector(pair.from_first), bearing.sector(pair.from_second))
-    :sail | :fishing | :restricted | :not_under_command => :neither(:unranked)
+    :sail => between_sailing_vessels(pair)
+    :fishing | :restricted | :not_under_command => :neither(:unranked)
   }
 }
 
@@ -55,6 +59,29 @@ fn is_opening(pair: Encounter) -> Bool {
   pair.is_following(:first)
     or pair.is_following(:second)
     or (bearing.is_abaft_beam(pair.from_first) and bearing.is_abaft_beam(pair.from_second))
+}
+
+fn between_sailing_vessels(pair: Encounter) -> Verdict fails Question {
+  first = pair.first.tack else fail Question.tack(:first)
+  second = pair.second.tack else fail Question.tack(:second)
+  if first != second {
+    return :gives_way(if first is :port { :first } else { :second }, :port_tack)
+  }
+
+  seen =
+    windward_by_bearings(first, bearing.sector(pair.from_first), bearing.sector(pair.from_second))
+  windward = seen else pair.windward else fail Question.windward
+  :gives_way(windward, :to_windward)
+}
+
+// On one tack, the windward vessel is the one on the other's windward side. The bearings show which
+// that is only if the vessels see each other on opposite sides.
+table windward_by_bearings(tack: Tack, from_first: Sector, from_second: Sector) -> Who? {
+  :port      | :port      | :starboard => :second
+  :port      | :starboard | :port      => :first
+  :starboard | :port      | :starboard => :first
+  :starboard | :starboard | :port      => :second
+  _          | _          | _          => none
 }
 
 // Each column is where that vessel sees the other. A vessel that sees a red sidelight ahead has a

@@ -65,3 +65,34 @@ test "hampered vessels of one rank have no order" {
   expect by_status(each(:restricted, :not_under_command), each(:restricted, :not_under_command))
     == :neither(:unranked)
 }
+
+fn sailing(first: Tack, from_first: Bearing, second: Tack, from_second: Bearing) -> Encounter {
+  var pair = meeting(:sail, from_first, :sail, from_second)
+  pair.first.tack = first
+  pair.second.tack = second
+  pair
+}
+
+test "port tack keeps clear of starboard tack, even head-on" {
+  expect verdict(meeting(:sail, 40, :sail, 320)) fails :tack(:first)
+  expect verdict(sailing(:port, each(0, 40), :starboard, each(0, 320)))
+    == :gives_way(:first, :port_tack)
+  expect verdict(sailing(:starboard, 40, :port, 320)) == :gives_way(:second, :port_tack)
+}
+
+test "on one tack, the windward vessel keeps clear" {
+  expect verdict(sailing(:port, 320, :port, 40)) == :gives_way(:second, :to_windward)
+  expect verdict(sailing(:starboard, 320, :starboard, 40)) == :gives_way(:first, :to_windward)
+}
+
+test "who's to windward is asked only if the bearings don't show it" {
+  pair = sailing(:port, 0, :port, 40)
+  expect verdict(pair) fails :windward
+  windward: Who = each(Who.all)
+  expect verdict(Encounter { ..pair, windward }) == :gives_way(windward, :to_windward)
+}
+
+test "an overtaking vessel on starboard tack keeps clear of port tack" {
+  expect told(sailing(:starboard, 10, :port, 200), :vessel(:first))
+    == :gives_way(:first, :overtaking)
+}

@@ -11,4 +11,8 @@ pub table Status    | rank: Int | label: Str {
   constrained       | 0         | "constrained by draft (CBD)"
 }
 
-pub data Vessel { name: Text, status: Status }
+// The side that a sailing vessel has the wind on.
+pub type Tack = port | starboard
+
+// An optional field is none until an answer turns on it.
+pub data Vessel { name: Text, status: Status, tack: Tack? = none }
