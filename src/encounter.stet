@@ -5,6 +5,12 @@
 import ./bearing { Bearing }
 import ./vessel { Vessel }
 
+pub table Waters | label: Str {
+  open           | "open water"
+  narrow_channel | "narrow channel"
+  traffic_lane   | "traffic lane"
+}
+
 // One vessel of a pair, by the order in which they were entered.
 pub type Who = first | second
 
@@ -15,9 +21,10 @@ pub fn Who.other(self) -> Who {
 // The vessel that is coming up from astern, or that did and isn't yet past and clear.
 pub type Overtaker = neither | vessel(Who)
 
-pub type Question = overtaker | tack(Who) | windward
+pub type Question = length(Who) | passage(Who) | overtaker | tack(Who) | windward
 
 pub data Encounter {
+  waters: Waters,
   first: Vessel,
   second: Vessel,
   from_first: Bearing,   // Where the first vessel sees the second.

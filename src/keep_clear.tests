@@ -4,6 +4,7 @@ import ./vessel { Status, Vessel }
 
 fn meeting(first: Status, from_first: Bearing, second: Status, from_second: Bearing) -> Encounter {
   Encounter {
+    waters: :open,
     first: Vessel { name: "A", status: first },
     second: Vessel { name: "B", status: second },
     from_first,

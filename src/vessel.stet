@@ -11,8 +11,21 @@ pub table Status    | rank: Int | label: Str {
   constrained       | 0         | "constrained by draft (CBD)"
 }
 
+pub type Meters = Decimal(2)
+pub type Length = Meters where it > 0
+
+// How a vessel uses a narrow channel or a traffic lane. `confined` is following a channel, and able
+// to navigate safely only within it. In a lane, `crossing` includes joining and leaving.
+pub type Passage = confined | following | crossing
+
 // The side that a sailing vessel has the wind on.
 pub type Tack = port | starboard
 
 // An optional field is none until an answer turns on it.
-pub data Vessel { name: Text, status: Status, tack: Tack? = none }
+pub data Vessel {
+  name: Text,
+  status: Status,
+  length: Length? = none,
+  passage: Passage? = none,
+  tack: Tack? = none,
+}
