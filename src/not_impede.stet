@@ -18,6 +18,22 @@ pub data Duty { who: Who, rule: Rule }
 
 // Returns every duty between the pair, in the order of the rules.
 pub fn duties(pair: Encounter) -> List<Duty> fails Question {
+  claim succeeds == every rule: Rule {
+    owes(pair, :first, rule) is :yes | :no and owes(pair, :second, rule) is :yes | :no
+  }
+
+  claim if succeeds {
+    every duty: Duty {
+      result.has(duty) == (owes(pair, duty.who, duty.rule) is :yes)
+    }
+  }
+
+  claim every question: Question {
+    if fails question {
+      any duty: Duty { owes(pair, duty.who, duty.rule) == :depends_on(question) }
+    }
+  }
+
   var found = List<Duty>()
   for rule in Rule.all {
     for who in Who.all {

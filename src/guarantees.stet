@@ -1,0 +1,184 @@
+// The rules in NOTES.md, proved for every pair of vessels. The terms here are written from SPEC.md
+// and the regulations, and on purpose share no helper with the code that they judge.
+import ./encounter { Encounter, Overtaker, Question, Waters, Who }
+import ./not_impede { Duty, Rule }
+import ./ruling { Ruling, decide }
+import ./vessel { Status, Vessel }
+
+spec fn opposite(who: Who) -> Who {
+  if who is :first { :second } else { :first }
+}
+
+spec fn must_give_way(ruling: Ruling, who: Who) -> Bool {
+  ruling.verdict is :gives_way(named, _) and named == who
+}
+
+// Rule 1: an overtaking vessel keeps clear, whatever the statuses.
+pub proof fn an_overtaker_keeps_clear(pair: Encounter, who: Who) {
+  require pair.overtaker == some(:vessel(who))
+
+  claim if decide(pair) is :ruled(ruling) {
+    ruling.verdict == :gives_way(who, :overtaking)
+      or ruling.verdict == :gives_way(who, :not_past_and_clear)
+  }
+}
+
+// The harm behind rule 1: a vessel astern of another and heading her way is never told to stand on,
+// unless she's just been passed, and there's no answer until the user says whether she's gaining.
+pub proof fn a_follower_never_stands_on(pair: Encounter) {
+  require 112.5 < pair.from_second < 247.5, pair.from_first <= 90 or pair.from_first >= 270
+
+  claim if decide(pair) is :ruled(ruling) {
+    pair.overtaker is not none
+      and (not must_give_way(ruling, :second) or pair.overtaker == some(:vessel(:second)))
+  }
+}
+
+// Whether `b` is `a` with its two vessels entered in the other order.
+spec fn is_swapped(a: Encounter, b: Encounter) -> Bool {
+  b.waters == a.waters
+    and b.first == a.second
+    and b.second == a.first
+    and b.from_first == a.from_second
+    and b.from_second == a.from_first
+    and match a.overtaker {
+      some(:vessel(who)) => b.overtaker == some(:vessel(opposite(who)))
+      else => b.overtaker == a.overtaker
+    }
+    and if a.windward is some(who) { b.windward == some(opposite(who)) } else { b.windward is none }
+}
+
+// Rule 2. A Verdict can name only one vessel, so what's left to rule out is that each would be told
+// to give way if she put the question from her own bridge.
+pub proof fn both_never_give_way(a: Encounter, b: Encounter) {
+  require is_swapped(a, b)
+
+  claim if decide(a) is :ruled(one) and decide(b) is :ruled(other) {
+    not (must_give_way(one, :first) and must_give_way(other, :first))
+  }
+}
+
+// Rule 3: the order of entry swaps the roles, and changes nothing else.
+pub proof fn order_only_swaps_roles(a: Encounter, b: Encounter, who: Who, rule: Rule) {
+  require is_swapped(a, b)
+
+  claim (decide(a) is :ruled(_)) == (decide(b) is :ruled(_))
+  claim if decide(a) is :ruled(one) and decide(b) is :ruled(other) {
+    match one.verdict {
+      :gives_way(named, ground) => other.verdict == :gives_way(opposite(named), ground)
+      :neither(_) => other.verdict == one.verdict
+    }
+  }
+
+  claim if decide(a) is :ruled(one) and decide(b) is :ruled(other) {
+    one.duties.has(Duty { who, rule }) == other.duties.has(Duty { who: opposite(who), rule })
+  }
+}
+
+spec fn steers_alike(a: Vessel, b: Vessel) -> Bool {
+  a.tack == b.tack
+    and (a.status == b.status
+      or (a.status is :power | :constrained and b.status is :power | :constrained))
+}
+
+// Rule 4: nothing that a duty not to impede comes from can change who keeps clear. That's the
+// waters, the lengths, how each vessel uses the channel or lane, and being constrained by draft.
+pub proof fn not_impeding_never_becomes_keeping_clear(a: Encounter, b: Encounter) {
+  require steers_alike(a.first, b.first), steers_alike(a.second, b.second)
+  require a.from_first == b.from_first, a.from_second == b.from_second
+  require a.overtaker == b.overtaker, a.windward == b.windward
+
+  claim if decide(a) is :ruled(one) and decide(b) is :ruled(other) { one.verdict == other.verdict }
+}
+
+// Rules 9, 10 and 18(d), in their own words. A fact that's missing counts for nothing.
+spec fn must_not_impede(waters: Waters, own: Vessel, other: Vessel, rule: Rule) -> Bool {
+  is_small_or_sail = own.status is :sail or (own.length is some(length) and length < 20)
+  only_in_channel = waters is :narrow_channel and other.passage is some(:confined)
+  follows_lane = waters is :traffic_lane and other.passage is some(:following | :confined)
+  match rule {
+    :small_or_sail_in_channel => is_small_or_sail and only_in_channel
+    :fishing_in_channel => own.status is :fishing and waters is :narrow_channel
+    :crossing_channel => own.passage is some(:crossing) and only_in_channel
+    :fishing_in_lane => own.status is :fishing and follows_lane
+    :small_or_sail_in_lane => is_small_or_sail and follows_lane and other.status != :sail
+    :deep_draft =>
+      other.status is :constrained and own.status is :power | :sail | :fishing | :constrained
+  }
+}
+
+// Rule 4 again: a duty is reported exactly when its rule applies, so no bearing, overtaking or
+// verdict can cancel one.
+pub proof fn keeping_clear_never_cancels_a_duty(pair: Encounter, rule: Rule) {
+  claim if decide(pair) is :ruled(ruling) {
+    ruling.duties.has(Duty { who: :first, rule })
+        == must_not_impede(pair.waters, pair.first, pair.second, rule)
+      and ruling.duties.has(Duty { who: :second, rule })
+        == must_not_impede(pair.waters, pair.second, pair.first, rule)
+  }
+}
+
+// Rule 18(a) to (c), in its own words.
+spec fn keeps_out_of_way(own: Status, other: Status) -> Bool {
+  match own {
+    :power | :constrained => other is :not_under_command | :restricted | :fishing | :sail
+    :sail => other is :not_under_command | :restricted | :fishing
+    :fishing => other is :not_under_command | :restricted
+    :restricted | :not_under_command => false
+  }
+}
+
+// Rule 5, for status: between vessels that are approaching, with neither overtaking, Rule 18
+// decides exactly where it speaks.
+pub proof fn status_decides_by_rule_18(pair: Encounter) {
+  require pair.overtaker is none | some(:neither)
+  require pair.from_first <= 90 or pair.from_first >= 270
+  require pair.from_second <= 112.5 or pair.from_second >= 247.5
+
+  claim if decide(pair) is :ruled(ruling) {
+    (ruling.verdict == :gives_way(:first, :lower_status))
+        == keeps_out_of_way(pair.first.status, pair.second.status)
+      and (ruling.verdict == :gives_way(:second, :lower_status))
+        == keeps_out_of_way(pair.second.status, pair.first.status)
+  }
+}
+
+spec fn is_answered(pair: Encounter, question: Question) -> Bool {
+  match question {
+    :length(:first) => pair.first.length is not none
+    :length(:second) => pair.second.length is not none
+    :passage(:first) => pair.first.passage is not none
+    :passage(:second) => pair.second.passage is not none
+    :tack(:first) => pair.first.tack is not none
+    :tack(:second) => pair.second.tack is not none
+    :overtaker => pair.overtaker is not none
+    :windward => pair.windward is not none
+  }
+}
+
+// Rule 6: no question comes twice, so there's a ruling after eight at most.
+pub proof fn no_question_comes_twice(pair: Encounter) {
+  claim if decide(pair) is :needs(question) { not is_answered(pair, question) }
+}
+
+spec fn tells_more(less: Vessel, more: Vessel) -> Bool {
+  more.status == less.status
+    and (less.length is none or more.length == less.length)
+    and (less.passage is none or more.passage == less.passage)
+    and (less.tack is none or more.tack == less.tack)
+}
+
+// Rule 6 again: no length, passage, tack or windward side that wasn't asked for could have changed
+// the ruling.
+pub proof fn nothing_is_guessed(less: Encounter, more: Encounter, duty: Duty) {
+  require tells_more(less.first, more.first), tells_more(less.second, more.second)
+  require more.waters == less.waters, more.overtaker == less.overtaker
+  require more.from_first == less.from_first, more.from_second == less.from_second
+  require less.windward is none or more.windward == less.windward
+
+  claim if decide(less) is :ruled(one) {
+    decide(more) is :ruled(other)
+      and one.verdict == other.verdict
+      and one.duties.has(duty) == other.duties.has(duty)
+  }
+}

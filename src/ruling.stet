@@ -1,0 +1,15 @@
+// The whole answer for one pair of vessels.
+import ./encounter { Encounter, Question }
+import ./keep_clear { Verdict }
+import ./not_impede { Duty }
+
+pub data Ruling { verdict: Verdict, duties: List<Duty> }
+
+pub type Outcome = ruled(Ruling) | needs(Question)
+
+// Returns the ruling, or the next question that it depends on.
+pub fn decide(pair: Encounter) -> Outcome {
+  duties = not_impede.duties(pair) catch question { return :needs(question) }
+  verdict = keep_clear.verdict(pair) catch question { return :needs(question) }
+  :ruled(Ruling { verdict, duties })
+}
