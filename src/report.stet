@@ -1,0 +1,183 @@
+// Puts a scenario's answers into words, each with the rule that it rests on.
+import unicode
+import unicode/wrapping
+import ./bearing
+import ./encounter { Encounter, Waters, Who }
+import ./keep_clear { Ground, Situation }
+import ./not_impede { Duty, Rule }
+import ./scenario { Answer, Scenario }
+import ./vessel { Status, Vessel }
+
+const page_width = 79
+const heading_width = 14
+
+pub fn text(scenario: Scenario, number: Int) -> Text {
+  var page = "Scenario {number}: {scenario.waters.label}\n"
+  for vessel in scenario.vessels {
+    page.add("  {vessel.name}: {particulars(vessel, scenario.waters)}\n")
+  }
+
+  for answer in scenario.answers { page.add("\n{answer_text(answer)}") }
+  page
+}
+
+fn particulars(vessel: Vessel, waters: Waters) -> Text {
+  var parts: List<Text> = [vessel.status.label]
+  if vessel.length is some(length) { parts.push("{length.text().without_trailing_zeros()} m") }
+  if vessel.tack is some(tack) { parts.push("wind on the {tack.name} side") }
+  if vessel.passage is some(passage) {
+    parts.push(match passage {
+      :confined => "confined to the {waters.label}"
+      :following => "following the {waters.label}"
+      :crossing if waters is :traffic_lane => "not following the {waters.label}"
+      :crossing => "crossing the {waters.label}"
+    })
+  }
+
+  parts.join(", ")
+}
+
+fn answer_text(answer: Answer) -> Text {
+  pair = answer.pair
+  "{pair.first.name} and {pair.second.name}\n"
+    + row("Bearings", "{sighting(pair, :first)}\n{sighting(pair, :second)}")
+    + verdict_rows(answer)
+    + duty_rows(answer)
+}
+
+// Wraps the text in a column beside its heading.
+fn row(heading: Str, body: Str) -> Text {
+  lines = wrapping.at_spaces(
+    body,
+    F64(page_width - heading_width),
+    word => F64(unicode.display_width(word)),
+  )
+  "  {heading}".pad_end(heading_width) + lines.join("\n" + " ".repeat(heading_width)) + "\n"
+}
+
+fn sighting(pair: Encounter, who: Who) -> Text {
+  seen = bearing.format(pair.bearing_from(who))
+  "{pair.vessel(who.other()).name} bears {seen} from {pair.vessel(who).name}"
+}
+
+fn verdict_rows(answer: Answer) -> Text {
+  match answer.ruling.verdict {
+    :gives_way(who, ground) => {
+      own = answer.pair.vessel(who)
+      other = answer.pair.vessel(who.other())
+      row("Gives way", "{own.name}\n{ground_text(ground, own.status, other.status)}") + row(
+        "Stands on",
+        "{other.name}\nRule 17: she keeps her course and speed, but may act "
+          + "if the other doesn't, and must if the other's action alone can't avoid collision.",
+      )
+    }
+    :neither(situation) =>
+      row("Gives way", "neither") + row("Stands on", "neither\n{situation_text(situation)}")
+  }
+}
+
+fn ground_text(ground: Ground, own: Status, other: Status) -> Text {
+  match ground {
+    :overtaking =>
+      "Rule 13(a): she is overtaking, from more than 22.5° abaft the beam, and keeps clear "
+        + "whatever either vessel's status."
+    :not_past_and_clear =>
+      "Rule 13(d): she began by overtaking, and keeps clear until she is finally past and clear, "
+        + "whatever the bearings or either vessel's status."
+    :lower_status => status_text(own, other)
+    :port_tack => "Rule 12(a)(i): she has the wind on her port side, and the other to starboard."
+    :to_windward => "Rule 12(a)(ii): both have the wind on the same side, and she is to windward."
+    :crossing =>
+      "Rule 15: two power-driven vessels are crossing, and the other is coming from her starboard "
+        + "side. She avoids crossing ahead if she can."
+  }
+}
+
+fn status_text(own: Status, other: Status) -> Text {
+  (paragraph, duty) = match own {
+    :power => ("a", "a power-driven vessel keeps")
+    :constrained => ("a", "though constrained by her draft, she is power-driven, and keeps")
+    :sail => ("b", "a sailing vessel keeps")
+    :fishing => ("c", "so far as possible, a vessel engaged in fishing keeps")
+    :restricted | :not_under_command => never
+  }
+
+  (item, toward) = match other {
+    :not_under_command => ("i", "a vessel not under command")
+    :restricted => ("ii", "a vessel restricted in her ability to maneuver")
+    :fishing => ("iii", "a vessel engaged in fishing")
+    :sail => ("iv", "a sailing vessel")
+    :power | :constrained => never
+  }
+
+  "Rule 18({paragraph})({item}): {duty} out of the way of {toward}."
+}
+
+fn situation_text(situation: Situation) -> Text {
+  match situation {
+    :not_closing => "Rule 7: they aren't closing, so there is no risk of collision. Keep watching."
+    :passing_clear =>
+      "Rule 7: each has the other on the same side, so they are passing and not crossing. Keep "
+        + "watching: a steady compass bearing, or close range, means risk of collision."
+    :head_on =>
+      "Rule 14: they are meeting head-on. Each alters course to starboard, to pass port to port."
+    :unranked =>
+      "Rule 2: both are hampered, and Rule 18 puts neither first. Each does what she can to avoid "
+        + "collision, as good seamanship requires."
+  }
+}
+
+fn duty_rows(answer: Answer) -> Text {
+  duties = answer.ruling.duties
+  if duties.is_empty() { return row("Not impede", "no duty") }
+
+  var rows = duties.map(duty => duty_row(answer.pair, duty)).join("")
+  if answer.ruling.verdict is :gives_way(who, _) and duties.any(duty => duty.who != who) {
+    giving_way = answer.pair.vessel(who).name
+    standing_on = answer.pair.vessel(who.other()).name
+    rows.add(
+      row(
+        "Note",
+        "Rule 8(f): standing on doesn't end the duty not to impede, so "
+          + "{standing_on} acts early to leave sea room. If there is risk of collision, {giving_way} "
+          + "must still keep clear.",
+      )
+    )
+  } else {
+    rows.add(
+      row(
+        "Note",
+        "Rule 8(f): not impeding means acting early to leave sea room. It doesn't "
+          + "change who keeps clear.",
+      )
+    )
+  }
+
+  rows
+}
+
+fn duty_row(pair: Encounter, duty: Duty) -> Text {
+  own = pair.vessel(duty.who).name
+  other = pair.vessel(duty.who.other()).name
+  row("Not impede", "{own} is not to impede {other}\n{rule_text(duty.rule)}")
+}
+
+fn rule_text(rule: Rule) -> Text {
+  match rule {
+    :small_or_sail_in_channel =>
+      "Rule 9(b): a sailing vessel, or one of less than 20 m, shall not impede a vessel that can "
+        + "safely navigate only within the channel."
+    :fishing_in_channel =>
+      "Rule 9(c): a vessel engaged in fishing shall not impede any other in the channel."
+    :crossing_channel =>
+      "Rule 9(d): a vessel shall not cross the channel if that impedes one that can safely "
+        + "navigate only within it."
+    :fishing_in_lane =>
+      "Rule 10(i): a vessel engaged in fishing shall not impede any vessel following the lane."
+    :small_or_sail_in_lane =>
+      "Rule 10(j): a sailing vessel, or one of less than 20 m, shall not impede a power-driven "
+        + "vessel following the lane."
+    :deep_draft =>
+      "Rule 18(d): if circumstances admit, she avoids impeding a vessel constrained by her draft."
+  }
+}

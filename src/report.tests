@@ -1,0 +1,84 @@
+import ./ruling
+
+fn cited(text: Str) -> Text { text.cut(':').0 }
+
+test "each verdict and duty cites its rule" {
+  expect Ground.all.map(ground => cited(ground_text(ground, :power, :sail))).join(", ")
+    == "Rule 13(a), Rule 13(d), Rule 18(a)(iv), Rule 12(a)(i), Rule 12(a)(ii), Rule 15"
+  expect Situation.all.map(situation => cited(situation_text(situation))).join(", ")
+    == "Rule 7, Rule 7, Rule 14, Rule 2"
+  expect Rule.all.map(rule => cited(rule_text(rule))).join(", ")
+    == "Rule 9(b), Rule 9(c), Rule 9(d), Rule 10(i), Rule 10(j), Rule 18(d)"
+}
+
+test "Rule 18 is cited by its paragraph" {
+  powered: Status = each(:power, :constrained)
+  expect cited(status_text(powered, :not_under_command)) == "Rule 18(a)(i)"
+  expect cited(status_text(powered, :restricted)) == "Rule 18(a)(ii)"
+  expect cited(status_text(powered, :fishing)) == "Rule 18(a)(iii)"
+  expect cited(status_text(:sail, :not_under_command)) == "Rule 18(b)(i)"
+  expect cited(status_text(:sail, :fishing)) == "Rule 18(b)(iii)"
+  expect cited(status_text(:fishing, :restricted)) == "Rule 18(c)(ii)"
+}
+
+// All that could be asked about one vessel.
+data Facts { status: Status, is_small: Bool, passage: vessel.Passage, tack: vessel.Tack, sees: u16 }
+
+fn Facts.vessel(self, name: Str) -> Vessel {
+  length: vessel.Length = if @is_small { 12 } else { 90 }
+  Vessel { name, status: @status, length, passage: @passage, tack: @tack }
+}
+
+fn Facts.bearing(self) -> bearing.Bearing { bearing.Degrees.units(Int(@sees) * 75 % 3600) }
+
+fn answered(pair: Encounter) -> Answer {
+  :ruled(found) = ruling.decide(pair) else panic("every fact was given")
+  Answer { pair, ruling: found }
+}
+
+test "the words name the right vessels, and are the same in either order" (
+  waters: Waters,
+  alba: Facts,
+  brig: Facts,
+  overtaker: Who?,
+  windward: Who,
+) {
+  pair = Encounter {
+    waters,
+    first: alba.vessel("Alba"),
+    second: brig.vessel("Brig"),
+    from_first: alba.bearing(),
+    from_second: brig.bearing(),
+    overtaker: if overtaker is some(who) { :vessel(who) } else { :neither },
+    windward,
+  }
+
+  swapped = Encounter {
+    waters,
+    first: pair.second,
+    second: pair.first,
+    from_first: pair.from_second,
+    from_second: pair.from_first,
+    overtaker: if overtaker is some(who) { :vessel(who.other()) } else { :neither },
+    windward: windward.other(),
+  }
+
+  answer = answered(pair)
+  (giving_way, standing_on) = match answer.ruling.verdict {
+    :gives_way(:first, _) => ("Alba", "Brig")
+    :gives_way(:second, _) => ("Brig", "Alba")
+    :neither(_) => ("neither", "neither")
+  }
+
+  page = answer_text(answer)
+  expect page.count("Gives way") == 1 and page.contains("Gives way   {giving_way}\n")
+  expect page.count("Stands on") == 1 and page.contains("Stands on   {standing_on}\n")
+  expect page.count("Alba is not to impede Brig")
+    == answer.ruling.duties.count(duty => duty.who is :first)
+  expect page.count("Brig is not to impede Alba")
+    == answer.ruling.duties.count(duty => duty.who is :second)
+
+  other = answered(swapped)
+  expect verdict_rows(other) == verdict_rows(answer)
+  expect duty_rows(other).lines().sorted() == duty_rows(answer).lines().sorted()
+}
