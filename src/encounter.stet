@@ -33,7 +33,7 @@ pub data Encounter {
   windward: Who? = none,
 }
 
-pub fn Encounter.vessel(self, who: Who) -> read Vessel {
+pub fn Encounter.vessel(self, who: Who) -> edit Vessel {
   if who is :first { @first } else { @second }
 }
 

@@ -1,4 +1,5 @@
 // What the user says about one vessel.
+import unicode
 
 // `rank` is the order of Rule 18(a) to (c), in which the lower keeps out of the way of the higher.
 // A vessel constrained by her draft is power-driven (Rule 3(h)), and is only not to be impeded.
@@ -28,4 +29,13 @@ pub data Vessel {
   length: Length? = none,
   passage: Passage? = none,
   tack: Tack? = none,
+}
+
+pub fn Vessel.is_named(self, name: Str) -> Bool {
+  unicode.name_key(@name) == unicode.name_key(name)
+}
+
+// Reads a length in meters, as in "19.5" or "180 m".
+pub fn parse_length(text: Str) -> Length? {
+  Length.of(try Meters.read(text.trim_suffix("m").trim()))
 }

@@ -1,0 +1,67 @@
+// Asks the user one question at a time. Questions go to standard error, so that standard output
+// holds only the answers to the scenarios.
+import io
+import system
+import unicode
+
+// Why a question got no answer.
+pub type NoAnswer = input_ended
+
+// Shows a numbered menu, and returns the index of the choice.
+pub fn choose(question: Str, choices: [Text]) -> Size {
+  numbered = List.filled_by(choices.size, index => "{index + 1}. {choices[index]}")
+  io.print_error("{question}\n  {numbered.join("\n  ")}")
+  loop {
+    if find_choice(plain_line(), choices) is some(index) { return index }
+    io.print_error("Type a number from 1 to {choices.size}, or the start of just one choice.")
+  }
+}
+
+// Finds a choice by its number, by its start, or by an abbreviation that it has in parentheses.
+fn find_choice(typed: Str, choices: [Text]) -> Size? {
+  if typed.to_int() is some(number) {
+    return if 1 <= number <= choices.size { number - 1 } else { none }
+  }
+
+  key = unicode.name_key(typed)
+  labels = choices.map(choice => unicode.name_key(choice))
+  if labels.find(key) is some(index) { return index }
+
+  matches = labels.filter(label => label.starts_with(key) or label.ends_with("({key})"))
+  [only] = matches else return none
+  labels.find(only)
+}
+
+// Asks until `parse` accepts the answer, and shows `hint` after each one that it doesn't.
+pub fn until_valid<T: Owned>(question: Str, hint: Str, parse: fn(Str) -> T?) -> T {
+  loop {
+    if parse(line(question)) is some(value) { return value }
+    io.print_error(hint)
+  }
+}
+
+// Returns a line of printable text, without the spaces around it.
+pub fn line(question: Str) -> Text {
+  io.print_error(question)
+  plain_line()
+}
+
+fn plain_line() -> Text {
+  loop {
+    bytes = io.read_stdin_line(system.no_limit) else fail NoAnswer.input_ended
+    if printable(bytes) is some(typed) {
+      // A terminal has shown the answer already.
+      if not Terminal.is_terminal(:input) { io.print_error("> {typed}") }
+      return typed
+    }
+
+    io.print_error(unprintable_hint)
+  }
+}
+
+const unprintable_hint = "Type plain text, on one line."
+
+fn printable(bytes: [u8]) -> Text? {
+  text = unicode.trim(try bytes.utf8())
+  if text.chars.any(char => char.is_unsafe_to_print()) { none } else { text }
+}

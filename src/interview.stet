@@ -1,0 +1,138 @@
+// Asks for a scenario: the waters, the vessels, and then what the rules need for each pair.
+import io
+import ./ask
+import ./bearing { Bearing }
+import ./encounter { Encounter, Overtaker, Question, Waters, Who }
+import ./ruling
+import ./scenario { Answer, Scenario }
+import ./vessel { Length, Passage, Status, Tack, Vessel }
+
+pub fn ask_waters() -> Waters {
+  Waters.all[ask.choose("Where are the vessels?", Waters.all.map(waters => Text(waters.label)))]
+}
+
+pub fn ask_scenario(waters: Waters) -> Scenario {
+  var vessels = List<Vessel>()
+  while vessels.size < 2 or ask.choose("Is there another vessel?", ["yes", "no"]) == 0 {
+    vessels.push(ask_vessel(vessels))
+  }
+
+  var answers = List<Answer>()
+  for first in 0..vessels.size {
+    for second in first + 1..vessels.size {
+      answer = ask_pair(waters, vessels[first], vessels[second])
+
+      // What was learned about each vessel holds for her other pairs too.
+      vessels[first] = answer.pair.first
+      vessels[second] = answer.pair.second
+      answers.push(answer)
+    }
+  }
+
+  Scenario { waters, vessels, answers }
+}
+
+fn ask_vessel(others: [Vessel]) -> Vessel {
+  name = ask_name(others)
+  choices = Status.all.map(status => Text(status.label))
+  Vessel { name, status: Status.all[ask.choose("What is the status of {name}?", choices)] }
+}
+
+fn ask_name(others: [Vessel]) -> Text {
+  number = others.size + 1
+  unnamed = "Vessel {number}"
+  loop {
+    typed = ask.line("Name of vessel {number} (Enter for {unnamed})?")
+    name: Text = if typed.is_empty() { unnamed } else { typed }
+    if not others.any(other => other.is_named(name)) { return name }
+    io.print_error("This scenario already has a vessel named {name}.")
+  }
+}
+
+fn ask_pair(waters: Waters, first: Vessel, second: Vessel) -> Answer {
+  from_first = ask_bearing(second, first)
+  from_second = ask_bearing(first, second)
+  var pair = Encounter { waters, first, second, from_first, from_second }
+  loop {
+    match ruling.decide(pair) {
+      :ruled(found) => return Answer { pair, ruling: found }
+      :needs(question) => follow_up(edit pair, question)
+    }
+  }
+}
+
+fn ask_bearing(seen: Vessel, observer: Vessel) -> Bearing {
+  ask.until_valid(
+    "Relative bearing of {seen.name} from {observer.name} (as 045 or red 30)?",
+    "Type 0 to 360, clockwise from the bow, or red or green and 0 to 180. One decimal is allowed.",
+    bearing.parse,
+  )
+}
+
+fn follow_up(edit pair: Encounter, question: Question) {
+  match question {
+    :length(who) => pair.vessel(who).length = ask_length(pair.vessel(who).name)
+    :passage(who) => pair.vessel(who).passage = ask_passage(pair.vessel(who).name, pair.waters)
+    :tack(who) => pair.vessel(who).tack = ask_tack(pair.vessel(who).name)
+    :overtaker => pair.overtaker = ask_overtaker(pair)
+    :windward => pair.windward = ask_windward(pair)
+  }
+}
+
+// Shows a menu of labels, and returns the value beside the chosen one.
+fn pick<T: Plain>(question: Str, choices: [(Text, T)]) -> T {
+  choices[ask.choose(question, choices.map(choice => choice.0))].1
+}
+
+fn ask_length(name: Str) -> Length {
+  ask.until_valid(
+    "Length of {name}, in meters?",
+    "Type a length above 0, with up to two decimals, as in 19.5.",
+    vessel.parse_length,
+  )
+}
+
+fn ask_passage(name: Str, waters: Waters) -> Passage {
+  if waters is :traffic_lane {
+    return pick<Passage>("Is {name} following the lane?", [
+      ("yes", :following),
+      ("no, she is crossing, joining or leaving it", :crossing),
+    ])
+  }
+
+  pick<Passage>("How is {name} using the channel?", [
+    ("confined to it: she can safely navigate only within it", :confined),
+    ("following it, but able to leave it", :following),
+    ("crossing it", :crossing),
+  ])
+}
+
+fn ask_tack(name: Str) -> Tack {
+  pick<Tack>("On which side does {name} have the wind?", [
+    ("port (mainsail to starboard)", :port),
+    ("starboard (mainsail to port)", :starboard),
+  ])
+}
+
+fn ask_windward(pair: Encounter) -> Who {
+  pick<Who>("Which is to windward?", [(pair.first.name, :first), (pair.second.name, :second)])
+}
+
+// Doubt counts as overtaking, by Rule 13(c).
+fn ask_overtaker(pair: Encounter) -> Overtaker {
+  if Who.all.first_where(who => pair.is_following(who)) is some(follower) {
+    behind = pair.vessel(follower).name
+    ahead = pair.vessel(follower.other()).name
+    return pick<Overtaker>("Is {behind} coming up with {ahead} from astern?", [
+      ("yes, or in doubt", :vessel(follower)),
+      ("no, she isn't gaining", :neither),
+      ("just passed by {ahead}, which isn't yet clear", :vessel(follower.other())),
+    ])
+  }
+
+  pick<Overtaker>("Did either come up from astern, and isn't yet past and clear?", [
+    ("neither", :neither),
+    ("{pair.first.name} did, or may have", :vessel(:first)),
+    ("{pair.second.name} did, or may have", :vessel(:second)),
+  ])
+}

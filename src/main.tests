@@ -1,0 +1,123 @@
+// These tests run the real main on a simulated machine.
+import server/scenarios { CommandResult, run_command }
+
+fn with_console(scene: fn()) { scenarios.run(main, autostart: false, scene) }
+
+// Pipes in the answers, which are written here with ";" between them.
+fn answer(answers: Str) -> CommandResult {
+  run_command("", input: answers.replace(";", "\n") + "\n")
+}
+
+// Returns the questions that a run asked after the vessels were listed, other than for bearings.
+fn follow_ups(run: CommandResult) -> Text {
+  after_vessels = run.stderr.cut_text("Relative bearing").1 else panic("no bearing was asked for")
+  after_vessels.lines()[1..]
+    .filter(line => line.ends_with("?") and not line.starts_with("Relative"))
+    .join(" ")
+}
+
+fn summary(run: CommandResult) -> Text {
+  run.stdout.lines()
+    .filter(line => line.starts_with("  Gives way") or line.starts_with("  Not impede"))
+    .map(line => Text(line.trim()))
+    .join("\n")
+}
+
+test "a ship gives way to a yacht that mustn't impede her" with scenarios {
+  with_console(() => {
+    run = answer("narrow;Tanker;power;Petrel;sail;no;red 40;green 50;crossing;confined")
+    expect run.exit_code == 0
+    expect run.stdout.trim() == """
+      Scenario 1: narrow channel
+        Tanker: power-driven, confined to the narrow channel
+        Petrel: sailing, crossing the narrow channel
+
+      Tanker and Petrel
+        Bearings    Petrel bears 320° from Tanker
+                    Tanker bears 050° from Petrel
+        Gives way   Tanker
+                    Rule 18(a)(iv): a power-driven vessel keeps out of the way of a
+                    sailing vessel.
+        Stands on   Petrel
+                    Rule 17: she keeps her course and speed, but may act if the other
+                    doesn't, and must if the other's action alone can't avoid
+                    collision.
+        Not impede  Petrel is not to impede Tanker
+                    Rule 9(b): a sailing vessel, or one of less than 20 m, shall not
+                    impede a vessel that can safely navigate only within the channel.
+        Not impede  Petrel is not to impede Tanker
+                    Rule 9(d): a vessel shall not cross the channel if that impedes
+                    one that can safely navigate only within it.
+        Note        Rule 8(f): standing on doesn't end the duty not to impede, so
+                    Petrel acts early to leave sea room. If there is risk of
+                    collision, Tanker must still keep clear.
+      """
+  })
+}
+
+test "power-driven vessels crossing in open water need no follow-up" with scenarios {
+  with_console(() => {
+    run = answer("1;;1;;1;2;040;320")
+    expect follow_ups(run) == ""
+    expect run.stdout.contains("Gives way   Vessel 1\n              Rule 15:")
+  })
+}
+
+test "each answer about overtaking names the right vessel" with scenarios {
+  with_console(() => {
+    following = each("open;A;nuc;B;power;no;010;190", "open;B;power;A;nuc;no;190;010")
+    expect follow_ups(answer("{following};yes")) == "Is A coming up with B from astern?"
+    expect answer("{following};yes").stdout.contains("Gives way   A\n              Rule 13(a):")
+    expect answer("{following};no").stdout.contains("neither\n              Rule 7:")
+    expect answer("{following};just").stdout.contains("Gives way   B\n              Rule 13(d):")
+
+    abeam = "open;A;power;B;power;no;080;275"
+    expect answer("{abeam};neither").stdout.contains("Gives way   A\n              Rule 15:")
+    expect answer("{abeam};a").stdout.contains("Gives way   A\n              Rule 13(d):")
+    expect answer("{abeam};b").stdout.contains("Gives way   B\n              Rule 13(d):")
+  })
+}
+
+test "sailing vessels are asked about the wind" with scenarios {
+  with_console(() => {
+    yachts = "open;A;sail;B;sail;no;000;040"
+    expect answer("{yachts};port;starboard").stdout.contains("A\n              Rule 12(a)(i):")
+    expect answer("{yachts};port;port;a").stdout.contains("A\n              Rule 12(a)(ii):")
+    expect answer("{yachts};port;port;b").stdout.contains("B\n              Rule 12(a)(ii):")
+  })
+}
+
+test "three vessels make three pairs, and nothing is asked twice" with scenarios {
+  with_console(() => {
+    vessels = "traffic;Ship;power;Launch;power;yes;Trawler;fishing;no"
+    run = answer("{vessels};40;320;no;yes;12;30;330;no;25 m;340;20")
+    expect follow_ups(run)
+      == "Is Launch following the lane? Is Ship following the lane? Length of Launch, in meters? "
+        + "Is Trawler following the lane? Length of Trawler, in meters?"
+    expect summary(run) == """
+      Gives way   Ship
+      Not impede  Launch is not to impede Ship
+      Gives way   Ship
+      Not impede  Trawler is not to impede Ship
+      Gives way   Launch
+      Not impede  no duty
+      """
+  })
+}
+
+test "a bad answer is asked for again" with scenarios {
+  with_console(() => {
+    run = answer("9;;narrow;A;steam;1; a ;\u{1b}c;B;1;no;361;40;320;following;confined;0;-3;ten;20")
+    expect run.stdout == answer("narrow;A;1;B;1;no;40;320;following;confined;20").stdout
+    expect run.exit_code == 0
+    expect run.stderr.contains("This scenario already has a vessel named a.")
+  })
+}
+
+test "an unfinished scenario gets no answer" with scenarios {
+  with_console(() => {
+    run = answer("open;A;power;B;power;no;040")
+    expect run.exit_code == 1 and run.stdout == ""
+    expect run.stderr.ends_with("keepclear: the input ended in the middle of a scenario\n")
+  })
+}
