@@ -1,20 +1,40 @@
-// Asks the user one question at a time. Questions go to standard error, so that standard output
-// holds only the answers to the scenarios.
+// Asks the user one question at a time. A terminal gets menus and a line editor, and anything else
+// gets plain lines. Questions go to standard error, so that standard output holds only the reports.
 import io
+import screen_io
 import system
+import terminal
 import unicode
+import extra/prompt
 
-// Why a question got no answer.
-pub type NoAnswer = input_ended
+// Why a question got no answer. At Ctrl-C or Ctrl-D, it fails with `screen_io.Interrupted` instead.
+pub type NoAnswer =
+  | input_ended  // Plain lines ran out.
+  | escaped      // Esc was pressed in a menu.
 
-// Shows a numbered menu, and returns the index of the choice.
-pub fn choose(question: Str, choices: [Text]) -> Size {
+// Shows a numbered menu, and returns the index of the choice. On a terminal, the cursor starts at
+// `suggested`.
+pub fn choose(question: Str, choices: [Text], suggested: Size = 0) -> Size {
   numbered = List.filled_by(choices.size, index => "{index + 1}. {choices[index]}")
+  var menu = prompt.Menu.new(question, numbered)
+  menu.set_cursor(suggested)
+  if on_terminal(screen => with screen_io.ScreenIo = screen { menu.select() }) is some(selected) {
+    return selected else fail NoAnswer.escaped
+  }
+
   io.print_error("{question}\n  {numbered.join("\n  ")}")
   loop {
     if find_choice(plain_line(), choices) is some(index) { return index }
     io.print_error("Type a number from 1 to {choices.size}, or the start of just one choice.")
   }
+}
+
+// Runs a prompt, or returns none if there's no terminal to draw it on. Piped input is ruled out
+// first, or else its end would send the next question to the terminal.
+fn on_terminal<T: Owned, E>(run: fn(terminal.PromptIo) -> T fails E) -> T? {
+  if not Terminal.is_terminal(:input) { return none }
+
+  some(terminal.prompt(run)) catch terminal.NoTerminal(_) { none }
 }
 
 // Finds a choice by its number, by its start, or by an abbreviation that it has in parentheses.
@@ -42,6 +62,13 @@ pub fn until_valid<T: Owned>(question: Str, hint: Str, parse: fn(Str) -> T?) -> 
 
 // Returns a line of printable text, without the spaces around it.
 pub fn line(question: Str) -> Text {
+  var input = prompt.Input.new("{question} ", [])
+  while on_terminal(screen => with screen_io.ScreenIo = screen { input.read() }) is some(result) {
+    :text(edited) = result else fail screen_io.Interrupted {}
+    if printable(edited) is some(typed) { return typed }
+    io.print_error(unprintable_hint)
+  }
+
   io.print_error(question)
   plain_line()
 }

@@ -13,7 +13,8 @@ pub fn ask_waters() -> Waters {
 
 pub fn ask_scenario(waters: Waters) -> Scenario {
   var vessels = List<Vessel>()
-  while vessels.size < 2 or ask.choose("Is there another vessel?", ["yes", "no"]) == 0 {
+  while vessels.size < 2
+      or ask.choose("Is there another vessel?", ["yes", "no"], suggested: 1) == 0 {
     vessels.push(ask_vessel(vessels))
   }
 

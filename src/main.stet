@@ -1,6 +1,8 @@
 // A console that says who keeps out of whose way at sea.
 import cli
 import io
+import screen_io
+import system
 import ./ask
 import ./interview
 import ./report
@@ -22,7 +24,10 @@ fn main() -> u8 {
   _ = cli.read<Options>("keepclear") catch e { return cli.report(e) }
   run() catch e {
     return match e {
-      ask.NoAnswer(_) => io.report(1, "keepclear: the input ended in the middle of a scenario")
+      ask.NoAnswer(:escaped) | screen_io.Interrupted(_) => 0
+      system.FsError(reason) => io.report(2, "keepclear: the terminal failed: {reason}")
+      ask.NoAnswer(:input_ended) =>
+        io.report(1, "keepclear: the input ended in the middle of a scenario")
       io.Error(reason) => io.report(2, "keepclear: {reason}")
     }
   }

@@ -1,5 +1,6 @@
 // These tests run the real main on a simulated machine.
-import server/scenarios { CommandResult, run_command }
+import extra/tui
+import server/scenarios { CommandResult, HostProcess, becomes_true, run_command, start_command }
 
 fn with_console(scene: fn()) { scenarios.run(main, autostart: false, scene) }
 
@@ -119,5 +120,52 @@ test "an unfinished scenario gets no answer" with scenarios {
     run = answer("open;A;power;B;power;no;040")
     expect run.exit_code == 1 and run.stdout == ""
     expect run.stderr.ends_with("keepclear: the input ended in the middle of a scenario\n")
+  })
+}
+
+fn screen(console: HostProcess) -> Text {
+  var pane = tui.Pane.new(80, 24, 0)
+  _ = pane.push(console.terminal_output().bytes)
+  pane.frame(0).text()
+}
+
+// Waits for the screen to show the text, and then types the keys.
+fn reply(console: HostProcess, shown: Str, keys: Str) {
+  expect becomes_true(1s, () => screen(console).contains(shown))
+  console.type_text(keys)
+}
+
+const down = "\u{1b}[B"
+
+test "on a terminal, a choice is made by arrows, by its number or by its name" with scenarios {
+  with_console(() => {
+    console = start_command("", has_piped_output: true, has_terminal: true)
+    reply(console, "traffic lane", "\r")
+    reply(console, "Name of vessel 1", "Petrel\r")
+    reply(console, "status of Petrel", "{down}\r")
+    reply(console, "Name of vessel 2", "Hulk\r")
+    reply(console, "status of Hulk", "nuc\r")
+    reply(console, "another vessel", "\r")
+    reply(console, "Hulk from Petrel", "400\r")
+    reply(console, "Type 0 to 360", "190\r")
+    reply(console, "Petrel from Hulk", "10\r")
+    reply(console, "coming up with", "1\r")
+    expect console.wait_for_exit(1s) == 0
+    expect console.stdout() == answer("open;Petrel;sail;Hulk;nuc;no;190;10;yes").stdout
+  })
+}
+
+test "Ctrl-C and Ctrl-D leave from a menu or a line" with scenarios {
+  with_console(() => {
+    key = each("\u{3}", "\u{4}")
+    console = start_command("", has_terminal: true)
+    if each(false, true) {
+      reply(console, "traffic lane", "\r")
+      reply(console, "Name of vessel 1", key)
+    } else {
+      reply(console, "traffic lane", key)
+    }
+
+    expect console.wait_for_exit(1s) == 0
   })
 }
