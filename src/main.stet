@@ -3,31 +3,22 @@ import cli
 import io
 import screen_io
 import system
-import ./ask
-import ./interview
-import ./report
+import ./session
 
 // Asks about two or more vessels, and says who gives way, who stands on and who mustn't impede.
 data Options {}
 
 Options is cli.Cli
 
-const greeting = "Who keeps clear? For vessels in sight of one another, under the COLREGs."
-
-fn run() {
-  io.print_error(greeting)
-  scenario = interview.ask_scenario(interview.ask_waters())
-  io.write_stdout("\n{report.text(scenario, 1)}\n")
-}
-
 fn main() -> u8 {
   _ = cli.read<Options>("keepclear") catch e { return cli.report(e) }
-  run() catch e {
+  io.print_error("Who keeps clear? For vessels in sight of one another, under the COLREGs.")
+  session.run() catch e {
     return match e {
-      ask.NoAnswer(:escaped) | screen_io.Interrupted(_) => 0
-      system.FsError(reason) => io.report(2, "keepclear: the terminal failed: {reason}")
-      ask.NoAnswer(:input_ended) =>
+      screen_io.Interrupted(_) => 0
+      session.Unfinished(_) =>
         io.report(1, "keepclear: the input ended in the middle of a scenario")
+      system.FsError(reason) => io.report(2, "keepclear: the terminal failed: {reason}")
       io.Error(reason) => io.report(2, "keepclear: {reason}")
     }
   }

@@ -9,10 +9,13 @@ fn answer(answers: Str) -> CommandResult {
   run_command("", input: answers.replace(";", "\n") + "\n")
 }
 
+const last_menu = "What next?\n  1. new scenario\n  2. show an earlier scenario\n  3. quit\n"
+
 // Returns the questions that a run asked after the vessels were listed, other than for bearings.
 fn follow_ups(run: CommandResult) -> Text {
   after_vessels = run.stderr.cut_text("Relative bearing").1 else panic("no bearing was asked for")
-  after_vessels.lines()[1..]
+  after_vessels.trim_suffix(last_menu)
+    .lines()[1..]
     .filter(line => line.ends_with("?") and not line.starts_with("Relative"))
     .join(" ")
 }
@@ -150,6 +153,7 @@ test "on a terminal, a choice is made by arrows, by its number or by its name" w
     reply(console, "Type 0 to 360", "190\r")
     reply(console, "Petrel from Hulk", "10\r")
     reply(console, "coming up with", "1\r")
+    reply(console, "What next?", "quit\r")
     expect console.wait_for_exit(1s) == 0
     expect console.stdout() == answer("open;Petrel;sail;Hulk;nuc;no;190;10;yes").stdout
   })
@@ -167,5 +171,35 @@ test "Ctrl-C and Ctrl-D leave from a menu or a line" with scenarios {
     }
 
     expect console.wait_for_exit(1s) == 0
+  })
+}
+
+test "an earlier scenario is shown again just as it was" with scenarios {
+  with_console(() => {
+    first = "open;A;power;B;power;no;40;320"
+    both = "{first};new;open;C;fishing;D;fishing;no;0;0"
+    run = answer("{both};show;1;quit")
+    expect run.exit_code == 0
+    expect run.stderr.contains("  1. A, B (open water)\n  2. C, D (open water)\n")
+    expect run.stdout == answer(both).stdout + answer(first).stdout
+    expect run.stdout.contains("Scenario 2: open water\n  C: fishing\n")
+  })
+}
+
+test "the input may end between scenarios" with scenarios {
+  with_console(() => {
+    expect run_command("", input: "").exit_code == 0
+    expect answer("open;A;power;B;power;no;40;320;{each("new", "show", "quit")}").exit_code == 0
+  })
+}
+
+test "Esc drops the scenario that's being described" with scenarios {
+  with_console(() => {
+    console = start_command("", has_piped_output: true, has_terminal: true)
+    reply(console, "traffic lane", "\r")
+    reply(console, "Name of vessel 1", "Petrel\r")
+    reply(console, "status of Petrel", "\u{1b}")
+    reply(console, "2. quit", "2\r")
+    expect console.wait_for_exit(1s) == 0 and console.stdout() == ""
   })
 }
