@@ -60,9 +60,10 @@ pub fn until_valid<T: Owned>(question: Str, hint: Str, parse: fn(Str) -> T?) -> 
   }
 }
 
-// Returns a line of printable text, without the spaces around it.
-pub fn line(question: Str) -> Text {
-  var input = prompt.Input.new("{question} ", [])
+// Returns a line of printable text, without the spaces around it. On a terminal, Up and Ctrl-R
+// bring back the lines in `history`, which is oldest first.
+pub fn line(question: Str, history: [Text] = []) -> Text {
+  var input = prompt.Input.new("{question} ", copy history)
   while on_terminal(screen => with screen_io.ScreenIo = screen { input.read() }) is some(result) {
     :text(edited) = result else fail screen_io.Interrupted {}
     if printable(edited) is some(typed) { return typed }

@@ -11,11 +11,12 @@ pub fn ask_waters() -> Waters {
   Waters.all[ask.choose("Where are the vessels?", Waters.all.map(waters => Text(waters.label)))]
 }
 
-pub fn ask_scenario(waters: Waters) -> Scenario {
+// `earlier` has the vessels of earlier scenarios, oldest first.
+pub fn ask_scenario(waters: Waters, earlier: [Vessel]) -> Scenario {
   var vessels = List<Vessel>()
   while vessels.size < 2
       or ask.choose("Is there another vessel?", ["yes", "no"], suggested: 1) == 0 {
-    vessels.push(ask_vessel(vessels))
+    vessels.push(ask_vessel(vessels, earlier))
   }
 
   var answers = List<Answer>()
@@ -33,17 +34,28 @@ pub fn ask_scenario(waters: Waters) -> Scenario {
   Scenario { waters, vessels, answers }
 }
 
-fn ask_vessel(others: [Vessel]) -> Vessel {
-  name = ask_name(others)
-  choices = Status.all.map(status => Text(status.label))
-  Vessel { name, status: Status.all[ask.choose("What is the status of {name}?", choices)] }
+fn ask_vessel(others: [Vessel], earlier: [Vessel]) -> Vessel {
+  name = ask_name(others, earlier)
+  var choices = Status.all.map(status => (Text(status.label), Vessel { name, status }))
+  var suggested = 0
+
+  // This comes last so that the statuses keep their numbers. Her passage and her tack belonged to
+  // the earlier scenario, so they're left behind.
+  if earlier.last_where(vessel => vessel.is_named(name)) is some(before) {
+    suggested = choices.size
+    recalled = Vessel { name, status: before.status, length: before.length }
+    choices.push(("as before: {recalled.description()}", recalled))
+  }
+
+  pick("What is the status of {name}?", choices, suggested)
 }
 
-fn ask_name(others: [Vessel]) -> Text {
+fn ask_name(others: [Vessel], earlier: [Vessel]) -> Text {
   number = others.size + 1
   unnamed = "Vessel {number}"
   loop {
-    typed = ask.line("Name of vessel {number} (Enter for {unnamed})?")
+    typed =
+      ask.line("Name of vessel {number} (Enter for {unnamed})?", earlier.map(vessel => vessel.name))
     name: Text = if typed.is_empty() { unnamed } else { typed }
     if not others.any(other => other.is_named(name)) { return name }
     io.print_error("This scenario already has a vessel named {name}.")
@@ -81,8 +93,8 @@ fn follow_up(edit pair: Encounter, question: Question) {
 }
 
 // Shows a menu of labels, and returns the value beside the chosen one.
-fn pick<T: Plain>(question: Str, choices: [(Text, T)]) -> T {
-  choices[ask.choose(question, choices.map(choice => choice.0))].1
+fn pick<T: Copy>(question: Str, choices: [(Text, T)], suggested: Size = 0) -> T {
+  choices[ask.choose(question, choices.map(choice => choice.0), suggested)].1
 }
 
 fn ask_length(name: Str) -> Length {

@@ -203,3 +203,35 @@ test "Esc drops the scenario that's being described" with scenarios {
     expect console.wait_for_exit(1s) == 0 and console.stdout() == ""
   })
 }
+
+// Launch is asked for her length, 12.5 m, and is crossing the channel.
+const launch_in_channel = "narrow;Ship;power;Launch;power;no;40;320;crossing;confined;12.5"
+
+test "a recalled vessel keeps her status and length, but not her passage" with scenarios {
+  with_console(() => {
+    run = answer("{launch_in_channel};new;traffic;Ship;as;launch;as before;no;40;320;no;yes")
+    expect run.exit_code == 0
+    expect run.stderr.contains("  7. as before: power-driven, 12.5 m\n")
+    expect run.stderr.count("Length of") == 1
+    expect run.stdout.contains("  launch: power-driven, 12.5 m, not following the traffic lane\n")
+  })
+}
+
+test "a vessel described afresh keeps nothing, and is then recalled that way" with scenarios {
+  with_console(() => {
+    afresh = "new;open;Launch;fishing;Ship;power;no;40;320"
+    run = answer("{launch_in_channel};{afresh};new;open;Launch;as;Ship;as;no;40;320")
+    expect run.stdout.contains("Scenario 2: open water\n  Launch: fishing\n")
+    expect run.stdout.contains("Scenario 3: open water\n  Launch: fishing\n")
+  })
+}
+
+test "on a terminal, Up brings back an earlier name" with scenarios {
+  with_console(() => {
+    console = start_command("", has_terminal: true)
+    reply(console, "traffic lane", "1\rPetrel\r2\rHulk\r5\r2\r40\r320\r")
+    reply(console, "What next?", "1\r1\r\u{1b}[A\r")
+    reply(console, "7. as before: not under command", "\u{4}")
+    expect console.wait_for_exit(1s) == 0
+  })
+}

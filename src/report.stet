@@ -22,8 +22,7 @@ pub fn text(scenario: Scenario, number: Int) -> Text {
 }
 
 fn particulars(vessel: Vessel, waters: Waters) -> Text {
-  var parts: List<Text> = [vessel.status.label]
-  if vessel.length is some(length) { parts.push("{length.text().without_trailing_zeros()} m") }
+  var parts: List<Text> = [vessel.description()]
   if vessel.tack is some(tack) { parts.push("wind on the {tack.name} side") }
   if vessel.passage is some(passage) {
     parts.push(match passage {

@@ -44,8 +44,9 @@ fn next_action(history: [Scenario]) -> Action {
 }
 
 fn describe(edit history: List<Scenario>) {
+  earlier = history.flat_map(scenario => scenario.vessels)
   waters = interview.ask_waters()
-  described = interview.ask_scenario(waters) catch NoAnswer(reason) {
+  described = interview.ask_scenario(waters, earlier) catch NoAnswer(reason) {
     if reason is :input_ended { fail Unfinished {} }
     fail reason
   }

@@ -35,6 +35,12 @@ pub fn Vessel.is_named(self, name: Str) -> Bool {
   unicode.name_key(@name) == unicode.name_key(name)
 }
 
+// Returns her status, and her length if it's known.
+pub fn Vessel.description(self) -> Text {
+  length = @length else return @status.label
+  "{@status.label}, {length.text().without_trailing_zeros()} m"
+}
+
 // Reads a length in meters, as in "19.5" or "180 m".
 pub fn parse_length(text: Str) -> Length? {
   Length.of(try Meters.read(text.trim_suffix("m").trim()))
