@@ -120,11 +120,10 @@ fn ask_passage(name: Str, waters: Waters) -> Passage {
   ])
 }
 
+// Neither label may mention the other side, since a terminal's menu matches a word anywhere.
 fn ask_tack(name: Str) -> Tack {
-  pick<Tack>("On which side does {name} have the wind?", [
-    ("port (mainsail to starboard)", :port),
-    ("starboard (mainsail to port)", :starboard),
-  ])
+  question = "On which side does {name} have the wind (opposite her mainsail)?"
+  pick(question, Tack.all.map(tack => (Text(tack.name), tack)))
 }
 
 fn ask_windward(pair: Encounter) -> Who {

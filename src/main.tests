@@ -235,3 +235,24 @@ test "on a terminal, Up brings back an earlier name" with scenarios {
     expect console.wait_for_exit(1s) == 0
   })
 }
+
+// A terminal's menu matches what's typed anywhere in a choice, so these are the answers that could
+// be taken for another choice.
+test "typed answers choose the same on a terminal as in plain lines" with scenarios {
+  with_console(() => {
+    answers = each(
+      "open;;sail;;sail;no;000;040;starboard;starboard;2",
+      "open;;sail;;sail;no;000;040;port;port;1",
+      "open;;power;;power;no;080;275;2",
+      "open;;power;;power;no;010;190;no",
+      "{launch_in_channel};new;open;Launch;1;Ship;not;no;40;320",
+      "{launch_in_channel};new;open;Launch;power;Ship;ram;no;40;320",
+      "{launch_in_channel};new;open;Launch;2;Ship;as;no;40;320",
+    )
+
+    console = start_command("", has_piped_output: true, has_terminal: true)
+    console.type_text("{answers};quit;".replace(";", "\r"))
+    expect console.wait_for_exit(5s) == 0
+    expect console.stdout() == answer(answers).stdout
+  })
+}
