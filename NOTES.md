@@ -25,3 +25,24 @@
 4. A duty not to impede never changes who keeps clear, and keeping clear never cancels one.
 5. Each answer is the one that the regulations give, and names the rule that it rests on.
 6. I'm asked only questions that matter, and nothing that matters is guessed for me.
+
+## Other rules that a user would notice
+- Exactly 22.5° abaft the beam (112.5° or 247.5°) isn't in the overtaking sector.
+- Overtaking is asked about when one vessel is in the other's stern sector and heading her way, or
+  when their headings are less than 90° apart (Rule 13(d)). Doubt counts as overtaking.
+- Neither vessel gives way, whatever the statuses, when a follower isn't gaining, or when each has
+  the other abaft the beam and neither is overtaking. Duties not to impede are still reported.
+- Power-driven vessels are head-on when each sees the other within 6° of her bow. If only one does,
+  they are crossing. Green to green or red to red, beyond 6°, they are passing and neither gives way.
+- Status and the sailing rules decide even between vessels that are passing in that way.
+- A sailing vessel's tack has to be given, so Rule 12(a)(iii), on doubt about it, isn't covered. On
+  one tack, the windward vessel is taken from the bearings if they show her.
+- The waters are the same for all of a scenario's vessels.
+- Under Rule 10(j), any vessel following the lane counts as power-driven unless she's sailing.
+- Two vessels constrained by their draft each avoid impeding the other.
+- A bearing may have one decimal and a length two. More are refused, and not rounded.
+- Names in a scenario have to differ, by more than case.
+- Earlier scenarios and vessels last until the program ends, and nothing is saved. A recalled vessel
+  has her latest status and length, but is asked again about the wind and the channel or lane.
+- An answer that can't be understood is asked for again, in a pipe too. Input that ends partway
+  through a scenario prints no report for it, and exits with 1. A failure to read or write exits with 2.
