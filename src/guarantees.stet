@@ -1,9 +1,6 @@
 // The rules in NOTES.md, proved for every pair of vessels. The terms here are written from SPEC.md
 // and the regulations, and on purpose share no helper with the code that they judge.
-import ./encounter { Encounter, Overtaker, Question, Waters, Who }
-import ./not_impede { Duty, Rule }
-import ./ruling { Ruling, decide }
-import ./vessel { Status, Vessel }
+part of ruling
 
 spec fn opposite(who: Who) -> Who {
   if who is :first { :second } else { :first }

@@ -1,7 +1,10 @@
 // The whole answer for one pair of vessels.
-import ./encounter { Encounter, Question }
+part guarantees
+
+import ./encounter { Encounter, Question, Waters, Who }
 import ./keep_clear { Verdict }
-import ./not_impede { Duty }
+import ./not_impede { Duty, Rule }
+import ./vessel { Status, Vessel }
 
 pub data Ruling { verdict: Verdict, duties: List<Duty> }
 
