@@ -42,6 +42,9 @@
 - Two vessels constrained by their draft each avoid impeding the other.
 - A bearing may have one decimal and a length two. More are refused, and not rounded.
 - Names in a scenario have to differ, by more than case.
+- In a list of choices, a number is always the one beside a choice, even if a vessel is named "2".
+- Typing in a terminal's menu searches it, and Enter takes the highlighted choice. So a letter or two
+  may choose differently there than in a pipe, which goes by a choice's start.
 - Earlier scenarios and vessels last until the program ends, and nothing is saved. A recalled vessel
   has her latest status and length, but is asked again about the wind and the channel or lane.
 - An answer that can't be understood is asked for again, in a pipe too. Input that ends partway

@@ -13,7 +13,8 @@ It asks for the waters, each vessel's name and status, and each pair's bearings.
 length, the channel or lane, the wind and overtaking only when the answer could turn on them.
 
 - In a menu, use the arrows, or type a number or a word. Esc drops the scenario, and Ctrl-C or
-  Ctrl-D quits.
+  Ctrl-D quits. To say which vessel is overtaking or to windward, type her name or the number
+  beside it.
 - A bearing is relative to the bow: `320`, `112.5`, `red 40` or `G50`. A length is in meters.
 - After a scenario, you can start another or show an earlier one. To reuse a vessel, give her name
   again (Up brings it back), and choose "as before".

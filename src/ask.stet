@@ -15,18 +15,28 @@ pub type NoAnswer =
 // Shows a numbered menu, and returns the index of the choice. On a terminal, the cursor starts at
 // `suggested`.
 pub fn choose(question: Str, choices: [Text], suggested: Size = 0) -> Size {
-  numbered = List.filled_by(choices.size, index => "{index + 1}. {choices[index]}")
-  var menu = prompt.Menu.new(question, numbered)
+  var menu = prompt.Menu.new(question, numbered(choices))
   menu.set_cursor(suggested)
   if on_terminal(screen => with screen_io.ScreenIo = screen { menu.select() }) is some(selected) {
     return selected else fail NoAnswer.escaped
   }
 
-  io.print_error("{question}\n  {numbered.join("\n  ")}")
+  choose_by_line(question, choices)
+}
+
+// Lists the choices, and reads a line that picks one. Use this to choose among the user's own
+// names, since a terminal's menu searches loosely, and would take "Vessel 2" for "2. Vessel 1".
+pub fn choose_by_line(question: Str, choices: [Text]) -> Size {
+  io.print_error("{question}\n  {numbered(choices).join("\n  ")}")
   loop {
-    if find_choice(plain_line(), choices) is some(index) { return index }
+    typed = edited_line(">", history: choices) else plain_line()
+    if find_choice(typed, choices) is some(index) { return index }
     io.print_error("Type a number from 1 to {choices.size}, or the start of just one choice.")
   }
+}
+
+fn numbered(choices: [Text]) -> List<Text> {
+  List.filled_by(choices.size, index => "{index + 1}. {choices[index]}")
 }
 
 // Runs a prompt, or returns none if there's no terminal to draw it on. Piped input is ruled out
@@ -63,6 +73,14 @@ pub fn until_valid<T: Owned>(question: Str, hint: Str, parse: fn(Str) -> T?) -> 
 // Returns a line of printable text, without the spaces around it. On a terminal, Up and Ctrl-R
 // bring back the lines in `history`, which is oldest first.
 pub fn line(question: Str, history: [Text] = []) -> Text {
+  if edited_line(question, history) is some(typed) { return typed }
+
+  io.print_error(question)
+  plain_line()
+}
+
+// Returns none if there's no terminal.
+fn edited_line(question: Str, history: [Text]) -> Text? {
   var input = prompt.Input.new("{question} ", copy history)
   while on_terminal(screen => with screen_io.ScreenIo = screen { input.read() }) is some(result) {
     :text(edited) = result else fail screen_io.Interrupted {}
@@ -70,8 +88,7 @@ pub fn line(question: Str, history: [Text] = []) -> Text {
     io.print_error(unprintable_hint)
   }
 
-  io.print_error(question)
-  plain_line()
+  none
 }
 
 fn plain_line() -> Text {

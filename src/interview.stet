@@ -127,7 +127,7 @@ fn ask_tack(name: Str) -> Tack {
 }
 
 fn ask_windward(pair: Encounter) -> Who {
-  pick<Who>("Which is to windward?", [(pair.first.name, :first), (pair.second.name, :second)])
+  Who.all[ask.choose_by_line("Which is to windward?", [pair.first.name, pair.second.name])]
 }
 
 // Doubt counts as overtaking, by Rule 13(c).
@@ -142,9 +142,7 @@ fn ask_overtaker(pair: Encounter) -> Overtaker {
     ])
   }
 
-  pick<Overtaker>("Did either come up from astern, and isn't yet past and clear?", [
-    ("neither", :neither),
-    ("{pair.first.name} did, or may have", :vessel(:first)),
-    ("{pair.second.name} did, or may have", :vessel(:second)),
-  ])
+  question = "Which came up from astern, or may have, and isn't yet past and clear?"
+  chosen = ask.choose_by_line(question, ["neither", pair.first.name, pair.second.name])
+  if chosen == 0 { :neither } else { :vessel(Who.all[chosen - 1]) }
 }

@@ -256,3 +256,36 @@ test "typed answers choose the same on a terminal as in plain lines" with scenar
     expect console.stdout() == answer(answers).stdout
   })
 }
+
+// A terminal's menu once took "d" for "C did, or may have", and "Vessel 2" for "2. Vessel 1".
+test "a vessel's name or number chooses her, on a terminal and in plain lines" with scenarios {
+  with_console(() => {
+    (one, other) = each(
+      ("C", "D"),
+      ("No. 3", "No. 2"),
+      ("N", "E"),
+      ("Ark Royal", "Ark"),
+      ("Vessel 1", "Vessel 2"),
+    )
+    (first, second) = each((one, other), (other, one))
+    (abeam, on_one_tack) = (
+      "open;{first};power;{second};power;no;080;275",
+      "open;{first};sail;{second};sail;no;000;040;port;port",
+    )
+
+    (answers, meant) = each(
+      ("{abeam};{first}", first),
+      ("{abeam};{second}", second),
+      ("{abeam};3", second),
+      ("{on_one_tack};{first}", first),
+      ("{on_one_tack};{second}", second),
+      ("{on_one_tack};2", second),
+    )
+
+    console = start_command("", has_piped_output: true, has_terminal: true)
+    console.type_text("{answers};quit;".replace(";", "\r"))
+    expect console.wait_for_exit(5s) == 0
+    expect console.stdout().contains("Gives way   {meant}\n")
+    expect console.stdout() == answer(answers).stdout
+  })
+}
