@@ -115,31 +115,6 @@ pub proof fn keeping_clear_never_cancels_a_duty(pair: Encounter, rule: Rule) {
   }
 }
 
-// Rule 18(a) to (c), in its own words.
-spec fn keeps_out_of_way(own: Status, other: Status) -> Bool {
-  match own {
-    :power | :constrained => other is :not_under_command | :restricted | :fishing | :sail
-    :sail => other is :not_under_command | :restricted | :fishing
-    :fishing => other is :not_under_command | :restricted
-    :restricted | :not_under_command => false
-  }
-}
-
-// Rule 5, for status: between vessels that are approaching, with neither overtaking, Rule 18
-// decides exactly where it speaks.
-pub proof fn status_decides_by_rule_18(pair: Encounter) {
-  require pair.overtaker is none | some(:neither)
-  require pair.from_first <= 90 or pair.from_first >= 270
-  require pair.from_second <= 112.5 or pair.from_second >= 247.5
-
-  claim if decide(pair) is :ruled(ruling) {
-    (ruling.verdict == :gives_way(:first, :lower_status))
-        == keeps_out_of_way(pair.first.status, pair.second.status)
-      and (ruling.verdict == :gives_way(:second, :lower_status))
-        == keeps_out_of_way(pair.second.status, pair.first.status)
-  }
-}
-
 spec fn is_answered(pair: Encounter, question: Question) -> Bool {
   match question {
     :length(:first) => pair.first.length is not none

@@ -1,10 +1,11 @@
 // The whole answer for one pair of vessels.
-part guarantees
+part guarantees, guarantees/steering
 
+import ./bearing { Bearing }
 import ./encounter { Encounter, Question, Waters, Who }
 import ./keep_clear { Verdict }
 import ./not_impede { Duty, Rule }
-import ./vessel { Status, Vessel }
+import ./vessel { Status, Tack, Vessel }
 
 pub data Ruling { verdict: Verdict, duties: List<Duty> }
 

@@ -1,0 +1,199 @@
+// Rule 5 of NOTES.md: each verdict is given exactly where its rule applies, and vessels that are
+// running into each other get one. The figures are the regulations' and NOTES.md's, in degrees.
+part of ruling
+
+spec fn own_vessel(pair: Encounter, who: Who) -> Vessel {
+  if who is :first { pair.first } else { pair.second }
+}
+
+// Where this vessel sees the other.
+spec fn sees(pair: Encounter, who: Who) -> Bearing {
+  if who is :first { pair.from_first } else { pair.from_second }
+}
+
+spec fn is_ahead(seen: Bearing) -> Bool { seen <= 6 or seen >= 354 }
+spec fn is_astern(seen: Bearing) -> Bool { 112.5 < seen < 247.5 }
+
+spec fn is_on_side(seen: Bearing, side: Tack) -> Bool {
+  if side is :starboard { 6 < seen <= 112.5 } else { 247.5 <= seen < 354 }
+}
+
+spec fn heads_toward(pair: Encounter, who: Who) -> Bool {
+  sees(pair, who) <= 90 or sees(pair, who) >= 270
+}
+
+spec fn comes_from_astern(pair: Encounter, who: Who) -> Bool {
+  heads_toward(pair, who) and is_astern(sees(pair, opposite(who)))
+}
+
+// Neither is overtaking or astern of the other, and at least one is heading the other's way.
+spec fn are_approaching(pair: Encounter) -> Bool {
+  pair.overtaker is none | some(:neither)
+    and not is_astern(pair.from_first)
+    and not is_astern(pair.from_second)
+    and (heads_toward(pair, :first) or heads_toward(pair, :second))
+}
+
+// Rule 13: only a vessel that the user names is overtaking. It's 13(a) while she's still astern.
+pub proof fn overtaking_is_by_rule_13(pair: Encounter, who: Who) {
+  spec is_named = pair.overtaker == some(:vessel(who))
+  claim if decide(pair) is :ruled(ruling) {
+    (ruling.verdict == :gives_way(who, :overtaking)) == (is_named and comes_from_astern(pair, who))
+      and (ruling.verdict == :gives_way(who, :not_past_and_clear))
+        == (is_named and not comes_from_astern(pair, who))
+  }
+}
+
+// Rule 18(a) to (c), in its own words.
+spec fn keeps_out_of_way(own: Status, other: Status) -> Bool {
+  match own {
+    :power | :constrained => other is :not_under_command | :restricted | :fishing | :sail
+    :sail => other is :not_under_command | :restricted | :fishing
+    :fishing => other is :not_under_command | :restricted
+    :restricted | :not_under_command => false
+  }
+}
+
+// Between approaching vessels, Rule 18 decides exactly where it speaks.
+pub proof fn status_decides_by_rule_18(pair: Encounter, who: Who) {
+  claim if decide(pair) is :ruled(ruling) {
+    (ruling.verdict == :gives_way(who, :lower_status))
+      == (are_approaching(pair)
+        and keeps_out_of_way(own_vessel(pair, who).status, own_vessel(pair, opposite(who)).status))
+  }
+}
+
+spec fn approach_under_sail(pair: Encounter) -> Bool {
+  are_approaching(pair) and pair.first.status is :sail and pair.second.status is :sail
+}
+
+// The other has her on the side that the wind is on, and she has the other to leeward.
+spec fn is_seen_to_windward(pair: Encounter, who: Who, wind: Tack) -> Bool {
+  is_on_side(sees(pair, opposite(who)), wind)
+    and is_on_side(sees(pair, who), if wind is :port { :starboard } else { :port })
+}
+
+spec fn is_to_windward(pair: Encounter, who: Who, wind: Tack) -> Bool {
+  is_seen_to_windward(pair, who, wind)
+    or (pair.windward == some(who) and not is_seen_to_windward(pair, opposite(who), wind))
+}
+
+// Rule 12(a): port tack gives way to starboard tack, and on one tack the windward vessel gives way.
+pub proof fn sail_decides_by_rule_12(pair: Encounter, who: Who) {
+  spec own = own_vessel(pair, who)
+  spec other = own_vessel(pair, opposite(who))
+  claim if decide(pair) is :ruled(ruling) {
+    (ruling.verdict == :gives_way(who, :port_tack))
+      == (approach_under_sail(pair) and own.tack is some(:port) and other.tack is some(:starboard))
+  }
+
+  claim if decide(pair) is :ruled(ruling) {
+    (ruling.verdict == :gives_way(who, :to_windward))
+      == (approach_under_sail(pair)
+        and own.tack is some(wind)
+        and other.tack == some(wind)
+        and is_to_windward(pair, who, wind))
+  }
+}
+
+spec fn approach_under_power(pair: Encounter) -> Bool {
+  are_approaching(pair)
+    and pair.first.status is :power | :constrained
+    and pair.second.status is :power | :constrained
+}
+
+// Rule 14: power-driven vessels are head-on when each has the other ahead.
+pub proof fn head_on_is_by_rule_14(pair: Encounter) {
+  claim if decide(pair) is :ruled(ruling) {
+    (ruling.verdict == :neither(:head_on))
+      == (approach_under_power(pair) and is_ahead(pair.from_first) and is_ahead(pair.from_second))
+  }
+}
+
+// Rule 15: a power-driven vessel gives way to one that's crossing from her starboard side. That one
+// may have got as far as her bow, and then shows her port side.
+pub proof fn crossing_is_by_rule_15(pair: Encounter, who: Who) {
+  spec own = sees(pair, who)
+  spec other = sees(pair, opposite(who))
+  claim if decide(pair) is :ruled(ruling) {
+    (ruling.verdict == :gives_way(who, :crossing))
+      == (approach_under_power(pair)
+        and ((is_on_side(own, :starboard) and not is_on_side(other, :starboard))
+          or (is_ahead(own) and is_on_side(other, :port))))
+  }
+}
+
+spec fn are_hampered_alike(pair: Encounter) -> Bool {
+  (pair.first.status is :fishing and pair.second.status is :fishing)
+    or (pair.first.status is :restricted | :not_under_command
+      and pair.second.status is :restricted | :not_under_command)
+}
+
+// Rules 2 and 7: the other three cases in which neither gives way.
+pub proof fn neither_is_by_rule_2_or_7(pair: Encounter) {
+  claim if decide(pair) is :ruled(ruling) {
+    (ruling.verdict == :neither(:unranked)) == (are_approaching(pair) and are_hampered_alike(pair))
+  }
+
+  claim if decide(pair) is :ruled(ruling) {
+    (ruling.verdict == :neither(:not_closing))
+      == (pair.overtaker is none | some(:neither) and not are_approaching(pair))
+  }
+
+  claim if decide(pair) is :ruled(ruling) {
+    (ruling.verdict == :neither(:passing_clear))
+      == (approach_under_power(pair)
+        and ((is_on_side(pair.from_first, :port) and is_on_side(pair.from_second, :port))
+          or (is_on_side(pair.from_first, :starboard)
+            and is_on_side(pair.from_second, :starboard))))
+  }
+}
+
+// The harm behind all of these, worked from how the vessels move and not from the rules' sectors.
+// A vessel's velocity has a part `toward` the other, and a part `leftward` of her line of sight.
+pub data Motion { toward: Int, leftward: Int }
+
+// Whether a vessel that's stopped, or going ahead at any speed, could move so with the other there.
+spec fn can_move(seen: Bearing, motion: Motion) -> Bool {
+  (motion.toward == 0 and motion.leftward == 0)
+    or ((motion.toward > 0) == (seen < 90 or seen > 270)
+      and (motion.toward < 0) == (90 < seen < 270)
+      and (motion.leftward > 0) == (0 < seen < 180)
+      and (motion.leftward < 0) == (seen > 180))
+}
+
+// The range is falling, and the user hasn't denied that of a vessel astern.
+spec fn are_closing(pair: Encounter, first: Motion, second: Motion) -> Bool {
+  can_move(pair.from_first, first)
+    and can_move(pair.from_second, second)
+    and first.toward + second.toward > 0
+    and not (pair.overtaker is some(:neither)
+      and (is_astern(pair.from_first) or is_astern(pair.from_second)))
+}
+
+// Rule 7(d)(i): the compass bearing is steady.
+spec fn is_steady(first: Motion, second: Motion) -> Bool { first.leftward + second.leftward == 0 }
+
+// Vessels that are closing are never told that they aren't. Neither gives way only if they're
+// head-on, or hampered alike, or if their bearing is changing so that they'll pass.
+pub proof fn closing_vessels_are_not_left_alone(pair: Encounter, first: Motion, second: Motion) {
+  require are_closing(pair, first, second)
+
+  claim if decide(pair) is :ruled(ruling) and ruling.verdict is :neither(situation) {
+    match situation {
+      :not_closing => false
+      :passing_clear => not is_steady(first, second)
+      :head_on => is_ahead(pair.from_first) and is_ahead(pair.from_second)
+      :unranked => are_hampered_alike(pair)
+    }
+  }
+}
+
+// On a collision course, Rule 15 never has a vessel give way to one on her port side.
+pub proof fn nobody_gives_way_to_port(pair: Encounter, first: Motion, second: Motion, who: Who) {
+  require are_closing(pair, first, second), is_steady(first, second)
+
+  claim if decide(pair) is :ruled(ruling) and ruling.verdict == :gives_way(who, :crossing) {
+    sees(pair, who) <= 112.5
+  }
+}
