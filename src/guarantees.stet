@@ -1,5 +1,6 @@
-// The rules in NOTES.md, proved for every pair of vessels. The terms here are written from SPEC.md
-// and the regulations, and on purpose share no helper with the code that they judge.
+// Rules 1 to 4 of NOTES.md, proved for every pair of vessels. The terms here and in guarantees/ are
+// written from SPEC.md and the regulations, and on purpose share no helper with the code they
+// judge.
 part of ruling
 
 spec fn opposite(who: Who) -> Who {
@@ -112,45 +113,5 @@ pub proof fn keeping_clear_never_cancels_a_duty(pair: Encounter, rule: Rule) {
         == must_not_impede(pair.waters, pair.first, pair.second, rule)
       and ruling.duties.has(Duty { who: :second, rule })
         == must_not_impede(pair.waters, pair.second, pair.first, rule)
-  }
-}
-
-spec fn is_answered(pair: Encounter, question: Question) -> Bool {
-  match question {
-    :length(:first) => pair.first.length is not none
-    :length(:second) => pair.second.length is not none
-    :passage(:first) => pair.first.passage is not none
-    :passage(:second) => pair.second.passage is not none
-    :tack(:first) => pair.first.tack is not none
-    :tack(:second) => pair.second.tack is not none
-    :overtaker => pair.overtaker is not none
-    :windward => pair.windward is not none
-  }
-}
-
-// Rule 6: no question comes twice, so there's a ruling after eight at most.
-pub proof fn no_question_comes_twice(pair: Encounter) {
-  claim if decide(pair) is :needs(question) { not is_answered(pair, question) }
-}
-
-spec fn tells_more(less: Vessel, more: Vessel) -> Bool {
-  more.status == less.status
-    and (less.length is none or more.length == less.length)
-    and (less.passage is none or more.passage == less.passage)
-    and (less.tack is none or more.tack == less.tack)
-}
-
-// Rule 6 again: no length, passage, tack or windward side that wasn't asked for could have changed
-// the ruling.
-pub proof fn nothing_is_guessed(less: Encounter, more: Encounter, duty: Duty) {
-  require tells_more(less.first, more.first), tells_more(less.second, more.second)
-  require more.waters == less.waters, more.overtaker == less.overtaker
-  require more.from_first == less.from_first, more.from_second == less.from_second
-  require less.windward is none or more.windward == less.windward
-
-  claim if decide(less) is :ruled(one) {
-    decide(more) is :ruled(other)
-      and one.verdict == other.verdict
-      and one.duties.has(duty) == other.duties.has(duty)
   }
 }

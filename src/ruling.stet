@@ -1,11 +1,11 @@
 // The whole answer for one pair of vessels.
-part guarantees, guarantees/steering
+part guarantees, guarantees/questions, guarantees/steering
 
 import ./bearing { Bearing }
-import ./encounter { Encounter, Question, Waters, Who }
+import ./encounter { Encounter, Overtaker, Question, Waters, Who }
 import ./keep_clear { Verdict }
 import ./not_impede { Duty, Rule }
-import ./vessel { Status, Tack, Vessel }
+import ./vessel { Length, Passage, Status, Tack, Vessel }
 
 pub data Ruling { verdict: Verdict, duties: List<Duty> }
 

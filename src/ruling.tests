@@ -114,3 +114,29 @@ test "power-driven vessels on a collision course are never left without an answe
     }
   }
 }
+
+// The first vessel heads north at 10 knots. The second starts two miles off, in her stern sector.
+test "a vessel that came up from astern is asked about for as long as she's closing" {
+  ship = Vessel { name: "", status: :power }
+  var steps_abeam = 0
+  for start in 115..=245 by 10 {
+    for heading in 0..360 by 5 {
+      for speed in [11.0, 15.0, 40.0] {
+        east_rate = speed * F64(heading).to_radians().sin()
+        north_rate = speed * F64(heading).to_radians().cos() - 10.0
+        var east = 2.0 * F64(start).to_radians().sin(), north = 2.0 * F64(start).to_radians().cos()
+        while east * east_rate + north * north_rate < -0.1 {
+          from_first = sighted(east, north, 0)
+          from_second = sighted(-east, -north, heading)
+          pair = Encounter { waters: :open, first: ship, second: ship, from_first, from_second }
+          expect decide(pair) == :needs(:overtaker)
+          if not (112.5 < from_first < 247.5) { steps_abeam += 1 }
+          east += east_rate / 60.0
+          north += north_rate / 60.0
+        }
+      }
+    }
+  }
+
+  expect steps_abeam > 0  // Some did draw out of the stern sector.
+}
