@@ -62,21 +62,75 @@ fn ask_name(others: [Vessel], earlier: [Vessel]) -> Text {
   }
 }
 
+// Whether `after` is `before` with gaps filled in, each by what the user said when asked about her.
+spec fn is_as_told(before: Vessel, after: Vessel, waters: Waters) -> Bool {
+  after.name == before.name
+    and ruling.tells_more(before, after)
+    and (after.length == before.length
+      or any ask_length(name) returned length { name == before.name and after.length == length })
+    and (after.passage == before.passage or any ask_passage(name, place) returned passage {
+      name == before.name and place == waters and after.passage == passage
+    })
+    and (after.tack == before.tack
+      or any ask_tack(name) returned tack { name == before.name and after.tack == tack })
+}
+
+// Whether the pair's own facts are what the user said when asked about these two, in this order.
+spec fn is_met_as_told(pair: Encounter) -> Bool {
+  overtaker_was_told = any ask_overtaker(asked) returned overtaker {
+    is_same_meeting(asked, pair) and pair.overtaker == overtaker
+  }
+
+  windward_was_told = any ask_windward(asked) returned windward {
+    is_same_meeting(asked, pair) and pair.windward == windward
+  }
+
+  was_sighted(pair.second.name, pair.first.name, pair.from_first)
+    and was_sighted(pair.first.name, pair.second.name, pair.from_second)
+    and (pair.overtaker is none or overtaker_was_told)
+    and (pair.windward is none or windward_was_told)
+}
+
+spec fn was_sighted(seen: Str, observer: Str, angle: Bearing) -> Bool {
+  any ask_bearing(of, from) returned told { of == seen and from == observer and told == angle }
+}
+
+spec fn is_same_meeting(a: Encounter, b: Encounter) -> Bool {
+  a.first.name == b.first.name
+    and a.second.name == b.second.name
+    and a.from_first == b.from_first
+    and a.from_second == b.from_second
+}
+
 fn ask_pair(waters: Waters, first: Vessel, second: Vessel) -> Answer {
-  from_first = ask_bearing(second, first)
-  from_second = ask_bearing(first, second)
+  // The ruling is on just what the user said, each fact in its own place.
+  claim if succeeds {
+    result.pair.waters == waters
+      and is_as_told(first, result.pair.first, waters)
+      and is_as_told(second, result.pair.second, waters)
+      and is_met_as_told(result.pair)
+  }
+
+  // A follow-up is only ever the question that the rules need next.
+  claim before follow_up(pair, question) { ruling.decide(pair) == :needs(question) }
+
+  from_first = ask_bearing(second.name, first.name)
+  from_second = ask_bearing(first.name, second.name)
   var pair = Encounter { waters, first, second, from_first, from_second }
   loop {
-    match ruling.decide(pair) {
-      :ruled(found) => return Answer { pair, ruling: found }
-      :needs(question) => follow_up(edit pair, question)
+    invariant pair.waters == waters and is_met_as_told(pair)
+    invariant is_as_told(first, pair.first, waters) and is_as_told(second, pair.second, waters)
+
+    return Answer.new(pair) catch question {
+      follow_up(edit pair, question)
+      continue
     }
   }
 }
 
-fn ask_bearing(seen: Vessel, observer: Vessel) -> Bearing {
+fn ask_bearing(seen: Str, observer: Str) -> Bearing {
   ask.until_valid(
-    "Relative bearing of {seen.name} from {observer.name} (as 045 or red 30)?",
+    "Relative bearing of {seen} from {observer} (as 045 or red 30)?",
     "Type 0 to 360, clockwise from the bow, or red or green and 0 to 180. One decimal is allowed.",
     bearing.parse,
   )

@@ -1,5 +1,3 @@
-import ./ruling
-
 fn cited(text: Str) -> Text { text.cut(':').0 }
 
 test "each verdict and duty cites its rule" {
@@ -32,8 +30,7 @@ fn Facts.vessel(self, name: Str) -> Vessel {
 fn Facts.bearing(self) -> bearing.Bearing { bearing.Degrees.units(Int(@sees) * 75 % 3600) }
 
 fn answered(pair: Encounter) -> Answer {
-  :ruled(found) = ruling.decide(pair) else panic("every fact was given")
-  Answer { pair, ruling: found }
+  Answer.new(pair) catch _ { panic("every fact was given") }
 }
 
 test "the words name the right vessels, and are the same in either order" (
