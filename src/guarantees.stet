@@ -3,7 +3,7 @@
 // judge.
 part of ruling
 
-spec fn opposite(who: Who) -> Who {
+pub spec fn opposite(who: Who) -> Who {
   if who is :first { :second } else { :first }
 }
 
@@ -33,7 +33,7 @@ pub proof fn a_follower_never_stands_on(pair: Encounter) {
 }
 
 // Whether `b` is `a` with its two vessels entered in the other order.
-spec fn is_swapped(a: Encounter, b: Encounter) -> Bool {
+pub spec fn is_swapped(a: Encounter, b: Encounter) -> Bool {
   b.waters == a.waters
     and b.first == a.second
     and b.second == a.first

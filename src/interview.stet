@@ -19,19 +19,38 @@ pub fn ask_scenario(waters: Waters, earlier: [Vessel]) -> Scenario {
     vessels.push(ask_vessel(vessels, earlier))
   }
 
-  var answers = List<Answer>()
-  for first in 0..vessels.size {
-    for second in first + 1..vessels.size {
-      answer = ask_pair(waters, vessels[first], vessels[second])
+  ask_pairs(waters, vessels)
+}
 
-      // What was learned about each vessel holds for her other pairs too.
-      vessels[first] = answer.pair.first
-      vessels[second] = answer.pair.second
-      answers.push(answer)
-    }
+fn ask_pairs(waters: Waters, entered: [Vessel]) -> Scenario {
+  // What's carried from pair to pair stays with the vessel that it was said of.
+  claim if succeeds {
+    result.waters == waters
+      and result.vessels.size == entered.size
+      and every at, vessel in entered { is_as_told(vessel, result.vessels[at], waters) }
   }
 
-  Scenario { waters, vessels, answers }
+  claim if succeeds {
+    every answer in result.answers { is_met_as_told(answer.pair) }
+  }
+
+  var vessels = copy entered, answers = List<Answer>()
+  pairs = scenario.pairs_among(vessels.size)
+  for done, (first, second) in pairs {
+    invariant vessels.size == entered.size and answers.size == done
+    invariant every at, vessel in entered { is_as_told(vessel, vessels[at], waters) }
+    invariant every at, answer in answers { scenario.is_about(answer, waters, vessels, pairs[at]) }
+    invariant every answer in answers { is_met_as_told(answer.pair) }
+
+    answer = ask_pair(waters, vessels[first], vessels[second])
+
+    // What was learned about each vessel holds for her other pairs too.
+    vessels[first] = answer.pair.first
+    vessels[second] = answer.pair.second
+    answers.push(answer)
+  }
+
+  Scenario.new(waters, vessels, answers)
 }
 
 fn ask_vessel(others: [Vessel], earlier: [Vessel]) -> Vessel {
