@@ -27,6 +27,10 @@ pub fn choose(question: Str, choices: [Text], suggested: Size = 0) -> Size {
 // Lists the choices, and reads a line that picks one. Use this to choose among the user's own
 // names, since a terminal's menu searches loosely, and would take "Vessel 2" for "2. Vessel 1".
 pub fn choose_by_line(question: Str, choices: [Text]) -> Size {
+  claim if succeeds {
+    last find_choice(_, among) returned some(index) and among == choices and result == index
+  }
+
   io.print_error("{question}\n  {numbered(choices).join("\n  ")}")
   loop {
     typed = edited_line(">", history: choices) else plain_line()
@@ -49,6 +53,15 @@ fn on_terminal<T: Owned, E>(run: fn(terminal.PromptIo) -> T fails E) -> T? {
 
 // Finds a choice by its number, by its start, or by an abbreviation that it has in parentheses.
 fn find_choice(typed: Str, choices: [Text]) -> Size? {
+  claim if typed.to_int() is some(number) {
+    if 1 <= number <= choices.size { result == number - 1 } else { result is none }
+  }
+
+  // A choice that's typed in full is taken, even if another starts the same way.
+  claim if typed.to_int() is none and choices.has(typed) {
+    result is some(index) and unicode.name_key(choices[index]) == unicode.name_key(typed)
+  }
+
   if typed.to_int() is some(number) {
     return if 1 <= number <= choices.size { number - 1 } else { none }
   }

@@ -29,3 +29,11 @@ test "every bearing reads back as it's written" {
 }
 
 test "no text makes the reader panic" (text: Text) { _ = parse(text) }
+
+test "green is to starboard and red to port, at every angle" {
+  for tenths in 0..=1800 {
+    angle = "{tenths / 10}.{tenths % 10}"
+    expect parse("green {angle}")?.units == tenths
+    expect parse("red {angle}")?.units == (3600 - tenths) % 3600
+  }
+}

@@ -1,4 +1,6 @@
 // Asks for a scenario: the waters, the vessels, and then what the rules need for each pair.
+part guarantees/replies
+
 import io
 import ./ask
 import ./bearing { Bearing }
@@ -8,14 +10,36 @@ import ./scenario { Answer, Scenario }
 import ./vessel { Length, Passage, Status, Tack, Vessel }
 
 pub fn ask_waters() -> Waters {
+  claim if succeeds { chose(result.label) }
+
   Waters.all[ask.choose("Where are the vessels?", Waters.all.map(waters => Text(waters.label)))]
 }
 
 // `earlier` has the vessels of earlier scenarios, oldest first.
 pub fn ask_scenario(waters: Waters, earlier: [Vessel]) -> Scenario {
+  // Each vessel is one that was entered, and has a name of her own for the questions to go by.
+  claim if succeeds {
+    result.waters == waters and every vessel in result.vessels {
+      any ask_vessel returned entered { is_as_told(entered, vessel, waters) }
+    }
+  }
+
+  claim if succeeds {
+    result.vessels.size == ask_vessel.calls.size >= 2 and have_own_names(result.vessels)
+  }
+
+  claim if succeeds {
+    every answer in result.answers { is_met_as_told(answer.pair) }
+  }
+
   var vessels = List<Vessel>()
   while vessels.size < 2
       or ask.choose("Is there another vessel?", ["yes", "no"], suggested: 1) == 0 {
+    invariant vessels.size == ask_vessel.calls.size and have_own_names(vessels)
+    invariant every vessel in vessels {
+      any ask_vessel returned entered { entered == vessel }
+    }
+
     vessels.push(ask_vessel(vessels, earlier))
   }
 
@@ -54,6 +78,20 @@ fn ask_pairs(waters: Waters, entered: [Vessel]) -> Scenario {
 }
 
 fn ask_vessel(others: [Vessel], earlier: [Vessel]) -> Vessel {
+  claim if succeeds { last ask_name returned name and result.name == name }
+  claim before ask.choose(question) {
+    last ask_name returned name and question == "What is the status of {name}?"
+  }
+
+  claim if succeeds { result.passage is none and result.tack is none }
+  claim if succeeds {
+    (chose(result.status.label) and result.length is none)
+      or (chose_one_starting("as before")
+        and earlier.last_where(vessel => vessel.is_named(result.name)) is some(before)
+        and result.status == before.status
+        and result.length == before.length)
+  }
+
   name = ask_name(others, earlier)
   var choices = Status.all.map(status => (Text(status.label), Vessel { name, status }))
   var suggested = 0
@@ -70,6 +108,11 @@ fn ask_vessel(others: [Vessel], earlier: [Vessel]) -> Vessel {
 }
 
 fn ask_name(others: [Vessel], earlier: [Vessel]) -> Text {
+  claim if succeeds {
+    last ask.line returned typed
+      and result == if typed.is_empty() { "Vessel {others.size + 1}" } else { typed }
+  }
+
   number = others.size + 1
   unnamed = "Vessel {number}"
   loop {
@@ -79,46 +122,6 @@ fn ask_name(others: [Vessel], earlier: [Vessel]) -> Text {
     if not others.any(other => other.is_named(name)) { return name }
     io.print_error("This scenario already has a vessel named {name}.")
   }
-}
-
-// Whether `after` is `before` with gaps filled in, each by what the user said when asked about her.
-spec fn is_as_told(before: Vessel, after: Vessel, waters: Waters) -> Bool {
-  after.name == before.name
-    and ruling.tells_more(before, after)
-    and (after.length == before.length
-      or any ask_length(name) returned length { name == before.name and after.length == length })
-    and (after.passage == before.passage or any ask_passage(name, place) returned passage {
-      name == before.name and place == waters and after.passage == passage
-    })
-    and (after.tack == before.tack
-      or any ask_tack(name) returned tack { name == before.name and after.tack == tack })
-}
-
-// Whether the pair's own facts are what the user said when asked about these two, in this order.
-spec fn is_met_as_told(pair: Encounter) -> Bool {
-  overtaker_was_told = any ask_overtaker(asked) returned overtaker {
-    is_same_meeting(asked, pair) and pair.overtaker == overtaker
-  }
-
-  windward_was_told = any ask_windward(asked) returned windward {
-    is_same_meeting(asked, pair) and pair.windward == windward
-  }
-
-  was_sighted(pair.second.name, pair.first.name, pair.from_first)
-    and was_sighted(pair.first.name, pair.second.name, pair.from_second)
-    and (pair.overtaker is none or overtaker_was_told)
-    and (pair.windward is none or windward_was_told)
-}
-
-spec fn was_sighted(seen: Str, observer: Str, angle: Bearing) -> Bool {
-  any ask_bearing(of, from) returned told { of == seen and from == observer and told == angle }
-}
-
-spec fn is_same_meeting(a: Encounter, b: Encounter) -> Bool {
-  a.first.name == b.first.name
-    and a.second.name == b.second.name
-    and a.from_first == b.from_first
-    and a.from_second == b.from_second
 }
 
 fn ask_pair(waters: Waters, first: Vessel, second: Vessel) -> Answer {
@@ -148,6 +151,14 @@ fn ask_pair(waters: Waters, first: Vessel, second: Vessel) -> Answer {
 }
 
 fn ask_bearing(seen: Str, observer: Str) -> Bearing {
+  claim before ask.line(question) {
+    question.starts_with("Relative bearing of {seen} from {observer} ")
+  }
+
+  claim if succeeds {
+    last ask.line returned typed and bearing.parse(typed) == result
+  }
+
   ask.until_valid(
     "Relative bearing of {seen} from {observer} (as 045 or red 30)?",
     "Type 0 to 360, clockwise from the bow, or red or green and 0 to 180. One decimal is allowed.",
@@ -171,6 +182,11 @@ fn pick<T: Copy>(question: Str, choices: [(Text, T)], suggested: Size = 0) -> T 
 }
 
 fn ask_length(name: Str) -> Length {
+  claim before ask.line(question) { question.starts_with("Length of {name},") }
+  claim if succeeds {
+    last ask.line returned typed and vessel.parse_length(typed) == result
+  }
+
   ask.until_valid(
     "Length of {name}, in meters?",
     "Type a length above 0, with up to two decimals, as in 19.5.",
@@ -179,6 +195,20 @@ fn ask_length(name: Str) -> Length {
 }
 
 fn ask_passage(name: Str, waters: Waters) -> Passage {
+  claim before ask.choose(question) {
+    question.starts_with(
+      if waters is :traffic_lane { "Is {name} following" } else { "How is {name} " }
+    )
+  }
+
+  claim if succeeds {
+    if waters is :traffic_lane {
+      (result is :following and chose("yes")) or (result is :crossing and chose_one_starting("no,"))
+    } else {
+      chose_one_starting(result.name)
+    }
+  }
+
   if waters is :traffic_lane {
     return pick<Passage>("Is {name} following the lane?", [
       ("yes", :following),
@@ -195,16 +225,42 @@ fn ask_passage(name: Str, waters: Waters) -> Passage {
 
 // Neither label may mention the other side, since a terminal's menu matches a word anywhere.
 fn ask_tack(name: Str) -> Tack {
+  claim before ask.choose(asked) { asked.starts_with("On which side does {name} have the wind") }
+  claim if succeeds { chose(result.name) }
+
   question = "On which side does {name} have the wind (opposite her mainsail)?"
   pick(question, Tack.all.map(tack => (Text(tack.name), tack)))
 }
 
 fn ask_windward(pair: Encounter) -> Who {
+  claim if succeeds { chose_name(ruling.own_vessel(pair, result).name) }
+
   Who.all[ask.choose_by_line("Which is to windward?", [pair.first.name, pair.second.name])]
 }
 
 // Doubt counts as overtaking, by Rule 13(c).
 fn ask_overtaker(pair: Encounter) -> Overtaker {
+  // Where one is astern, the question is about her, and "yes" makes her the overtaker.
+  claim before ask.choose(question) {
+    every who: Who {
+      if ruling.comes_from_astern(pair, who) {
+        question.starts_with("Is {ruling.own_vessel(pair, who).name} coming up")
+      }
+    }
+  }
+
+  claim if succeeds {
+    has_follower = ruling.comes_from_astern(pair, :first) or ruling.comes_from_astern(pair, :second)
+    match result {
+      :neither => if has_follower { chose_one_starting("no,") } else { chose_name("neither") }
+      :vessel(who) if ruling.comes_from_astern(pair, who) => chose_one_starting("yes,")
+      :vessel(who) => {
+        name = ruling.own_vessel(pair, who).name
+        if has_follower { chose_one_starting("just passed by {name},") } else { chose_name(name) }
+      }
+    }
+  }
+
   if Who.all.first_where(who => pair.is_following(who)) is some(follower) {
     behind = pair.vessel(follower).name
     ahead = pair.vessel(follower.other()).name

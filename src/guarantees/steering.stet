@@ -2,7 +2,7 @@
 // running into each other get one. The figures are the regulations' and NOTES.md's, in degrees.
 part of ruling
 
-spec fn own_vessel(pair: Encounter, who: Who) -> Vessel {
+pub spec fn own_vessel(pair: Encounter, who: Who) -> Vessel {
   if who is :first { pair.first } else { pair.second }
 }
 
@@ -22,7 +22,7 @@ spec fn heads_toward(pair: Encounter, who: Who) -> Bool {
   sees(pair, who) <= 90 or sees(pair, who) >= 270
 }
 
-spec fn comes_from_astern(pair: Encounter, who: Who) -> Bool {
+pub spec fn comes_from_astern(pair: Encounter, who: Who) -> Bool {
   heads_toward(pair, who) and is_astern(sees(pair, opposite(who)))
 }
 

@@ -1,0 +1,63 @@
+// The terms in which the interview's claims say that the user's replies reach the ruling.
+part of interview
+
+// Whether this label is the one that the user chose in the latest menu.
+spec fn chose(label: Str) -> Bool {
+  last ask.choose(_, labels) returned index and labels.get(index) == label
+}
+
+spec fn chose_one_starting(words: Str) -> Bool {
+  last ask.choose(_, labels) returned index
+    and labels.get(index) is some(label)
+    and label.starts_with(words)
+}
+
+spec fn chose_name(name: Str) -> Bool {
+  last ask.choose_by_line(_, labels) returned index and labels.get(index) == name
+}
+
+spec fn have_own_names(vessels: [Vessel]) -> Bool {
+  every later in 0..vessels.size {
+    every earlier in 0..later { vessels[earlier].name != vessels[later].name }
+  }
+}
+
+// Whether `after` is `before` with gaps filled in, each by what the user said when asked about her.
+spec fn is_as_told(before: Vessel, after: Vessel, waters: Waters) -> Bool {
+  after.name == before.name
+    and ruling.tells_more(before, after)
+    and (after.length == before.length
+      or any ask_length(name) returned length { name == before.name and after.length == length })
+    and (after.passage == before.passage or any ask_passage(name, place) returned passage {
+      name == before.name and place == waters and after.passage == passage
+    })
+    and (after.tack == before.tack
+      or any ask_tack(name) returned tack { name == before.name and after.tack == tack })
+}
+
+// Whether the pair's own facts are what the user said when asked about these two, in this order.
+spec fn is_met_as_told(pair: Encounter) -> Bool {
+  overtaker_was_told = any ask_overtaker(asked) returned overtaker {
+    is_same_meeting(asked, pair) and pair.overtaker == overtaker
+  }
+
+  windward_was_told = any ask_windward(asked) returned windward {
+    is_same_meeting(asked, pair) and pair.windward == windward
+  }
+
+  was_sighted(pair.second.name, pair.first.name, pair.from_first)
+    and was_sighted(pair.first.name, pair.second.name, pair.from_second)
+    and (pair.overtaker is none or overtaker_was_told)
+    and (pair.windward is none or windward_was_told)
+}
+
+spec fn was_sighted(seen: Str, observer: Str, angle: Bearing) -> Bool {
+  any ask_bearing(of, from) returned told { of == seen and from == observer and told == angle }
+}
+
+spec fn is_same_meeting(a: Encounter, b: Encounter) -> Bool {
+  a.first.name == b.first.name
+    and a.second.name == b.second.name
+    and a.from_first == b.from_first
+    and a.from_second == b.from_second
+}
