@@ -1,10 +1,13 @@
 // Puts a scenario's answers into words, each with the rule that it rests on.
+part guarantees/page
+
 import unicode
 import unicode/wrapping
 import ./bearing
 import ./encounter { Encounter, Waters, Who }
 import ./keep_clear { Ground, Situation }
 import ./not_impede { Duty, Rule }
+import ./ruling
 import ./scenario { Answer, Scenario }
 import ./vessel { Status, Vessel }
 
@@ -12,6 +15,9 @@ const page_width = 79
 const heading_width = 14
 
 pub fn text(scenario: Scenario, number: Int) -> Text {
+  // The page ends with every answer, once and in order.
+  claim result.ends_with(scenario.answers.flat_map(answer => "\n{answer_text(answer)}".bytes))
+
   var page = "Scenario {number}: {scenario.waters.label}\n"
   for vessel in scenario.vessels {
     page.add("  {vessel.name}: {particulars(vessel, scenario.waters)}\n")
@@ -37,21 +43,33 @@ fn particulars(vessel: Vessel, waters: Waters) -> Text {
 }
 
 fn answer_text(answer: Answer) -> Text {
-  pair = answer.pair
-  "{pair.first.name} and {pair.second.name}\n"
-    + row("Bearings", "{sighting(pair, :first)}\n{sighting(pair, :second)}")
-    + verdict_rows(answer)
-    + duty_rows(answer)
+  claim result
+    == "{answer.pair.first.name} and {answer.pair.second.name}\n"
+      + rows(answer).map(row => row.wrapped()).join("")
+
+  title = "{answer.pair.first.name} and {answer.pair.second.name}\n"
+  title + rows(answer).map(row => row.wrapped()).join("")
 }
 
-// Wraps the text in a column beside its heading.
-fn row(heading: Str, body: Str) -> Text {
+data Row { heading: Text, body: Text }
+
+// Wraps the body in a column beside its heading.
+fn Row.wrapped(self) -> Text {
   lines = wrapping.at_spaces(
-    body,
+    @body,
     F64(page_width - heading_width),
     word => F64(unicode.display_width(word)),
   )
-  "  {heading}".pad_end(heading_width) + lines.join("\n" + " ".repeat(heading_width)) + "\n"
+  "  {@heading}".pad_end(heading_width) + lines.join("\n" + " ".repeat(heading_width)) + "\n"
+}
+
+fn rows(answer: Answer) -> List<Row> {
+  claim result.size >= 4 and shows_bearings(result[0], answer.pair)
+  claim result.size >= 4 and shows_verdict(result[1], result[2], answer)
+  claim result.size >= 4 and shows_duties(result[3..], answer)
+
+  bearings = "{sighting(answer.pair, :first)}\n{sighting(answer.pair, :second)}"
+  [Row { heading: "Bearings", body: bearings }] + verdict_rows(answer) + duty_rows(answer)
 }
 
 fn sighting(pair: Encounter, who: Who) -> Text {
@@ -59,23 +77,29 @@ fn sighting(pair: Encounter, who: Who) -> Text {
   "{pair.vessel(who.other()).name} bears {seen} from {pair.vessel(who).name}"
 }
 
-fn verdict_rows(answer: Answer) -> Text {
-  match answer.ruling.verdict {
+fn verdict_rows(answer: Answer) -> List<Row> {
+  claim result.size == 2 and shows_verdict(result[0], result[1], answer)
+
+  (giving_way, standing_on): (Text, Text) = match answer.ruling.verdict {
     :gives_way(who, ground) => {
       own = answer.pair.vessel(who)
       other = answer.pair.vessel(who.other())
-      row("Gives way", "{own.name}\n{ground_text(ground, own.status, other.status)}") + row(
-        "Stands on",
+      (
+        "{own.name}\n{ground_text(ground, own.status, other.status)}",
         "{other.name}\nRule 17: she keeps her course and speed, but may act "
           + "if the other doesn't, and must if the other's action alone can't avoid collision.",
       )
     }
-    :neither(situation) =>
-      row("Gives way", "neither") + row("Stands on", "neither\n{situation_text(situation)}")
+    :neither(situation) => ("neither", "neither\n{situation_text(situation)}")
   }
+
+  [Row { heading: "Gives way", body: giving_way }, Row { heading: "Stands on", body: standing_on }]
 }
 
 fn ground_text(ground: Ground, own: Status, other: Status) -> Text {
+  proved require ground is not :lower_status or own.rank < other.rank
+  claim cites(result, ground_number(ground, own, other))
+
   match ground {
     :overtaking =>
       "Rule 13(a): she is overtaking, from more than 22.5° abaft the beam, and keeps clear "
@@ -93,6 +117,10 @@ fn ground_text(ground: Ground, own: Status, other: Status) -> Text {
 }
 
 fn status_text(own: Status, other: Status) -> Text {
+  proved require own.rank < other.rank
+  claim never panics
+  claim cites(result, ground_number(:lower_status, own, other))
+
   (paragraph, duty) = match own {
     :power => ("a", "a power-driven vessel keeps")
     :constrained => ("a", "though constrained by her draft, she is power-driven, and keeps")
@@ -113,6 +141,8 @@ fn status_text(own: Status, other: Status) -> Text {
 }
 
 fn situation_text(situation: Situation) -> Text {
+  claim cites(result, situation_number(situation))
+
   match situation {
     :not_closing => "Rule 7: they aren't closing, so there is no risk of collision. Keep watching."
     :passing_clear =>
@@ -126,42 +156,39 @@ fn situation_text(situation: Situation) -> Text {
   }
 }
 
-fn duty_rows(answer: Answer) -> Text {
+fn duty_rows(answer: Answer) -> List<Row> {
+  claim shows_duties(result, answer)
+
   duties = answer.ruling.duties
-  if duties.is_empty() { return row("Not impede", "no duty") }
+  if duties.is_empty() { return [Row { heading: "Not impede", body: "no duty" }] }
 
-  var rows = duties.map(duty => duty_row(answer.pair, duty)).join("")
-  if answer.ruling.verdict is :gives_way(who, _) and duties.any(duty => duty.who != who) {
-    giving_way = answer.pair.vessel(who).name
-    standing_on = answer.pair.vessel(who.other()).name
-    rows.add(
-      row(
-        "Note",
-        "Rule 8(f): standing on doesn't end the duty not to impede, so "
-          + "{standing_on} acts early to leave sea room. If there is risk of collision, {giving_way} "
-          + "must still keep clear.",
-      )
-    )
-  } else {
-    rows.add(
-      row(
-        "Note",
-        "Rule 8(f): not impeding means acting early to leave sea room. It doesn't "
-          + "change who keeps clear.",
-      )
-    )
-  }
-
-  rows
+  duties.map(duty => duty_row(answer.pair, duty)) + [Row { heading: "Note", body: note(answer) }]
 }
 
-fn duty_row(pair: Encounter, duty: Duty) -> Text {
+fn note(answer: Answer) -> Text {
+  if answer.ruling.verdict is :gives_way(who, _)
+      and answer.ruling.duties.any(duty => duty.who != who) {
+    giving_way = answer.pair.vessel(who).name
+    standing_on = answer.pair.vessel(who.other()).name
+    return "Rule 8(f): standing on doesn't end the duty not to impede, so "
+      + "{standing_on} acts early to leave sea room. If there is risk of collision, {giving_way} "
+      + "must still keep clear."
+  }
+
+  "Rule 8(f): not impeding means acting early to leave sea room. It doesn't change who keeps clear."
+}
+
+fn duty_row(pair: Encounter, duty: Duty) -> Row {
+  claim shows_duty(result, pair, duty)
+
   own = pair.vessel(duty.who).name
   other = pair.vessel(duty.who.other()).name
-  row("Not impede", "{own} is not to impede {other}\n{rule_text(duty.rule)}")
+  Row { heading: "Not impede", body: "{own} is not to impede {other}\n{rule_text(duty.rule)}" }
 }
 
 fn rule_text(rule: Rule) -> Text {
+  claim cites(result, duty_number(rule))
+
   match rule {
     :small_or_sail_in_channel =>
       "Rule 9(b): a sailing vessel, or one of less than 20 m, shall not impede a vessel that can "

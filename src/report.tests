@@ -77,5 +77,33 @@ test "the words name the right vessels, and are the same in either order" (
 
   other = answered(swapped)
   expect verdict_rows(other) == verdict_rows(answer)
-  expect duty_rows(other).lines().sorted() == duty_rows(answer).lines().sorted()
+  expect duty_rows(other).sorted_by(row => row.body[..])
+    == duty_rows(answer).sorted_by(row => row.body[..])
+}
+
+type Word = name | long_name | wide_name | number | line_break
+
+table word_text(word: Word) -> Text {
+  :name       => "Petrel"
+  :long_name  => "Llanfairpwllgwyngyllgogerychwyrndrobwllllantysiliogogogoch-of-the-Seas"
+  :wide_name  => "日本丸"
+  :number     => "18(a)(iv):"
+  :line_break => "clear\nRule"
+}
+
+test "wrapping a row keeps its heading, and every word in order" (words: List<Word>) {
+  body = words.map(word => word_text(word)).join(" ")
+  page = Row { heading: "Gives way", body }.wrapped()
+  expect page.starts_with("  Gives way   ") and page.ends_with("\n")
+  expect page[heading_width..].words().list() == body.words().list()
+  expect page.lines()[1..].all(line => line.starts_with(" ".repeat(heading_width)))
+  expect words.has(:long_name) or page.lines().all(line => unicode.display_width(line) <= 79)
+}
+
+test "a vessel's line gives all that's known of her" {
+  yacht = Vessel { name: "", status: :sail, length: 9.5, passage: :following, tack: :starboard }
+  expect particulars(yacht, :traffic_lane)
+    == "sailing, 9.5 m, wind on the starboard side, following the traffic lane"
+  expect particulars(Vessel { name: "", status: :power, length: 100 }, :open)
+    == "power-driven, 100 m"
 }
