@@ -15,6 +15,10 @@ table Action | label: Str {
 }
 
 pub fn run() {
+  // Apart from a terminal's prompts, standard output gets only the reports.
+  claim never uses Stdout except [io.write_stdout, ask.choose, ask.choose_by_line, ask.line]
+  claim never uses io.write_stdout except [describe, review]
+
   var history = List<Scenario>(), action = Action.describe
   loop {
     {
@@ -44,6 +48,19 @@ fn next_action(history: [Scenario]) -> Action {
 }
 
 fn describe(edit history: List<Scenario>) {
+  // What's printed, and kept, is the scenario that was just described, in the waters just chosen.
+  claim before interview.ask_scenario(waters) { last interview.ask_waters returned waters }
+  claim before io.write_stdout(page) {
+    last interview.ask_scenario returned described
+      and page == "\n{report.text(described, old history.size + 1)}\n"
+  }
+
+  claim if succeeds {
+    io.write_stdout.calls.size == 1
+      and last interview.ask_scenario returned described
+      and history == old history + [described]
+  }
+
   earlier = history.flat_map(scenario => scenario.vessels)
   waters = interview.ask_waters()
   described = interview.ask_scenario(waters, earlier) catch NoAnswer(reason) {
@@ -56,6 +73,10 @@ fn describe(edit history: List<Scenario>) {
 }
 
 fn review(history: [Scenario]) {
+  claim before io.write_stdout(page) {
+    last ask.choose returned index and page == "\n{report.text(history[index], index + 1)}\n"
+  }
+
   titles = history.map(
     earlier => "{earlier.vessels.map(vessel => vessel.name).join(", ")} ({earlier.waters.label})"
   )
