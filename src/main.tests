@@ -382,3 +382,19 @@ test "among three vessels in any order, a pair gets the answer that it gets alon
     }
   })
 }
+
+test "when a name is asked for on a terminal, Up offers one and Ctrl-D leaves" with scenarios {
+  with_console(() => {
+    console = start_command("", has_piped_output: true, has_terminal: true)
+    reply(console, "traffic lane", "1\rPetrel\r1\rHulk\r1\r2\r80\r275\r")
+    reply(console, "3. Hulk", "Tern\r")
+    if each(false, true) {
+      reply(console, "Type a number from 1 to 3", "\u{4}")
+      expect console.wait_for_exit(1s) == 0 and console.stdout() == ""
+    } else {
+      reply(console, "Type a number from 1 to 3", "\u{1b}[A\r")
+      reply(console, "What next?", "quit\r")
+      expect console.wait_for_exit(1s) == 0 and console.stdout().contains("Gives way   Hulk\n")
+    }
+  })
+}

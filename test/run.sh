@@ -19,6 +19,16 @@ code=0
 printf '%s\n' open A power | "$PROGRAM" > report 2> questions || code=$?
 [ "$code" = 1 ] && [ ! -s report ] || { echo "an unfinished scenario exited with $code"; exit 1; }
 
+# Input that can't be read, or a report that can't be written, isn't taken for success.
+code=0
+"$PROGRAM" < . > report 2> questions || code=$?
+[ "$code" = 2 ] || { echo "unreadable input exited with $code"; exit 1; }
+if [ -w /dev/full ]; then
+  code=0
+  printf '%s\n' open A power B power no 40 320 | "$PROGRAM" > /dev/full 2> questions || code=$?
+  [ "$code" = 2 ] || { echo "a lost report exited with $code"; exit 1; }
+fi
+
 # A fleet far larger than any class would enter gets an answer for every pair.
 vessels=200
 pairs=$((vessels * (vessels - 1) / 2))
