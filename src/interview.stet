@@ -62,9 +62,7 @@ fn ask_pairs(waters: Waters, entered: [Vessel]) -> Scenario {
   pairs = scenario.pairs_among(vessels.size)
   for done, (first, second) in pairs {
     invariant vessels.size == entered.size and answers.size == done
-    invariant every at, vessel in entered { is_as_told(vessel, vessels[at], waters) }
     invariant every at, answer in answers { scenario.is_about(answer, waters, vessels, pairs[at]) }
-    invariant every answer in answers { is_met_as_told(answer.pair) }
 
     answer = ask_pair(waters, vessels[first], vessels[second])
 

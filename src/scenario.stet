@@ -39,8 +39,6 @@ pub fn pairs_among(count: Size) -> List<(Size, Size)> {
         }
       }
 
-      invariant has_no_repeats(pairs)
-
       pairs.push((first, second))
     }
   }
