@@ -17,11 +17,18 @@
 - **Who gives way between two hampered vessels of one rank?** That's two fishing vessels, or any two
   that are not under command or restricted in ability to maneuver. Unless one overtakes, the answer
   is neither, under Rule 2. Some schools apply Rules 14 and 15 to them instead.
+- **Can a vessel still be overtaking after a large turn?** Rule 13(d) binds her until she's past and
+  clear. But asking that of every pair would add a question to every plain crossing. So once she's
+  out of the stern sector and the headings are 90° or more apart, neither is taken to be overtaking.
+- **Does "swapping changes nothing else" cover the questions?** It's taken to be about the answers.
+  The order of entry can change which follow-ups are needed, and so which facts the report lists
+  beside each vessel, and the order of two duties under one rule.
 
 ## Rules that must always hold
 1. An overtaking vessel keeps clear of the one she overtakes, whatever their statuses.
 2. No answer makes both vessels of a pair give way.
-3. Entering two vessels in the other order swaps their roles, and changes nothing else.
+3. Entering two vessels in the other order swaps their roles, and changes nothing else. Among three
+   or more, the order of entry changes no pair's answer.
 4. A duty not to impede never changes who keeps clear, and keeping clear never cancels one.
 5. Each answer is the one that the regulations give, and names the rule that it rests on.
 6. I'm asked only questions that matter, and nothing that matters is guessed for me.

@@ -49,22 +49,51 @@ prints
 
 ## What's proved, and what's tested
 
-src/guarantees.stet proves these of the ruling for any pair of vessels:
+NOTES.md says how the regulations were read where they leave room. The proofs show that the program
+follows that reading, and not that the reading is right.
 
-- A vessel that you say is overtaking gives way, whatever the statuses. If one is more than 22.5°
-  abaft the other's beam and heading her way, there's no ruling until you've said whether she is.
+**The ruling for any pair** (src/guarantees.stet and src/guarantees/steering.stet):
+
+- A vessel that you say is overtaking gives way, whatever the statuses.
 - Both vessels never give way, even if each is entered first in turn.
 - With the same facts in the other order, each vessel has the same role, reason and duties.
 - Who keeps clear doesn't depend on the waters, a length, the use of a channel or lane, or being
   constrained by draft, so a duty not to impede never turns into one to keep clear.
 - A duty not to impede is in the ruling exactly when Rule 9(b), (c) or (d), 10(i) or (j), or 18(d)
   applies, whoever keeps clear.
-- Between approaching vessels, neither overtaking, status decides just as Rule 18(a) to (c) says.
-- The rules never ask for a fact that they have. No length, wind or use of a channel or lane that
-  they didn't ask for could have changed the ruling.
+- A vessel gives way under Rule 12, 13, 15 or 18, or neither does under Rule 2, 7 or 14, exactly when
+  that rule applies.
+- Vessels that are closing, at any speeds ahead, are never told that they aren't, unless you say
+  that the one astern isn't gaining. On a collision course one gives way, unless they're head-on or
+  both hampered and of one rank. Under Rule 15 it's then never the one that has the other to port.
 
-The rest is only tested: the answers under Rules 2, 7, 12, 14 and 15, when to ask about an overtaking
-vessel that has drawn abeam, that every follow-up question could change the ruling, and all of the
-console, including reading your answers and putting rulings and rule numbers into words.
+**The follow-up questions** (src/guarantees/questions.stet):
 
-NOTES.md says how the regulations were read where they leave room.
+- Each could change the ruling, for some replies to the rest, and none asks for a fact that's known.
+- No fact that wasn't asked for could have changed the ruling.
+- There's no ruling until you've said who is overtaking, if one vessel is more than 22.5° abaft the
+  other's beam and heading her way, or their headings are less than 90° apart. Otherwise it's taken
+  that neither is. That this catches every overtaker, while both hold their courses, is only tested.
+
+**Any number of vessels** (src/scenario.stet):
+
+- Every pair has one answer, which is the ruling for its facts.
+- If you give the same facts when asked, neither the order of entry nor the other vessels change a
+  pair's roles, reasons or duties.
+
+**From your replies to the page** (src/interview.stet, src/report.stet and src/session.stet):
+
+- Each fact that a ruling uses is your reply to a question about that vessel or pair, or was recalled
+  at your choice. What's carried from pair to pair stays with the vessel that it was said of.
+- The choice that a menu reports is stored as what its label says.
+- For every pair, the report has the right names and rule numbers under "Gives way", "Stands on" and
+  "Not impede", with a row for each duty. That's proved of the rows before they're wrapped.
+- The report that's printed is of the scenario that you just described, or chose to see again.
+
+**Only tested:** reading keys and lines, and which choice they pick; reading and writing a bearing or
+a length; telling whether two names are the same; wrapping the rows; the list of vessels that heads a
+report; and the exit codes. The sentence that explains each rule isn't proved, and only some are
+tested. One test enters generated fleets of three in every order, through the whole program, and a
+script runs 200 vessels.
+
+Nothing here relies on a check at run time. It isn't proved that the program never crashes.
