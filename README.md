@@ -96,4 +96,5 @@ report; and the exit codes. The sentence that explains each rule isn't proved, a
 tested. One test enters generated fleets of three in every order, through the whole program, and a
 script runs 200 vessels.
 
-Nothing here relies on a check at run time. It isn't proved that the program never crashes.
+A bearing's range, and that a length is above 0, are checked at run time as they're read. The proofs
+are about runs that finish, so they don't show that the program never crashes.
