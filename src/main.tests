@@ -398,3 +398,19 @@ test "when a name is asked for on a terminal, Up offers one and Ctrl-D leaves" w
     }
   })
 }
+
+// Types all of the answers on a terminal, leaves by Ctrl-D, and returns the reports.
+fn typed_on_terminal(answers: Str) -> Text {
+  console = start_command("", has_piped_output: true, has_terminal: true)
+  console.type_text("{answers};\u{4}".replace(";", "\r"))
+  expect console.wait_for_exit(5s) == 0
+  console.stdout()
+}
+
+test "a yes to overtaking never makes the yacht ahead give way" with scenarios {
+  with_console(() => {
+    astern = "open;Ship;power;Yacht;sail;no;010;190"
+    expect not typed_on_terminal("{astern};Y").contains("Gives way   Yacht")
+    expect typed_on_terminal("{astern};y").contains("Gives way   Ship\n              Rule 13(a):")
+  })
+}
