@@ -414,3 +414,29 @@ test "a yes to overtaking never makes the yacht ahead give way" with scenarios {
     expect typed_on_terminal("{astern};y").contains("Gives way   Ship\n              Rule 13(a):")
   })
 }
+
+// A terminal's menu searches all of each label, and minds the case once a capital is typed. So the
+// vessels here are named just as the reply is typed, which is the likeliest to draw the search.
+test "the vessels' names never turn a reply to a follow-up into another" with scenarios {
+  with_console(() => {
+    (waters, status, bearings, replies) = each(
+      ("open", "power", "010;190", "yes no just"),
+      ("open", "sail", "040;320", "port starboard"),
+      ("traffic", "power", "040;320", "yes no"),
+      ("narrow", "power", "040;320", "confined following crossing"),
+    )
+
+    word = each(replies.words().list())
+    start = each(word[..1], word[..2], word)
+    typed = each(Text(start), start[..1].upper_ascii() + start[1..], start.upper_ascii())
+
+    // "1" answers whatever else is asked.
+    answers = "{waters};{typed} A;{status};{typed} B;{status};no;{bearings};{typed};1;1;1;1"
+    meant = answer(answers).stdout
+    expect meant.contains("Gives way")
+
+    // A search with capitals may find nothing, and then the menu stays open.
+    report = typed_on_terminal(answers)
+    expect report == meant or (typed != start and report == "")
+  })
+}
