@@ -174,7 +174,8 @@ fn follow_up(edit pair: Encounter, question: Question) {
   }
 }
 
-// Shows a menu of labels, and returns the value beside the chosen one.
+// Shows a menu of labels, and returns the value beside the chosen one. Keep vessels' names out of
+// the labels, or a terminal's search would take "Y" for the one that mentions Yacht.
 fn pick<T: Copy>(question: Str, choices: [(Text, T)], suggested: Size = 0) -> T {
   choices[ask.choose(question, choices.map(choice => choice.0), suggested)].1
 }
@@ -252,10 +253,8 @@ fn ask_overtaker(pair: Encounter) -> Overtaker {
     match result {
       :neither => if has_follower { chose_one_starting("no,") } else { chose_name("neither") }
       :vessel(who) if ruling.comes_from_astern(pair, who) => chose_one_starting("yes,")
-      :vessel(who) => {
-        name = ruling.own_vessel(pair, who).name
-        if has_follower { chose_one_starting("just passed by {name},") } else { chose_name(name) }
-      }
+      :vessel(_) if has_follower => chose_one_starting("just passed by the vessel ahead,")
+      :vessel(who) => chose_name(ruling.own_vessel(pair, who).name)
     }
   }
 
@@ -265,7 +264,7 @@ fn ask_overtaker(pair: Encounter) -> Overtaker {
     return pick<Overtaker>("Is {behind} coming up with {ahead} from astern?", [
       ("yes, or in doubt", :vessel(follower)),
       ("no, she isn't gaining", :neither),
-      ("just passed by {ahead}, which isn't yet clear", :vessel(follower.other())),
+      ("just passed by the vessel ahead, which isn't yet clear", :vessel(follower.other())),
     ])
   }
 

@@ -427,8 +427,12 @@ test "the vessels' names never turn a reply to a follow-up into another" with sc
     )
 
     word = each(replies.words().list())
-    start = each(word[..1], word[..2], word)
-    typed = each(Text(start), start[..1].upper_ascii() + start[1..], start.upper_ascii())
+    starts: List<Text> = [word[..1], word[..2], word]
+
+    // "c" could be either of two replies, so a pipe refuses it, and there's nothing to compare
+    // with.
+    start = each(starts.filter(start => start != "c"))
+    typed = each(start, start[..1].upper_ascii() + start[1..], start.upper_ascii())
 
     // "1" answers whatever else is asked.
     answers = "{waters};{typed} A;{status};{typed} B;{status};no;{bearings};{typed};1;1;1;1"
