@@ -444,3 +444,17 @@ test "the vessels' names never turn a reply to a follow-up into another" with sc
     expect report == meant or (typed != start and report == "")
   })
 }
+
+test "vessels named 1 and 2 are chosen by their names" with scenarios {
+  with_console(() => {
+    abeam = "open;1;power;2;power;no;080;275"
+    expect answer("{abeam};2").stdout.contains("Gives way   2\n              Rule 13(d):")
+    expect answer("{abeam};1").stdout.contains("Gives way   1\n              Rule 13(d):")
+    expect answer("{abeam};neither").stdout.contains("Gives way   1\n              Rule 15:")
+    expect typed_on_terminal("{abeam};\u{1b}[A") == answer("{abeam};2").stdout
+
+    yachts = "open;2;sail;4711;sail;no;000;040;port;port"
+    expect answer("{yachts};2").stdout.contains("Gives way   2\n")
+    expect answer("{yachts};4711").stdout.contains("Gives way   4711\n")
+  })
+}
