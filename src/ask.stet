@@ -57,8 +57,8 @@ fn find_choice(typed: Str, choices: [Text]) -> Size? {
     if 1 <= number <= choices.size { result == number - 1 } else { result is none }
   }
 
-  // A choice that's typed in full is taken, even if another starts the same way.
-  claim if typed.to_int() is none and choices.has(typed) {
+  // A choice that's typed in full is taken, whatever else it could be read as.
+  claim if choices.has(typed) {
     result is some(index) and unicode.name_key(choices[index]) == unicode.name_key(typed)
   }
 
