@@ -49,7 +49,8 @@
 - Two vessels constrained by their draft each avoid impeding the other.
 - A bearing may have one decimal and a length two. More are refused, and not rounded.
 - Names in a scenario have to differ, by more than case.
-- In a list of choices, a number is always the one beside a choice, even if a vessel is named "2".
+- A list of names has no numbers beside it if a name is itself a number, such as "2". That name has
+  to be typed in full.
 - Typing in a terminal's menu searches it, and Enter takes the highlighted choice. So a letter or two
   may choose differently there than in a pipe, which goes by a choice's start.
 - Earlier scenarios and vessels last until the program ends, and nothing is saved. A recalled vessel

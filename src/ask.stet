@@ -31,13 +31,18 @@ pub fn choose_by_line(question: Str, choices: [Text]) -> Size {
     last find_choice(_, among) returned some(index) and among == choices and result == index
   }
 
-  io.print_error("{question}\n  {numbered(choices).join("\n  ")}")
+  listed = if can_number(choices) { numbered(choices).join("\n  ") } else { choices.join("\n  ") }
+  way = if can_number(choices) { "a number from 1 to {choices.size}" } else { "a choice in full" }
+  io.print_error("{question}\n  {listed}")
   loop {
     typed = edited_line(">", history: choices) else plain_line()
     if find_choice(typed, choices) is some(index) { return index }
-    io.print_error("Type a number from 1 to {choices.size}, or the start of just one choice.")
+    io.print_error("Type {way}, or the start of just one choice.")
   }
 }
+
+// A number can't stand both for a vessel named "2" and for the second choice.
+fn can_number(choices: [Text]) -> Bool { choices.all(choice => choice.to_int() is none) }
 
 fn numbered(choices: [Text]) -> List<Text> {
   List.filled_by(choices.size, index => "{index + 1}. {choices[index]}")
@@ -53,8 +58,12 @@ fn on_terminal<T: Owned, E>(run: fn(terminal.PromptIo) -> T fails E) -> T? {
 
 // Finds a choice by its number, by its start, or by an abbreviation that it has in parentheses.
 fn find_choice(typed: Str, choices: [Text]) -> Size? {
-  claim if typed.to_int() is some(number) {
-    if 1 <= number <= choices.size { result == number - 1 } else { result is none }
+  claim if typed.to_int() is some(number) and not choices.has(typed) {
+    if 1 <= number <= choices.size and every choice in choices { choice.to_int() is none } {
+      result == number - 1
+    } else {
+      result is none
+    }
   }
 
   // A choice that's typed in full is taken, whatever else it could be read as.
@@ -63,6 +72,7 @@ fn find_choice(typed: Str, choices: [Text]) -> Size? {
   }
 
   if typed.to_int() is some(number) {
+    if not can_number(choices) { return choices.find(typed) }
     return if 1 <= number <= choices.size { number - 1 } else { none }
   }
 

@@ -448,6 +448,7 @@ test "the vessels' names never turn a reply to a follow-up into another" with sc
 test "vessels named 1 and 2 are chosen by their names" with scenarios {
   with_console(() => {
     abeam = "open;1;power;2;power;no;080;275"
+    expect answer("{abeam};3").stderr.contains("clear?\n  neither\n  1\n  2\n> 3\nType a choice")
     expect answer("{abeam};2").stdout.contains("Gives way   2\n              Rule 13(d):")
     expect answer("{abeam};1").stdout.contains("Gives way   1\n              Rule 13(d):")
     expect answer("{abeam};neither").stdout.contains("Gives way   1\n              Rule 15:")
