@@ -459,3 +459,11 @@ test "vessels named 1 and 2 are chosen by their names" with scenarios {
     expect answer("{yachts};4711").stdout.contains("Gives way   4711\n")
   })
 }
+
+test "a name that the report couldn't tell from something else is asked for again" with scenarios {
+  with_console(() => {
+    name = each("neither", "Neither", "Sea  Fox")
+    run = answer("open;Sea Fox;power;{name};Hulk;power;no;080;275;Hulk")
+    expect run.stdout == answer("open;Sea Fox;power;Hulk;power;no;080;275;Hulk").stdout
+  })
+}
