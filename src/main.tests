@@ -1,4 +1,5 @@
 // These tests run the real main on a simulated machine.
+import unicode
 import extra/tui
 import server/scenarios { CommandResult, HostProcess, becomes_true, run_command, start_command }
 import ./encounter { Waters }
@@ -465,5 +466,32 @@ test "a name that the report couldn't tell from something else is asked for agai
     name = each("neither", "Neither", "Sea  Fox")
     run = answer("open;Sea Fox;power;{name};Hulk;power;no;080;275;Hulk")
     expect run.stdout == answer("open;Sea Fox;power;Hulk;power;no;080;275;Hulk").stdout
+  })
+}
+
+// Names that are like each other, like a choice's number, or like the console's own words.
+fn awkward_names() -> List<Text> {
+  gaps: List<Text> = [" ", "  ", "\u{a0}", " \u{3000}"]
+  others: List<Text> = ["neither", "NEITHER", "neither one", "2", "3", "02", "Sea", "Fox (Sea)"]
+  others + gaps.map(gap => "Sea{gap}Fox")
+}
+
+fn as_read_aloud(name: Str) -> Text { unicode.words(name).join(" ").lower_ascii() }
+
+test "any two names are refused as alike, or else told apart from question to report"
+    with scenarios {
+  with_console(() => {
+    (first, second) = (each(awkward_names()), each(awkward_names()))
+    vessels = "open;{first};power;{second};power"
+    are_clear = Set.of([as_read_aloud(first), as_read_aloud(second), Text("neither")]).size == 3
+    expect answer(vessels).stderr.contains("another vessel?") == are_clear
+    if not are_clear { return }
+
+    for place, name in [first, second] {
+      report = answer("{vessels};no;080;275;{name}").stdout
+      listed = report.lines()[2 + place].trim().trim_suffix(": power-driven")
+      expect as_read_aloud(listed) == as_read_aloud(name)
+      expect report.contains("Gives way   {listed}\n              Rule 13(d):")
+    }
   })
 }
