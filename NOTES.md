@@ -48,7 +48,8 @@
 - Under Rule 10(j), any vessel following the lane counts as power-driven unless she's sailing.
 - Two vessels constrained by their draft each avoid impeding the other.
 - A bearing may have one decimal and a length two. More are refused, and not rounded.
-- Names in a scenario have to differ, by more than case.
+- Names in a scenario have to differ, by more than case or spacing, and none may be "neither". Each
+  run of spaces in a name becomes one.
 - A list of names has no numbers beside it if a name is itself a number, such as "2". That name has
   to be typed in full.
 - Typing in a terminal's menu searches it, and Enter takes the highlighted choice. So a letter or two

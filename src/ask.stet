@@ -93,8 +93,8 @@ pub fn until_valid<T: Owned>(question: Str, hint: Str, parse: fn(Str) -> T?) -> 
   }
 }
 
-// Returns a line of printable text, without the spaces around it. On a terminal, Up and Ctrl-R
-// bring back the lines in `history`, which is oldest first.
+// Returns a line of printable text, with one space between its words, as a report would wrap it. On
+// a terminal, Up and Ctrl-R bring back the lines in `history`, which is oldest first.
 pub fn line(question: Str, history: [Text] = []) -> Text {
   if edited_line(question, history) is some(typed) { return typed }
 
@@ -131,5 +131,6 @@ const unprintable_hint = "Type plain text, on one line."
 
 fn printable(bytes: [u8]) -> Text? {
   text = unicode.trim(try bytes.utf8())
-  if text.chars.any(char => char.is_unsafe_to_print()) { none } else { text }
+  if text.chars.any(char => char.is_unsafe_to_print()) { return none }
+  unicode.words(text).join(" ")
 }

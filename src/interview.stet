@@ -2,6 +2,7 @@
 part guarantees/replies
 
 import io
+import unicode
 import ./ask
 import ./bearing { Bearing }
 import ./encounter { Encounter, Overtaker, Question, Waters, Who }
@@ -117,8 +118,13 @@ fn ask_name(others: [Vessel], earlier: [Vessel]) -> Text {
     typed =
       ask.line("Name of vessel {number} (Enter for {unnamed})?", earlier.map(vessel => vessel.name))
     name: Text = if typed.is_empty() { unnamed } else { typed }
-    if not others.any(other => other.is_named(name)) { return name }
-    io.print_error("This scenario already has a vessel named {name}.")
+    if unicode.name_key(name) == "neither" {
+      io.print_error("\"Neither\" is one of the answers, so give her another name.")
+    } else if others.any(other => other.is_named(name)) {
+      io.print_error("This scenario already has a vessel named {name}.")
+    } else {
+      return name
+    }
   }
 }
 
