@@ -495,3 +495,11 @@ test "any two names are refused as alike, or else told apart from question to re
     }
   })
 }
+
+test "ships on parallel or diverging courses aren't crossing" with scenarios {
+  with_console(() => {
+    bearings = each("090;270", "070;250", "090;250", "250;090")
+    report = answer("open;A;power;B;power;no;{bearings};neither").stdout
+    expect report.contains("Gives way   neither\n  Stands on   neither\n              Rule 7:")
+  })
+}
