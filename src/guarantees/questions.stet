@@ -21,11 +21,9 @@ pub proof fn no_question_comes_twice(pair: Encounter) {
 
 // One is coming from astern, or their headings are so alike that she may have done (Rule 13(d)).
 spec fn may_be_overtaking(pair: Encounter) -> Bool {
-  // This is the second vessel's heading, in tenths of a degree clockwise from the first one's.
-  heading = (pair.from_first.units + 5400 - pair.from_second.units) % 3600
   comes_from_astern(pair, :first)
     or comes_from_astern(pair, :second)
-    or not (900 <= heading <= 2700)
+    or not (900 <= other_heading(pair, :first) <= 2700)
 }
 
 // There's no ruling on a vessel that may be overtaking until the user says, and no other is asked

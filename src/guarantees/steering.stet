@@ -11,6 +11,11 @@ spec fn sees(pair: Encounter, who: Who) -> Bearing {
   if who is :first { pair.from_first } else { pair.from_second }
 }
 
+// The other vessel's heading, in tenths of a degree clockwise from this one's.
+spec fn other_heading(pair: Encounter, who: Who) -> Int {
+  (sees(pair, who).units + 5400 - sees(pair, opposite(who)).units) % 3600
+}
+
 spec fn is_ahead(seen: Bearing) -> Bool { seen <= 6 or seen >= 354 }
 spec fn is_astern(seen: Bearing) -> Bool { 112.5 < seen < 247.5 }
 
@@ -195,5 +200,13 @@ pub proof fn nobody_gives_way_to_port(pair: Encounter, first: Motion, second: Mo
 
   claim if decide(pair) is :ruled(ruling) and ruling.verdict == :gives_way(who, :crossing) {
     sees(pair, who) <= 112.5
+  }
+}
+
+// A vessel is only told that another is crossing from starboard if that one is heading to port of
+// her own course, and so never on a parallel or diverging one.
+pub proof fn crossing_vessels_converge(pair: Encounter, who: Who) {
+  claim if decide(pair) is :ruled(ruling) and ruling.verdict == :gives_way(who, :crossing) {
+    other_heading(pair, who) > 1800
   }
 }
