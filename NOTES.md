@@ -41,7 +41,9 @@
   the other abaft the beam and neither is overtaking. Duties not to impede are still reported.
 - Power-driven vessels are head-on when each sees the other within 6° of her bow. If only one does,
   they are crossing. Green to green or red to red, beyond 6°, they are passing and neither gives way.
-- Status and the sailing rules decide even between vessels that are passing in that way.
+- Nor are power-driven vessels crossing if they're side by side on parallel or diverging courses.
+  Converging by as little as 0.1° is crossing.
+- Status and the sailing rules decide even between vessels that are passing or diverging.
 - A sailing vessel's tack has to be given, so Rule 12(a)(iii), on doubt about it, isn't covered. On
   one tack, the windward vessel is taken from the bearings if they show her.
 - The waters are the same for all of a scenario's vessels.

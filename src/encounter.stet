@@ -53,3 +53,10 @@ pub fn Encounter.is_following(self, who: Who) -> Bool {
 pub fn Encounter.has_similar_headings(self) -> Bool {
   90 < max(@from_first, @from_second) - min(@from_first, @from_second) < 270
 }
+
+// Whether one has the other to starboard and is seen to port, but their courses are parallel or
+// drawing apart. The two angles from the bow then add up to 180° or more.
+pub fn Encounter.is_diverging(self) -> Bool {
+  (green, red) = (min(@from_first, @from_second), 360 - max(@from_first, @from_second))
+  green < 180 and red < 180 and green + red >= 180
+}

@@ -19,6 +19,7 @@ pub type Ground =
 pub type Situation =
   | not_closing    // Rule 7
   | passing_clear  // Rule 7
+  | diverging      // Rule 7
   | head_on        // Rule 14
   | unranked       // Rule 2
 
@@ -36,6 +37,7 @@ pub fn verdict(pair: Encounter) -> Verdict fails Question {
   if second.rank < first.rank { return :gives_way(:second, :lower_status) }
 
   match first {
+    :power | :constrained if pair.is_diverging() => :neither(:diverging)
     :power | :constrained =>
       between_power_vessels(bearing.sector(pair.from_first), bearing.sector(pair.from_second))
     :sail => between_sailing_vessels(pair)

@@ -50,6 +50,12 @@ test "power-driven vessels meet and cross" {
   expect verdict(meeting(first, 340, second, 340)) == :neither(:passing_clear)
 }
 
+test "courses that converge at all are crossing, and parallel ones aren't" {
+  expect told(meeting(:power, 89.9, :power, 270), :neither) == :gives_way(:first, :crossing)
+  expect told(meeting(:power, 90, :power, 270), :neither) == :neither(:diverging)
+  expect told(meeting(:power, 90, :sail, 270), :neither) == :gives_way(:first, :lower_status)
+}
+
 // The first vessel has the second to port, so she'd stand on if both were power-driven.
 fn by_status(first: Status, second: Status) -> Verdict { verdict(meeting(first, 320, second, 40)) }
 

@@ -148,6 +148,9 @@ fn situation_text(situation: Situation) -> Text {
     :passing_clear =>
       "Rule 7: each has the other on the same side, so they are passing and not crossing. Keep "
         + "watching: a steady compass bearing, or close range, means risk of collision."
+    :diverging =>
+      "Rule 7: their courses are parallel or drawing apart, so they aren't crossing. Keep "
+        + "watching: a steady compass bearing, or close range, means risk of collision."
     :head_on =>
       "Rule 14: they are meeting head-on. Each alters course to starboard, to pass port to port."
     :unranked =>

@@ -60,7 +60,7 @@ spec fn ground_number(ground: Ground, own: Status, other: Status) -> [u8] {
 spec fn situation_number(situation: Situation) -> [u8] {
   match situation {
     :unranked => "2"
-    :not_closing | :passing_clear => "7"
+    :not_closing | :passing_clear | :diverging => "7"
     :head_on => "14"
   }
 }

@@ -115,6 +115,14 @@ pub proof fn head_on_is_by_rule_14(pair: Encounter) {
   }
 }
 
+// She has the other to starboard and is on its port side, but it isn't heading in toward her
+// course.
+spec fn diverges_to_starboard(pair: Encounter, who: Who) -> Bool {
+  is_on_side(sees(pair, who), :starboard)
+    and is_on_side(sees(pair, opposite(who)), :port)
+    and other_heading(pair, who) < 1800
+}
+
 // Rule 15: a power-driven vessel gives way to one that's crossing from her starboard side. That one
 // may have got as far as her bow, and then shows her port side.
 pub proof fn crossing_is_by_rule_15(pair: Encounter, who: Who) {
@@ -123,6 +131,7 @@ pub proof fn crossing_is_by_rule_15(pair: Encounter, who: Who) {
   claim if decide(pair) is :ruled(ruling) {
     (ruling.verdict == :gives_way(who, :crossing))
       == (approach_under_power(pair)
+        and not diverges_to_starboard(pair, who)
         and ((is_on_side(own, :starboard) and not is_on_side(other, :starboard))
           or (is_ahead(own) and is_on_side(other, :port))))
   }
@@ -134,7 +143,7 @@ spec fn are_hampered_alike(pair: Encounter) -> Bool {
       and pair.second.status is :restricted | :not_under_command)
 }
 
-// Rules 2 and 7: the other three cases in which neither gives way.
+// Rules 2 and 7: the other four cases in which neither gives way.
 pub proof fn neither_is_by_rule_2_or_7(pair: Encounter) {
   claim if decide(pair) is :ruled(ruling) {
     (ruling.verdict == :neither(:unranked)) == (are_approaching(pair) and are_hampered_alike(pair))
@@ -151,6 +160,12 @@ pub proof fn neither_is_by_rule_2_or_7(pair: Encounter) {
         and ((is_on_side(pair.from_first, :port) and is_on_side(pair.from_second, :port))
           or (is_on_side(pair.from_first, :starboard)
             and is_on_side(pair.from_second, :starboard))))
+  }
+
+  claim if decide(pair) is :ruled(ruling) {
+    (ruling.verdict == :neither(:diverging))
+      == (approach_under_power(pair)
+        and (diverges_to_starboard(pair, :first) or diverges_to_starboard(pair, :second)))
   }
 }
 
@@ -179,6 +194,14 @@ spec fn are_closing(pair: Encounter, first: Motion, second: Motion) -> Bool {
 // Rule 7(d)(i): the compass bearing is steady.
 spec fn is_steady(first: Motion, second: Motion) -> Bool { first.leftward + second.leftward == 0 }
 
+// True of any real motions: their cross product is the two speeds times the sine of the angle
+// between the headings. `can_move` goes only by signs, so it doesn't say this.
+spec fn fit_headings(pair: Encounter, first: Motion, second: Motion) -> Bool {
+  cross = first.leftward * second.toward - first.toward * second.leftward
+  heading = other_heading(pair, :first)
+  (cross <= 0 or heading > 1800) and (cross >= 0 or 0 < heading < 1800)
+}
+
 // Vessels that are closing are never told that they aren't. Neither gives way only if they're
 // head-on, or hampered alike, or if their bearing is changing so that they'll pass.
 pub proof fn closing_vessels_are_not_left_alone(pair: Encounter, first: Motion, second: Motion) {
@@ -188,6 +211,7 @@ pub proof fn closing_vessels_are_not_left_alone(pair: Encounter, first: Motion, 
     match situation {
       :not_closing => false
       :passing_clear => not is_steady(first, second)
+      :diverging => not (is_steady(first, second) and fit_headings(pair, first, second))
       :head_on => is_ahead(pair.from_first) and is_ahead(pair.from_second)
       :unranked => are_hampered_alike(pair)
     }
