@@ -19,6 +19,9 @@ test "Rule 18 is cited by its paragraph" {
   expect cited(status_text(:fishing, :restricted)) == "Rule 18(c)(ii)"
 }
 
+// Where the other vessel lies has no part in this rule.
+expect ground_text(:port_tack, :sail, :sail).ends_with("the other has it on her starboard side.")
+
 // All that could be asked about one vessel.
 data Facts { status: Status, is_small: Bool, passage: vessel.Passage, tack: vessel.Tack, sees: u16 }
 
