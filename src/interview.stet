@@ -33,9 +33,10 @@ pub fn ask_scenario(waters: Waters, earlier: [Vessel]) -> Scenario {
     every answer in result.answers { is_met_as_told(answer.pair) }
   }
 
+  claim if succeeds { last ask_for_another returned false }
+
   var vessels = List<Vessel>()
-  while vessels.size < 2
-      or ask.choose("Is there another vessel?", ["yes", "no"], suggested: 1) == 0 {
+  while vessels.size < 2 or ask_for_another() {
     invariant vessels.size == ask_vessel.calls.size and have_own_names(vessels)
     invariant every vessel in vessels {
       any ask_vessel returned entered { entered == vessel }
@@ -45,6 +46,12 @@ pub fn ask_scenario(waters: Waters, earlier: [Vessel]) -> Scenario {
   }
 
   ask_pairs(waters, vessels)
+}
+
+fn ask_for_another() -> Bool {
+  claim if succeeds { (result and chose("yes")) or (not result and chose("no")) }
+
+  pick<Bool>("Is there another vessel?", [("yes", true), ("no", false)], suggested: 1)
 }
 
 fn ask_pairs(waters: Waters, entered: [Vessel]) -> Scenario {
@@ -85,7 +92,7 @@ fn ask_vessel(others: [Vessel], earlier: [Vessel]) -> Vessel {
   claim if succeeds { result.passage is none and result.tack is none }
   claim if succeeds {
     (chose(result.status.label) and result.length is none)
-      or (chose_one_starting("as before")
+      or (chose("as before: {result.description()}")
         and earlier.last_where(vessel => vessel.is_named(result.name)) is some(before)
         and result.status == before.status
         and result.length == before.length)
@@ -238,6 +245,7 @@ fn ask_tack(name: Str) -> Tack {
 }
 
 fn ask_windward(pair: Encounter) -> Who {
+  claim before ask.choose_by_line(question) { question == "Which is to windward?" }
   claim if succeeds { chose_name(ruling.own_vessel(pair, result).name) }
 
   Who.all[ask.choose_by_line("Which is to windward?", [pair.first.name, pair.second.name])]
@@ -252,6 +260,12 @@ fn ask_overtaker(pair: Encounter) -> Overtaker {
         question.starts_with("Is {ruling.own_vessel(pair, who).name} coming up")
       }
     }
+  }
+
+  claim before ask.choose_by_line(asked) {
+    ruling.comes_from_astern(pair, :first)
+      or ruling.comes_from_astern(pair, :second)
+      or asked.starts_with("Which came up from astern,")
   }
 
   claim if succeeds {

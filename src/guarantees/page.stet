@@ -99,7 +99,10 @@ spec fn shows_note(row: Row, answer: Answer) -> Bool {
     and row.body.starts_with("Rule 8(f):")
     and (if answer.ruling.verdict is :gives_way(who, _)
         and any duty in answer.ruling.duties { duty.who == ruling.opposite(who) } {
-          row.body.ends_with(" {name_of(answer.pair, who)} must still keep clear.")
+          row.body.ends_with(
+            " so {name_of(answer.pair, ruling.opposite(who))} acts early to leave sea room. If there is "
+              + "risk of collision, {name_of(answer.pair, who)} must still keep clear."
+          )
         } else {
           row.body.ends_with("It doesn't change who keeps clear.")
         })

@@ -16,6 +16,18 @@ spec fn chose_name(name: Str) -> Bool {
   last ask.choose_by_line(_, labels) returned index and labels.get(index) == name
 }
 
+// The claims take the labels from the same tables as the menus do, so this ties each to its case.
+pub proof fn labels_name_their_cases(status: Status, waters: Waters) {
+  claim status.label.starts_with(
+    if status is :not_under_command { "not under" } else { status.name }
+  )
+  claim waters.label.starts_with(match waters {
+    :open => "open"
+    :narrow_channel => "narrow"
+    :traffic_lane => "traffic"
+  })
+}
+
 spec fn have_own_names(vessels: [Vessel]) -> Bool {
   every later in 0..vessels.size {
     every earlier in 0..later { vessels[earlier].name != vessels[later].name }
