@@ -20,9 +20,21 @@
 - **Can a vessel still be overtaking after a large turn?** Rule 13(d) binds her until she's past and
   clear. But asking that of every pair would add a question to every plain crossing. So once she's
   out of the stern sector and the headings are 90° or more apart, neither is taken to be overtaking.
+  If B overtakes A and then cuts across her bow (030 and 300), A is told to give way under Rule 15.
+  That falls short of rules 1 and 6 below. The alternative is to ask about overtaking for every pair.
 - **Does "swapping changes nothing else" cover the questions?** It's taken to be about the answers.
   The order of entry can change which follow-ups are needed, and so which facts the report lists
-  beside each vessel, and the order of two duties under one rule.
+  beside each vessel, and the order of two duties under one rule. The alternative is to ask all that
+  either order would, some of which wouldn't matter.
+- **Should a pipe stop at an answer that it can't use?** It asks again, so the later lines go to the
+  wrong questions. If none of them names any waters, it prints no report and still exits with 0. The
+  alternative is to exit with 1 at the first bad line, which would stop a person who types into a pipe.
+- **Should a terminal's menu search, or go by a choice's start?** extra/prompt's searches, so "c" and
+  "co" highlight "not under command" before "constrained", "A" finds RAM before "as before", and
+  "Sailing" with a capital finds nothing. The alternative is to list the choices and read a line, as
+  in a pipe, and do without the arrows and Esc.
+- **May a tack be unknown?** It has to be given, so Rule 12(a)(iii), on doubt about the other's tack,
+  isn't covered. The alternative is to ask what each vessel can see, and then both might give way.
 
 ## Rules that must always hold
 1. An overtaking vessel keeps clear of the one she overtakes, whatever their statuses.
@@ -44,8 +56,7 @@
 - Nor are power-driven vessels crossing if they're side by side on parallel or diverging courses.
   Converging by as little as 0.1° is crossing.
 - Status and the sailing rules decide even between vessels that are passing or diverging.
-- A sailing vessel's tack has to be given, so Rule 12(a)(iii), on doubt about it, isn't covered. On
-  one tack, the windward vessel is taken from the bearings if they show her.
+- On one tack, the windward vessel is taken from the bearings if they show her.
 - The waters are the same for all of a scenario's vessels.
 - Under Rule 10(j), any vessel following the lane counts as power-driven unless she's sailing.
 - Two vessels constrained by their draft each avoid impeding the other.
@@ -54,8 +65,8 @@
   run of spaces in a name becomes one.
 - A list of names has no numbers beside it if a name is itself a number, such as "2". That name has
   to be typed in full.
-- Typing in a terminal's menu searches it, and Enter takes the highlighted choice. So a letter or two
-  may choose differently there than in a pipe, which goes by a choice's start.
+- Typing in a terminal's menu searches it, and Enter takes the highlighted choice. A pipe goes by a
+  choice's start.
 - Earlier scenarios and vessels last until the program ends, and nothing is saved. A recalled vessel
   has her latest status and length, but is asked again about the wind and the channel or lane.
 - An answer that can't be understood is asked for again, in a pipe too. Input that ends partway

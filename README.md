@@ -66,14 +66,17 @@ follows that reading, and not that the reading is right.
 - Vessels that are closing, at any speeds ahead, are never told that they aren't, unless you say
   that the one astern isn't gaining. On a collision course one gives way, unless they're head-on or
   both hampered and of one rank. Under Rule 15 it's then never the one that has the other to port.
+- Vessels on parallel or diverging courses are never told that they're crossing.
 
 **The follow-up questions** (src/guarantees/questions.stet):
 
 - Each could change the ruling, for some replies to the rest, and none asks for a fact that's known.
-- No fact that wasn't asked for could have changed the ruling.
+- No length, use of a channel or lane, or fact about the wind that wasn't asked for could have
+  changed the ruling.
 - There's no ruling until you've said who is overtaking, if one vessel is more than 22.5° abaft the
   other's beam and heading her way, or their headings are less than 90° apart. Otherwise it's taken
   that neither is. That this catches every overtaker, while both hold their courses, is only tested.
+  It misses one that has since made a large turn (see NOTES.md).
 
 **Any number of vessels** (src/scenario.stet):
 
@@ -85,16 +88,16 @@ follows that reading, and not that the reading is right.
 
 - Each fact that a ruling uses is your reply to a question about that vessel or pair, or was recalled
   at your choice. What's carried from pair to pair stays with the vessel that it was said of.
-- The choice that a menu reports is stored as what its label says.
+- In the menus that describe a scenario, the choice that's reported is stored as what its label says.
 - For every pair, the report has the right names and rule numbers under "Gives way", "Stands on" and
   "Not impede", with a row for each duty. That's proved of the rows before they're wrapped.
 - The report that's printed is of the scenario that you just described, or chose to see again.
 
-**Only tested:** reading keys and lines, and which choice they pick; reading and writing a bearing or
-a length; telling whether two names are the same; wrapping the rows; the list of vessels that heads a
-report; and the exit codes. The sentence that explains each rule isn't proved, and only some are
-tested. One test enters generated fleets of three in every order, through the whole program, and a
-script runs 200 vessels.
+**Only tested:** reading keys and lines, and which choice they pick; the menus between scenarios;
+reading and writing a bearing or a length; telling whether two names are the same; wrapping the rows;
+the list of vessels that heads a report; and the exit codes. The sentence that explains each rule
+isn't proved, and only some are tested. One test enters generated fleets of three in every order,
+through the whole program, and a script runs 200 vessels.
 
 A bearing's range, and that a length is above 0, are checked at run time as they're read. The proofs
 are about runs that finish, so they don't show that the program never crashes.
