@@ -28,7 +28,7 @@
   either order would, some of which wouldn't matter.
 - **Should a pipe stop at an answer that it can't use?** It asks again, so the later lines go to the
   wrong questions. If none of them names any waters, it prints no report and still exits with 0. The
-  alternative is to exit with 1 at the first bad line, which would stop a person who types into a pipe.
+  alternative is to exit with 1 at the first bad line, even if a person is typing into the pipe.
 - **Should a terminal's menu search, or go by a choice's start?** extra/prompt's searches, so "c" and
   "co" highlight "not under command" before "constrained", "A" finds RAM before "as before", and
   "Sailing" with a capital finds nothing. The alternative is to list the choices and read a line, as

@@ -108,7 +108,9 @@ fn ground_text(ground: Ground, own: Status, other: Status) -> Text {
       "Rule 13(d): she began by overtaking, and keeps clear until she is finally past and clear, "
         + "whatever the bearings or either vessel's status."
     :lower_status => status_text(own, other)
-    :port_tack => "Rule 12(a)(i): she has the wind on her port side, and the other has it on her starboard side."
+    :port_tack =>
+      "Rule 12(a)(i): she has the wind on her port side, and the other has it on her starboard "
+        + "side."
     :to_windward => "Rule 12(a)(ii): both have the wind on the same side, and she is to windward."
     :crossing =>
       "Rule 15: two power-driven vessels are crossing, and the other is coming from her starboard "

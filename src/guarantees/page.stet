@@ -100,8 +100,8 @@ spec fn shows_note(row: Row, answer: Answer) -> Bool {
     and (if answer.ruling.verdict is :gives_way(who, _)
         and any duty in answer.ruling.duties { duty.who == ruling.opposite(who) } {
           row.body.ends_with(
-            " so {name_of(answer.pair, ruling.opposite(who))} acts early to leave sea room. If there is "
-              + "risk of collision, {name_of(answer.pair, who)} must still keep clear."
+            " so {name_of(answer.pair, ruling.opposite(who))} acts early to leave sea room. "
+              + "If there is risk of collision, {name_of(answer.pair, who)} must still keep clear."
           )
         } else {
           row.body.ends_with("It doesn't change who keeps clear.")
