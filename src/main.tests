@@ -503,3 +503,59 @@ test "ships on parallel or diverging courses aren't crossing" with scenarios {
     expect report.contains("Gives way   neither\n  Stands on   neither\n              Rule 7:")
   })
 }
+
+test "an overtaker that cuts across the bow still gives way" with scenarios {
+  with_console(() => {
+    run = answer(
+      each(
+        "open;A;power;B;power;no;030 overtaking;300",
+        "open;B;power;A;power;no;300;030 overtaking",
+      )
+    )
+    expect run.stdout.contains("Gives way   B\n              Rule 13(d):")
+    expect run.stdout.contains("Stands on   A\n") and not run.stdout.contains("Assumes")
+    expect run.stderr.lines()
+      .any(line => line.starts_with("Relative") and line.contains("overtaking"))
+  })
+}
+
+const assumes_row = "  Assumes     neither is still overtaking the other (Rule 13(d))\n"
+
+test "a plain crossing asks nothing more, and says what it assumes" with scenarios {
+  with_console(() => {
+    crossing = answer("open;A;power;B;power;no;030;300")
+    expect follow_ups(crossing) == ""
+    expect crossing.stdout.contains("Gives way   A\n              Rule 15:")
+    expect crossing.stdout.ends_with("{assumes_row}\n")
+
+    asked = answer("open;A;power;B;power;no;090;250;neither").stdout
+    expect asked.contains("Gives way   neither\n") and not asked.contains("Assumes")
+  })
+}
+
+test "a vessel astern that's said to be overtaking isn't asked about" with scenarios {
+  with_console(() => {
+    run = answer("open;A;power;B;nuc;no;170 overtaking;010")
+    expect follow_ups(run) == ""
+    expect run.stdout.contains("Gives way   B\n              Rule 13(a):")
+  })
+}
+
+test "an overtaker keeps her duty not to impede" with scenarios {
+  with_console(() => {
+    report =
+      answer("narrow;Tanker;power;Petrel;sail;no;G30 Overtaking;red 60;following;confined").stdout
+    expect report.contains("Gives way   Petrel\n              Rule 13(d):")
+    expect report.contains("Petrel is not to impede Tanker\n              Rule 9(b):")
+  })
+}
+
+test "on a terminal, a second overtaker's bearing is asked for again" with scenarios {
+  with_console(() => {
+    console = start_command("", has_piped_output: true, has_terminal: true)
+    reply(console, "traffic lane", "1\rA\r1\rB\r1\r2\r030 overtaking\r300 overtaking\r")
+    reply(console, "can't both be overtaking", "300\r\u{4}")
+    expect console.wait_for_exit(1s) == 0
+    expect console.stdout() == answer("open;A;power;B;power;no;030 overtaking;300").stdout
+  })
+}
