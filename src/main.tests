@@ -559,3 +559,38 @@ test "on a terminal, a second overtaker's bearing is asked for again" with scena
     expect console.stdout() == answer("open;A;power;B;power;no;030 overtaking;300").stdout
   })
 }
+
+// Any two vessels, at any bearings.
+data Meeting { waters: Waters, statuses: [Status; 2], sights: [u16; 2] }
+
+// Enters Alba and Brig, with these words after Brig's bearing and Alba's, and then replies "1" to
+// whatever else is asked.
+fn Meeting.enter(self, after_brig: Str, after_alba: Str) -> CommandResult {
+  angles = @sights.map(sight => Int(sight) * 75 % 3600).map(tenths => "{tenths / 10}.{tenths % 10}")
+  vessels = "Alba;{Int(@statuses[0]) + 1};Brig;{Int(@statuses[1]) + 1};no"
+  answer(
+    "{Int(@waters) + 1};{vessels};{angles[0]}{after_brig};{angles[1]}{after_alba};1;1;1;1;1;1;1"
+  )
+}
+
+fn is_asked_about_overtaking(run: CommandResult) -> Bool { run.stderr.contains("from astern") }
+
+test "a vessel that's said to be overtaking gives way, at any bearings" (meeting: Meeting)
+    with scenarios {
+  with_console(() => {
+    runs = [("Brig", meeting.enter(" overtaking", "")), ("Alba", meeting.enter("", " OVERTAKING"))]
+    for (name, run) in runs {
+      expect run.stdout.contains("Gives way   {name}\n              Rule 13(")
+      expect not is_asked_about_overtaking(run) and not run.stdout.contains("Assumes")
+    }
+  })
+}
+
+test "overtaking is asked about, or else the answer says that it's ruled out" (meeting: Meeting)
+    with scenarios {
+  with_console(() => {
+    run = meeting.enter("", "")
+    expect run.stdout.contains("Gives way")
+    expect run.stdout.ends_with("{assumes_row}\n") != is_asked_about_overtaking(run)
+  })
+}

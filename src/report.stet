@@ -68,6 +68,10 @@ fn rows(answer: Answer) -> List<Row> {
   claim result.size >= 4 and shows_verdict(result[1], result[2], answer)
   claim result.size >= 4 and shows_duties(result[3..], answer)
 
+  // A pair that's only taken not to be overtaking says so, and no other does.
+  claim result.size >= 4
+    and shows_assumption(result[result.size - 1]) == (answer.pair.overtaker is none)
+
   bearings = "{sighting(answer.pair, :first)}\n{sighting(answer.pair, :second)}"
   [Row { heading: "Bearings", body: bearings }] + verdict_rows(answer) + duty_rows(answer)
 }

@@ -107,3 +107,7 @@ spec fn shows_note(row: Row, answer: Answer) -> Bool {
           row.body.ends_with("It doesn't change who keeps clear.")
         })
 }
+
+spec fn shows_assumption(row: Row) -> Bool {
+  row.heading == "Assumes" and row.body == "neither is still overtaking the other (Rule 13(d))"
+}
