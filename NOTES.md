@@ -17,11 +17,6 @@
 - **Who gives way between two hampered vessels of one rank?** That's two fishing vessels, or any two
   that are not under command or restricted in ability to maneuver. Unless one overtakes, the answer
   is neither, under Rule 2. Some schools apply Rules 14 and 15 to them instead.
-- **Can a vessel still be overtaking after a large turn?** Rule 13(d) binds her until she's past and
-  clear. But asking that of every pair would add a question to every plain crossing. So once she's
-  out of the stern sector and the headings are 90° or more apart, neither is taken to be overtaking.
-  If B overtakes A and then cuts across her bow (030 and 300), A is told to give way under Rule 15.
-  That falls short of rules 1 and 6 below. The alternative is to ask about overtaking for every pair.
 - **Does "swapping changes nothing else" cover the questions?** It's taken to be about the answers.
   The order of entry can change which follow-ups are needed, and so which facts the report lists
   beside each vessel, and the order of two duties under one rule. The alternative is to ask all that
@@ -37,7 +32,9 @@
   isn't covered. The alternative is to ask what each vessel can see, and then both might give way.
 
 ## Rules that must always hold
-1. An overtaking vessel keeps clear of the one she overtakes, whatever their statuses.
+1. An overtaking vessel keeps clear of the one she overtakes, whatever their statuses. A vessel that
+   I say is overtaking gives way at any bearings, and a pair that's only taken not to be overtaking
+   says so.
 2. No answer makes both vessels of a pair give way.
 3. Entering two vessels in the other order swaps their roles, and changes nothing else. Among three
    or more, the order of entry changes no pair's answer.
@@ -48,7 +45,11 @@
 ## Other rules that a user would notice
 - Exactly 22.5° abaft the beam (112.5° or 247.5°) isn't in the overtaking sector.
 - Overtaking is asked about when one vessel is in the other's stern sector and heading her way, or
-  when their headings are less than 90° apart (Rule 13(d)). Doubt counts as overtaking.
+  when their headings are less than 90° apart (Rule 13(d)). Doubt counts as overtaking. It isn't
+  asked about if a bearing said "overtaking".
+- A vessel that's overtaking gives way under Rule 13(a) while she's in the other's stern sector and
+  heading her way, and otherwise under Rule 13(d).
+- If both bearings of a pair say "overtaking", the second is refused.
 - Neither vessel gives way, whatever the statuses, when a follower isn't gaining, or when each has
   the other abaft the beam and neither is overtaking. Duties not to impede are still reported.
 - Power-driven vessels are head-on when each sees the other within 6° of her bow. If only one does,

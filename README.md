@@ -16,6 +16,9 @@ length, the channel or lane, the wind and overtaking only when the answer could 
   Ctrl-D quits. To say which vessel is overtaking or to windward, type her name or the number
   beside it.
 - A bearing is relative to the bow: `320`, `112.5`, `red 40` or `G50`. A length is in meters.
+- If a vessel came up from astern of the other and isn't yet past and clear, add the word to her
+  bearing, as in `030 overtaking`. She then gives way, however she has turned since. Where overtaking
+  was neither said nor asked about, the answer ends with an "Assumes" row.
 - After a scenario, you can start another or show an earlier one. To reuse a vessel, give her name
   again (Up brings it back), and choose "as before".
 
@@ -46,6 +49,7 @@ prints
       Note        Rule 8(f): standing on doesn't end the duty not to impede, so
                   Petrel acts early to leave sea room. If there is risk of
                   collision, Tanker must still keep clear.
+      Assumes     neither is still overtaking the other (Rule 13(d))
 
 ## What's proved, and what's tested
 
@@ -54,7 +58,7 @@ follows that reading, and not that the reading is right.
 
 **The ruling for any pair** (src/guarantees.stet and src/guarantees/steering.stet):
 
-- A vessel that you say is overtaking gives way, whatever the statuses.
+- A vessel that you say is overtaking gives way, whatever the bearings and statuses.
 - Both vessels never give way, even if each is entered first in turn.
 - With the same facts in the other order, each vessel has the same role, reason and duties.
 - Who keeps clear doesn't depend on the waters, a length, the use of a channel or lane, or being
@@ -76,7 +80,7 @@ follows that reading, and not that the reading is right.
 - There's no ruling until you've said who is overtaking, if one vessel is more than 22.5° abaft the
   other's beam and heading her way, or their headings are less than 90° apart. Otherwise it's taken
   that neither is. That this catches every overtaker, while both hold their courses, is only tested.
-  It misses one that has since made a large turn (see NOTES.md).
+  It misses one that has since made a large turn, unless you add "overtaking" to her bearing.
 
 **Any number of vessels** (src/scenario.stet):
 
@@ -88,9 +92,12 @@ follows that reading, and not that the reading is right.
 
 - Each fact that a ruling uses is your reply to a question about that vessel or pair, or was recalled
   at your choice. What's carried from pair to pair stays with the vessel that it was said of.
+- A bearing that's taken with "overtaking" after it makes that vessel the overtaker, and no later
+  reply undoes that. The word is never taken for both vessels of a pair.
 - In the menus that describe a scenario, the choice that's reported is stored as what its label says.
 - For every pair, the report has the right names and rule numbers under "Gives way", "Stands on" and
-  "Not impede", with a row for each duty. That's proved of the rows before they're wrapped.
+  "Not impede", with a row for each duty. It ends with the "Assumes" row exactly when overtaking was
+  neither said nor asked about. That's proved of the rows before they're wrapped.
 - The report that's printed is of the scenario that you just described, or chose to see again.
 
 **Only tested:** reading keys and lines, and which choice they pick; the menus between scenarios;

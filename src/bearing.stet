@@ -33,6 +33,21 @@ pub fn parse(text: Str) -> Bearing? {
   clockwise(try parse_angle(typed, 360))
 }
 
+// A vessel's bearing, and whether she came up from astern of the observer and isn't yet past and
+// clear.
+pub data Sighting { bearing: Bearing, is_overtaking: Bool }
+
+// Reads a bearing that may be followed by a space and "overtaking", in any case.
+pub fn parse_sighting(text: Str) -> Sighting? {
+  claim if result is some(sighting) {
+    sighting.is_overtaking == text.lower_ascii().ends_with(" overtaking")
+  }
+
+  lower = text.lower_ascii()
+  before_word = lower.strip_suffix(" overtaking")
+  Sighting { bearing: try parse(before_word else lower), is_overtaking: before_word is not none }
+}
+
 fn parse_angle(text: Str, most: Degrees) -> Degrees? {
   angle = try Degrees.read(text.trim())
   if 0 <= angle <= most { angle } else { none }

@@ -18,6 +18,14 @@ test "anything else is refused, and not rounded or wrapped" {
   expect parse(each("abeam", "4 5", "nan", "99999999999999999999999")) is none
 }
 
+test "a bearing may be followed by the word overtaking" {
+  expect parse_sighting("red 30") == Sighting { bearing: 330, is_overtaking: false }
+  expect parse_sighting(each("030 overtaking", "G30 Overtaking", "green 30° OVERTAKING"))
+    == Sighting { bearing: 30, is_overtaking: true }
+  expect parse_sighting(each("overtaking", "030overtaking", "030 over", "overtaking 030")) is none
+  expect parse_sighting(each("361 overtaking", "030 overtaking overtaking")) is none
+}
+
 expect format(5) == "005°"
 expect format(112.5) == "112.5°"
 
@@ -28,7 +36,7 @@ test "every bearing reads back as it's written" {
   }
 }
 
-test "no text makes the reader panic" (text: Text) { _ = parse(text) }
+test "no text makes the reader panic" (text: Text) { _ = (parse(text), parse_sighting(text)) }
 
 test "green is to starboard and red to port, at every angle" {
   for tenths in 0..=1800 {

@@ -4,7 +4,7 @@ part guarantees/replies
 import io
 import unicode
 import ./ask
-import ./bearing { Bearing }
+import ./bearing { Bearing, Sighting }
 import ./encounter { Encounter, Overtaker, Question, Waters, Who }
 import ./ruling
 import ./scenario { Answer, Scenario }
@@ -144,14 +144,23 @@ fn ask_pair(waters: Waters, first: Vessel, second: Vessel) -> Answer {
       and is_met_as_told(result.pair)
   }
 
+  // A vessel that's said to be overtaking gives way, whatever else is said.
+  claim if succeeds {
+    last ask_bearings returned sighted
+      and if sighted.overtaker is some(:vessel(who)) {
+        result.ruling.verdict is :gives_way(named, :overtaking | :not_past_and_clear)
+          and named == who
+      }
+  }
+
   // A follow-up is only ever the question that the rules need next.
   claim before follow_up(pair, question) { ruling.decide(pair) == :needs(question) }
 
-  from_first = ask_bearing(second.name, first.name)
-  from_second = ask_bearing(first.name, second.name)
-  var pair = Encounter { waters, first, second, from_first, from_second }
+  var pair = ask_bearings(waters, first, second)
   loop {
     invariant pair.waters == waters and is_met_as_told(pair)
+    invariant last ask_bearings returned sighted
+      and (sighted.overtaker is none or pair.overtaker == sighted.overtaker)
     invariant is_as_told(first, pair.first, waters) and is_as_told(second, pair.second, waters)
 
     return Answer.new(pair) catch question {
@@ -161,19 +170,53 @@ fn ask_pair(waters: Waters, first: Vessel, second: Vessel) -> Answer {
   }
 }
 
-fn ask_bearing(seen: Str, observer: Str) -> Bearing {
+fn ask_bearings(waters: Waters, first: Vessel, second: Vessel) -> Encounter {
+  claim if succeeds {
+    result.waters == waters
+      and result.first == first
+      and result.second == second
+      and result.windward is none
+  }
+
+  claim if succeeds { were_sighted(result, result.overtaker) }
+
+  of_second = ask_bearing(second.name, first.name)
+  var of_first = ask_bearing(first.name, second.name)
+  while of_second.is_overtaking and of_first.is_overtaking {
+    io.print_error(
+      "They can't both be overtaking, and you've said that {second.name} is. "
+        + "Type this bearing without the word."
+    )
+    of_first = ask_bearing(first.name, second.name)
+  }
+
+  var pair = Encounter {
+    waters,
+    first,
+    second,
+    from_first: of_second.bearing,
+    from_second: of_first.bearing,
+  }
+
+  if of_first.is_overtaking { pair.overtaker = :vessel(:first) }
+  if of_second.is_overtaking { pair.overtaker = :vessel(:second) }
+  pair
+}
+
+fn ask_bearing(seen: Str, observer: Str) -> Sighting {
   claim before ask.line(question) {
     question.starts_with("Relative bearing of {seen} from {observer} ")
   }
 
   claim if succeeds {
-    last ask.line returned typed and bearing.parse(typed) == result
+    last ask.line returned typed and bearing.parse_sighting(typed) == result
   }
 
   ask.until_valid(
-    "Relative bearing of {seen} from {observer} (as 045 or red 30)?",
-    "Type 0 to 360, clockwise from the bow, or red or green and 0 to 180. One decimal is allowed.",
-    bearing.parse,
+    "Relative bearing of {seen} from {observer} (as 045, red 30 or 030 overtaking)?",
+    "Type 0 to 360, clockwise from the bow, or red or green and 0 to 180. One decimal is allowed. "
+      + "Add \"overtaking\" if {seen} came up from astern, and isn't yet past and clear.",
+    bearing.parse_sighting,
   )
 }
 

@@ -46,7 +46,8 @@ pub fn verdict(pair: Encounter) -> Verdict fails Question {
 }
 
 // Bearings can't show whether a follower is gaining, or whether a vessel that's now abeam came up
-// from astern, so the user is asked wherever either could be so.
+// from astern, so the user is asked wherever either is likely. After a large turn, it's up to the
+// user to say so, and the report says what was assumed.
 fn overtaker(pair: Encounter) -> Who? fails Question {
   if pair.overtaker is none
       and (pair.is_following(:first) or pair.is_following(:second) or pair.has_similar_headings()) {

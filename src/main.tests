@@ -58,6 +58,7 @@ test "a ship gives way to a yacht that mustn't impede her" with scenarios {
         Note        Rule 8(f): standing on doesn't end the duty not to impede, so
                     Petrel acts early to leave sea room. If there is risk of
                     collision, Tanker must still keep clear.
+        Assumes     neither is still overtaking the other (Rule 13(d))
       """
   })
 }

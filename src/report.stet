@@ -66,14 +66,24 @@ fn Row.wrapped(self) -> Text {
 fn rows(answer: Answer) -> List<Row> {
   claim result.size >= 4 and shows_bearings(result[0], answer.pair)
   claim result.size >= 4 and shows_verdict(result[1], result[2], answer)
-  claim result.size >= 4 and shows_duties(result[3..], answer)
+  spec assumed = if answer.pair.overtaker is none { 1 } else { 0 }
+  claim result.size >= 4 and shows_duties(result[3..result.size - assumed], answer)
 
   // A pair that's only taken not to be overtaking says so, and no other does.
   claim result.size >= 4
     and shows_assumption(result[result.size - 1]) == (answer.pair.overtaker is none)
 
   bearings = "{sighting(answer.pair, :first)}\n{sighting(answer.pair, :second)}"
-  [Row { heading: "Bearings", body: bearings }] + verdict_rows(answer) + duty_rows(answer)
+  [Row { heading: "Bearings", body: bearings }]
+    + verdict_rows(answer)
+    + duty_rows(answer)
+    + assumption_rows(answer.pair)
+}
+
+// The overtaker is none only if it was neither asked for nor given with a bearing.
+fn assumption_rows(pair: Encounter) -> List<Row> {
+  if pair.overtaker is not none { return [] }
+  [Row { heading: "Assumes", body: "neither is still overtaking the other (Rule 13(d))" }]
 }
 
 fn sighting(pair: Encounter, who: Who) -> Text {

@@ -43,7 +43,7 @@ pub spec fn tells_more(less: Vessel, more: Vessel) -> Bool {
     and (less.tack is none or more.tack == less.tack)
 }
 
-// The same, of a pair. It can't add an overtaker where there can't be one.
+// The same, of a pair. It can't add an overtaker where the report assumes that there's none.
 pub spec fn adds_facts(less: Encounter, more: Encounter) -> Bool {
   tells_more(less.first, more.first)
     and tells_more(less.second, more.second)

@@ -57,14 +57,22 @@ spec fn is_met_as_told(pair: Encounter) -> Bool {
     is_same_meeting(asked, pair) and pair.windward == windward
   }
 
-  was_sighted(pair.second.name, pair.first.name, pair.from_first)
-    and was_sighted(pair.first.name, pair.second.name, pair.from_second)
-    and (pair.overtaker is none or overtaker_was_told)
+  (were_sighted(pair, pair.overtaker) or (were_sighted(pair, none) and overtaker_was_told))
     and (pair.windward is none or windward_was_told)
 }
 
-spec fn was_sighted(seen: Str, observer: Str, angle: Bearing) -> Bool {
-  any ask_bearing(of, from) returned told { of == seen and from == observer and told == angle }
+// Whether both bearings were given, with "overtaking" after just that of the vessel who is `named`.
+spec fn were_sighted(pair: Encounter, named: Overtaker?) -> Bool {
+  (first, second) = (pair.first.name, pair.second.name)
+  named is not some(:neither)
+    and was_sighted(second, first, pair.from_first, named is some(:vessel(:second)))
+    and was_sighted(first, second, pair.from_second, named is some(:vessel(:first)))
+}
+
+spec fn was_sighted(seen: Str, observer: Str, angle: Bearing, is_overtaking: Bool) -> Bool {
+  any ask_bearing(of, from) returned told {
+    of == seen and from == observer and told == Sighting { bearing: angle, is_overtaking }
+  }
 }
 
 spec fn is_same_meeting(a: Encounter, b: Encounter) -> Bool {
