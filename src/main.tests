@@ -595,3 +595,31 @@ test "overtaking is asked about, or else the answer says that it's ruled out" (m
     expect run.stdout.ends_with("{assumes_row}\n") != is_asked_about_overtaking(run)
   })
 }
+
+test "on a terminal, a status is picked by its start, in any case" with scenarios {
+  with_console(() => {
+    (typed, status) = each(
+      ("c", "constrained by draft (CBD)"),
+      ("co", "constrained by draft (CBD)"),
+      ("Sailing", "sailing"),
+      ("NUC", "not under command (NUC)"),
+    )
+
+    expect typed_on_terminal("open;A;{typed};B;power;no;040;320").contains("  A: {status}\n")
+  })
+}
+
+test "on a terminal, A recalls a vessel as before" with scenarios {
+  with_console(() => {
+    report = typed_on_terminal("{launch_in_channel};new;open;Launch;A;Ship;power;no;040;320")
+    expect report.contains("Scenario 2: open water\n  Launch: power-driven, 12.5 m\n")
+  })
+}
+
+test "on a terminal, the start of two choices picks neither" with scenarios {
+  with_console(() => {
+    vessels = "narrow;Tanker;power;Petrel;sail;no;red 40;green 50;following"
+    expect typed_on_terminal("{vessels};c") == ""
+    expect typed_on_terminal("{vessels};c;cr").contains("Tanker: power-driven, crossing the")
+  })
+}
