@@ -430,20 +430,15 @@ test "the vessels' names never turn a reply to a follow-up into another" with sc
 
     word = each(replies.words().list())
     starts: List<Text> = [word[..1], word[..2], word]
-
-    // "c" could be either of two replies, so a pipe refuses it, and there's nothing to compare
-    // with.
-    start = each(starts.filter(start => start != "c"))
+    start = each(starts)
     typed = each(start, start[..1].upper_ascii() + start[1..], start.upper_ascii())
 
-    // "1" answers whatever else is asked.
-    answers = "{waters};{typed} A;{status};{typed} B;{status};no;{bearings};{typed};1;1;1;1"
-    meant = answer(answers).stdout
-    expect meant.contains("Gives way")
-
-    // A search with capitals may find nothing, and then the menu stays open.
-    report = typed_on_terminal(answers)
-    expect report == meant or (typed != start and report == "")
+    // "1" answers whatever else is asked. "c" starts two replies, so it answers nothing.
+    answers = "{waters};{typed} A;{status};{typed} B;{status};no;{bearings};{typed}"
+    rest = if start == "c" { "" } else { ";1;1;1;1" }
+    meant = answer("{answers}{rest}").stdout
+    expect meant.contains("Gives way") == (start != "c")
+    expect typed_on_terminal("{answers}{rest}") == meant
   })
 }
 
