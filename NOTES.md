@@ -24,10 +24,6 @@
 - **Should a pipe stop at an answer that it can't use?** It asks again, so the later lines go to the
   wrong questions. If none of them names any waters, it prints no report and still exits with 0. The
   alternative is to exit with 1 at the first bad line, even if a person is typing into the pipe.
-- **Should a terminal's menu search, or go by a choice's start?** extra/prompt's searches, so "c" and
-  "co" highlight "not under command" before "constrained", "A" finds RAM before "as before", and
-  "Sailing" with a capital finds nothing. The alternative is to list the choices and read a line, as
-  in a pipe, and do without the arrows and Esc.
 - **May a tack be unknown?** It has to be given, so Rule 12(a)(iii), on doubt about the other's tack,
   isn't covered. The alternative is to ask what each vessel can see, and then both might give way.
 
@@ -41,6 +37,7 @@
 4. A duty not to impede never changes who keeps clear, and keeping clear never cancels one.
 5. Each answer is the one that the regulations give, and names the rule that it rests on.
 6. I'm asked only questions that matter, and nothing that matters is guessed for me.
+7. The same typed text picks the same choice on a terminal and in a pipe.
 
 ## Other rules that a user would notice
 - Exactly 22.5° abaft the beam (112.5° or 247.5°) isn't in the overtaking sector.
@@ -66,8 +63,11 @@
   run of spaces in a name becomes one.
 - A list of names has no numbers beside it if a name is itself a number, such as "2". That name has
   to be typed in full.
-- Typing in a terminal's menu searches it, and Enter takes the highlighted choice. A pipe goes by a
-  choice's start.
+- A choice that's typed in full is taken, even if it also starts another, as "Ark" does "Ark Royal".
+- "NUC", "RAM" or "CBD" picks nothing for a vessel recalled with that status, since it also fits
+  "as before".
+- A list of names suggests no choice, so Enter alone picks nothing there until an arrow is pressed.
+  In a pipe, an empty line doesn't stand for the suggested choice.
 - Earlier scenarios and vessels last until the program ends, and nothing is saved. A recalled vessel
   has her latest status and length, but is asked again about the wind and the channel or lane.
 - An answer that can't be understood is asked for again, in a pipe too. Input that ends partway

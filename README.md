@@ -12,9 +12,9 @@ collision regulations (COLREGs) each answer rests on. It's for vessels in sight 
 It asks for the waters, each vessel's name and status, and each pair's bearings. It asks about
 length, the channel or lane, the wind and overtaking only when the answer could turn on them.
 
-- In a menu, use the arrows, or type a number or a word. Esc drops the scenario, and Ctrl-C or
-  Ctrl-D quits. To say which vessel is overtaking or to windward, type her name or the number
-  beside it.
+- In a menu, type a choice's number, its start or its abbreviation, in any case. Text that fits no
+  choice, or several, picks nothing. Or use the arrows: Enter alone takes the marked choice. Esc
+  drops the scenario, and Ctrl-C or Ctrl-D quits.
 - A bearing is relative to the bow: `320`, `112.5`, `red 40` or `G50`. A length is in meters.
 - If a vessel came up from astern of the other and isn't yet past and clear, add the word to her
   bearing, as in `030 overtaking`. She then gives way, however she has turned since. Where overtaking
@@ -88,8 +88,11 @@ follows that reading, and not that the reading is right.
 - If you give the same facts when asked, neither the order of entry nor the other vessels change a
   pair's roles, reasons or duties.
 
-**From your replies to the page** (src/interview.stet, src/report.stet and src/session.stet):
+**From your replies to the page** (src/ask.stet, src/interview.stet, src/report.stet and
+src/session.stet):
 
+- One function says which choice typed text picks, on a terminal and in a pipe. That a terminal hands
+  it just what you typed is only tested.
 - Each fact that a ruling uses is your reply to a question about that vessel or pair, or was recalled
   at your choice. What's carried from pair to pair stays with the vessel that it was said of.
 - A bearing that's taken with "overtaking" after it makes that vessel the overtaker, and no later
@@ -100,7 +103,7 @@ follows that reading, and not that the reading is right.
   neither said nor asked about. That's proved of the rows before they're wrapped.
 - The report that's printed is of the scenario that you just described, or chose to see again.
 
-**Only tested:** reading keys and lines, and which choice they pick; the menus between scenarios;
+**Only tested:** reading keys and lines, and picking a choice by its start or by the arrows; the menus between scenarios;
 reading and writing a bearing or a length; telling whether two names are the same; wrapping the rows;
 the list of vessels that heads a report; and the exit codes. The sentence that explains each rule
 isn't proved, and only some are tested. One test enters generated fleets of three in every order,

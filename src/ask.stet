@@ -6,37 +6,36 @@ import system
 import terminal
 import unicode
 import extra/prompt
+import ./menu
 
 // Why a question got no answer. At Ctrl-C or Ctrl-D, it fails with `screen_io.Interrupted` instead.
 pub type NoAnswer =
   | input_ended  // Plain lines ran out.
   | escaped      // Esc was pressed in a menu.
 
-// Shows a numbered menu, and returns the index of the choice. On a terminal, the cursor starts at
-// `suggested`.
-pub fn choose(question: Str, choices: [Text], suggested: Size = 0) -> Size {
-  var menu = prompt.Menu.new(question, numbered(choices))
-  menu.set_cursor(suggested)
-  if on_terminal(screen => with screen_io.ScreenIo = screen { menu.select() }) is some(selected) {
-    return selected else fail NoAnswer.escaped
-  }
-
-  choose_by_line(question, choices)
-}
-
-// Lists the choices, and reads a line that picks one. Use this to choose among the user's own
-// names, since a terminal's menu searches loosely, and would take "Vessel 2" for "2. Vessel 1".
-pub fn choose_by_line(question: Str, choices: [Text]) -> Size {
+// Shows a menu, and returns the index of the choice. On a terminal, Enter alone takes `suggested`.
+pub fn choose(question: Str, choices: [Text], suggested: Size? = 0) -> Size {
+  // Wherever text is typed, it's `find_choice` that says what it picks.
   claim if succeeds {
-    last find_choice(_, among) returned some(index) and among == choices and result == index
+    (last menu.show returned :marked(marked) and result == marked)
+      or (last find_choice(_, among) returned some(index) and among == choices and result == index)
   }
 
-  listed = if can_number(choices) { numbered(choices).join("\n  ") } else { choices.join("\n  ") }
+  rows = if can_number(choices) { numbered(choices) } else { copy choices }
   way = if can_number(choices) { "a number from 1 to {choices.size}" } else { "a choice in full" }
-  io.print_error("{question}\n  {listed}")
   loop {
-    typed = edited_line(">", history: choices) else plain_line()
-    if find_choice(typed, choices) is some(index) { return index }
+    shown = on_terminal(screen => with screen_io.ScreenIo = screen {
+      menu.show(question, rows, suggested, text => find_choice(try printable(text), choices))
+    })
+
+    reply = match shown {
+      some(:marked(index)) => return index
+      some(:escaped) => fail NoAnswer.escaped
+      some(:typed(text)) => printable(text)
+      none => plain_line("{question}\n  {rows.join("\n  ")}")
+    }
+
+    if reply is some(typed) and find_choice(typed, choices) is some(index) { return index }
     io.print_error("Type {way}, or the start of just one choice.")
   }
 }
@@ -96,10 +95,7 @@ pub fn until_valid<T: Owned>(question: Str, hint: Str, parse: fn(Str) -> T?) -> 
 // Returns a line of printable text, with one space between its words, as a report would wrap it. On
 // a terminal, Up and Ctrl-R bring back the lines in `history`, which is oldest first.
 pub fn line(question: Str, history: [Text] = []) -> Text {
-  if edited_line(question, history) is some(typed) { return typed }
-
-  io.print_error(question)
-  plain_line()
+  edited_line(question, history) else plain_line(question)
 }
 
 // Returns none if there's no terminal.
@@ -114,7 +110,8 @@ fn edited_line(question: Str, history: [Text]) -> Text? {
   none
 }
 
-fn plain_line() -> Text {
+fn plain_line(question: Str) -> Text {
+  io.print_error(question)
   loop {
     bytes = io.read_stdin_line(system.no_limit) else fail NoAnswer.input_ended
     if printable(bytes) is some(typed) {

@@ -230,8 +230,7 @@ fn follow_up(edit pair: Encounter, question: Question) {
   }
 }
 
-// Shows a menu of labels, and returns the value beside the chosen one. Keep vessels' names out of
-// the labels, or a terminal's search would take "Y" for the one that mentions Yacht.
+// Shows a menu of labels, and returns the value beside the chosen one.
 fn pick<T: Copy>(question: Str, choices: [(Text, T)], suggested: Size = 0) -> T {
   choices[ask.choose(question, choices.map(choice => choice.0), suggested)].1
 }
@@ -278,7 +277,6 @@ fn ask_passage(name: Str, waters: Waters) -> Passage {
   ])
 }
 
-// Neither label may mention the other side, since a terminal's menu matches a word anywhere.
 fn ask_tack(name: Str) -> Tack {
   claim before ask.choose(asked) { asked.starts_with("On which side does {name} have the wind") }
   claim if succeeds { chose(result.name) }
@@ -288,10 +286,11 @@ fn ask_tack(name: Str) -> Tack {
 }
 
 fn ask_windward(pair: Encounter) -> Who {
-  claim before ask.choose_by_line(question) { question == "Which is to windward?" }
-  claim if succeeds { chose_name(ruling.own_vessel(pair, result).name) }
+  claim before ask.choose(question) { question == "Which is to windward?" }
+  claim if succeeds { chose(ruling.own_vessel(pair, result).name) }
 
-  Who.all[ask.choose_by_line("Which is to windward?", [pair.first.name, pair.second.name])]
+  names: List<Text> = [pair.first.name, pair.second.name]
+  Who.all[ask.choose("Which is to windward?", names, suggested: none)]
 }
 
 // Doubt counts as overtaking, by Rule 13(c).
@@ -305,7 +304,7 @@ fn ask_overtaker(pair: Encounter) -> Overtaker {
     }
   }
 
-  claim before ask.choose_by_line(asked) {
+  claim before ask.choose(asked) {
     ruling.comes_from_astern(pair, :first)
       or ruling.comes_from_astern(pair, :second)
       or asked.starts_with("Which came up from astern,")
@@ -314,10 +313,10 @@ fn ask_overtaker(pair: Encounter) -> Overtaker {
   claim if succeeds {
     has_follower = ruling.comes_from_astern(pair, :first) or ruling.comes_from_astern(pair, :second)
     match result {
-      :neither => if has_follower { chose_one_starting("no,") } else { chose_name("neither") }
+      :neither => if has_follower { chose_one_starting("no,") } else { chose("neither") }
       :vessel(who) if ruling.comes_from_astern(pair, who) => chose_one_starting("yes,")
       :vessel(_) if has_follower => chose_one_starting("just passed by the vessel ahead,")
-      :vessel(who) => chose_name(ruling.own_vessel(pair, who).name)
+      :vessel(who) => chose(ruling.own_vessel(pair, who).name)
     }
   }
 
@@ -332,6 +331,6 @@ fn ask_overtaker(pair: Encounter) -> Overtaker {
   }
 
   question = "Which came up from astern, or may have, and isn't yet past and clear?"
-  chosen = ask.choose_by_line(question, ["neither", pair.first.name, pair.second.name])
+  chosen = ask.choose(question, ["neither", pair.first.name, pair.second.name], suggested: none)
   if chosen == 0 { :neither } else { :vessel(Who.all[chosen - 1]) }
 }

@@ -240,8 +240,7 @@ test "on a terminal, Up brings back an earlier name" with scenarios {
   })
 }
 
-// A terminal's menu matches what's typed anywhere in a choice, so these are the answers that could
-// be taken for another choice.
+// Each of these answers can also be found inside another choice.
 test "typed answers choose the same on a terminal as in plain lines" with scenarios {
   with_console(() => {
     answers = each(
@@ -417,8 +416,7 @@ test "a yes to overtaking never makes the yacht ahead give way" with scenarios {
   })
 }
 
-// A terminal's menu searches all of each label, and minds the case once a capital is typed. So the
-// vessels here are named just as the reply is typed, which is the likeliest to draw the search.
+// The vessels here are named just as the reply is typed.
 test "the vessels' names never turn a reply to a follow-up into another" with scenarios {
   with_console(() => {
     (waters, status, bearings, replies) = each(
@@ -616,5 +614,57 @@ test "on a terminal, the start of two choices picks neither" with scenarios {
     vessels = "narrow;Tanker;power;Petrel;sail;no;red 40;green 50;following"
     expect typed_on_terminal("{vessels};c") == ""
     expect typed_on_terminal("{vessels};c;cr").contains("Tanker: power-driven, crossing the")
+  })
+}
+
+const up = "\u{1b}[A"
+
+test "the arrows wrap around, go on from what was typed, and give way to typing" with scenarios {
+  with_console(() => {
+    (keys, status) = each(
+      (up, "constrained by draft (CBD)"),
+      ("{up}{down}", "power-driven"),
+      ("fish{up}", "sailing"),
+      ("{down}{down}sail", "sailing"),
+      ("{down}x\u{7f}", "sailing"),
+    )
+
+    expect typed_on_terminal("open;A;{keys};B;power;no;040;320").contains("  A: {status}\n")
+  })
+}
+
+test "Enter alone takes the suggested choice, and names nobody" with scenarios {
+  with_console(() => {
+    console = start_command("", has_piped_output: true, has_terminal: true)
+    reply(console, "traffic lane", "{launch_in_channel};new;open;Launch;".replace(";", "\r"))
+    reply(console, "> 7. as before", "\rShip\r1\r2\r080\r275\r")
+    reply(console, "3. Ship", "\r")
+    reply(console, "Type a number from 1 to 3", "{down}{down}\r\u{4}")
+    expect console.wait_for_exit(1s) == 0
+    expect console.stdout()
+      == answer("{launch_in_channel};new;open;Launch;as;Ship;1;2;080;275;2").stdout
+  })
+}
+
+test "Esc drops the scenario from a list of names too" with scenarios {
+  with_console(() => {
+    console = start_command("", has_piped_output: true, has_terminal: true)
+    reply(console, "traffic lane", "1\rPetrel\r1\rHulk\r1\r2\r80\r275\r")
+    reply(console, "3. Hulk", "\u{1b}")
+    reply(console, "2. quit", "2\r")
+    expect console.wait_for_exit(1s) == 0 and console.stdout() == ""
+  })
+}
+
+test "a menu that's taller than the terminal keeps its question and its mark in view"
+    with scenarios {
+  with_console(() => {
+    console = start_command("", has_piped_output: true, has_terminal: true)
+    console.resize(80, 8)
+    console.type_text(
+      ("open;A;1;B;1;no;40;320;new;".repeat(11) + "open;C;1;D;1;no;40;320;show;").replace(";", "\r")
+    )
+    reply(console, "> 12. C, D", down)
+    expect becomes_true(1s, () => screen(console).contains("Which scenario?\n> 1. A, B"))
   })
 }

@@ -12,10 +12,6 @@ spec fn chose_one_starting(words: Str) -> Bool {
     and label.starts_with(words)
 }
 
-spec fn chose_name(name: Str) -> Bool {
-  last ask.choose_by_line(_, labels) returned index and labels.get(index) == name
-}
-
 // The claims take the labels from the same tables as the menus do, so this ties each to its case.
 pub proof fn labels_name_their_cases(status: Status, waters: Waters) {
   claim status.label.starts_with(
