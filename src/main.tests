@@ -668,3 +668,12 @@ test "a menu that's taller than the terminal keeps its question and its mark in 
     expect becomes_true(1s, () => screen(console).contains("Which scenario?\n> 1. A, B"))
   })
 }
+
+test "a title that two scenarios share shows neither" with scenarios {
+  with_console(() => {
+    both = "open;A;power;B;power;no;40;320;new;open;A;nuc;B;power;no;40;320"
+    asked = "{both};show;A, B (open water)"
+    expect answer(asked).stdout == answer(both).stdout
+    expect typed_on_terminal(asked) == answer(both).stdout
+  })
+}
