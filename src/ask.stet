@@ -70,6 +70,13 @@ fn find_choice(typed: Str, choices: [Text]) -> Size? {
     result is some(index) and unicode.name_key(choices[index]) == unicode.name_key(typed)
   }
 
+  // Words never pick one of two choices that read the same.
+  claim if typed.to_int() is none and result is some(index) {
+    every at, choice in choices {
+      at == index or unicode.name_key(choice) != unicode.name_key(choices[index])
+    }
+  }
+
   if typed.to_int() is some(number) {
     if not can_number(choices) { return choices.find(typed) }
     return if 1 <= number <= choices.size { number - 1 } else { none }
