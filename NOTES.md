@@ -64,6 +64,7 @@
 - A list of names has no numbers beside it if a name is itself a number, such as "2". That name has
   to be typed in full.
 - A choice that's typed in full is taken, even if it also starts another, as "Ark" does "Ark Royal".
+  Two scenarios with the same title have to be told apart by their numbers.
 - "NUC", "RAM" or "CBD" picks nothing for a vessel recalled with that status, since it also fits
   "as before".
 - A list of names suggests no choice, so Enter alone picks nothing there until an arrow is pressed.

@@ -65,17 +65,14 @@ fn find_choice(typed: Str, choices: [Text]) -> Size? {
     }
   }
 
-  // A choice that's typed in full is taken, whatever else it could be read as.
-  claim if choices.has(typed) {
-    result is some(index) and unicode.name_key(choices[index]) == unicode.name_key(typed)
+  // A choice that's typed in full is taken, whatever else it could be read as, unless another reads
+  // the same.
+  claim if choices.find(typed) is some(index) {
+    result == index or (result is none and has_twin(choices, index))
   }
 
   // Words never pick one of two choices that read the same.
-  claim if typed.to_int() is none and result is some(index) {
-    every at, choice in choices {
-      at == index or unicode.name_key(choice) != unicode.name_key(choices[index])
-    }
-  }
+  claim if typed.to_int() is none and result is some(index) { not has_twin(choices, index) }
 
   if typed.to_int() is some(number) {
     if not can_number(choices) { return choices.find(typed) }
@@ -84,11 +81,20 @@ fn find_choice(typed: Str, choices: [Text]) -> Size? {
 
   key = unicode.name_key(typed)
   labels = choices.map(choice => unicode.name_key(choice))
-  if labels.find(key) is some(index) { return index }
+  if labels.has(key) { return find_only(labels, label => label == key) }
+  find_only(labels, label => label.starts_with(key) or label.ends_with("({key})"))
+}
 
-  matches = labels.filter(label => label.starts_with(key) or label.ends_with("({key})"))
-  [only] = matches else return none
-  labels.find(only)
+// Returns none if no label fits, or several do.
+fn find_only(labels: [Text], fits: fn(Str) -> Bool) -> Size? {
+  first = labels.find_where(label => fits(label))
+  if first == labels.find_last_where(label => fits(label)) { first } else { none }
+}
+
+spec fn has_twin(choices: [Text], index: Size) -> Bool {
+  any at, choice in choices {
+    at != index and unicode.name_key(choice) == unicode.name_key(choices[index])
+  }
 }
 
 // Asks until `parse` accepts the answer, and shows `hint` after each one that it doesn't.
