@@ -1,0 +1,63 @@
+#!/usr/bin/env python3
+# Types into the built program, $PROGRAM, on a pseudo-terminal, with its output redirected. A
+# simulated terminal can't have standard error redirected.
+import os
+import pty
+import re
+import select
+import signal
+import sys
+import time
+
+ESCAPE_SEQUENCE = re.compile(r"\x1b\[[0-?]*[ -/]*[@-~]")
+
+# What the terminal has to show at each step, and the reply that's then typed.
+DIALOGUE = [
+    (["Where are the vessels?", "1. open water", "3. traffic lane"], "open"),
+    (["Name of vessel 1"], "Petrel"),
+    (["What is the status of Petrel?", "6. constrained by draft"], "sail"),
+    (["Name of vessel 2"], "Tern"),
+    (["What is the status of Tern?", "1. power-driven"], "sail"),
+    (["Is there another vessel?", "1. yes", "2. no"], "no"),
+    (["Relative bearing of Tern from Petrel"], "000"),
+    (["Relative bearing of Petrel from Tern"], "040"),
+    (["On which side does Petrel", "1. port", "2. starboard"], "port"),
+    (["On which side does Tern", "1. port", "2. starboard"], "port"),
+    (["Which is to windward?", "1. Petrel", "2. Tern"], "Tern"),
+    (["What next?", "3. quit"], "quit"),
+]
+
+
+def wait_for(terminal, texts):
+    shown = b""
+    deadline = time.monotonic() + 20
+    while True:
+        words = " ".join(ESCAPE_SEQUENCE.sub(" ", shown.decode(errors="replace")).split())
+        if all(text in words for text in texts):
+            return
+        if not select.select([terminal], [], [], max(deadline - time.monotonic(), 0))[0]:
+            sys.exit(f"expected {texts}, but the terminal shows {words!r}")
+        shown += os.read(terminal, 4096)
+
+
+def converse(term, redirections):
+    print(f"TERM={term} {redirections}", flush=True)
+    child, terminal = pty.fork()
+    if child == 0:
+        os.environ["TERM"] = term
+        os.execvp("sh", ["sh", "-c", f'exec "$PROGRAM" {redirections}'])
+
+    try:
+        for texts, reply in DIALOGUE:
+            wait_for(terminal, texts)
+            os.write(terminal, f"{reply}\r".encode())
+    except BaseException:
+        os.kill(child, signal.SIGKILL)
+        raise
+
+    assert os.waitpid(child, 0)[1] == 0
+    os.close(terminal)
+
+
+converse("xterm", "2> errors")
+converse("xterm", "> report 2> errors")
