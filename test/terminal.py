@@ -6,6 +6,7 @@ import pty
 import re
 import select
 import signal
+import subprocess
 import sys
 import time
 
@@ -13,12 +14,26 @@ ESCAPE_SEQUENCE = re.compile(r"\x1b\[[0-?]*[ -/]*[@-~]")
 
 # What the terminal has to show at each step, and the reply that's then typed.
 DIALOGUE = [
-    (["Where are the vessels?", "1. open water", "3. traffic lane"], "open"),
-    (["Name of vessel 1"], "Petrel"),
-    (["What is the status of Petrel?", "6. constrained by draft"], "sail"),
-    (["Name of vessel 2"], "Tern"),
+    (["Where are the vessels?", "1. open water", "3. traffic lane"], "opne"),
+    (["Type a number from 1 to 3", "Where are the vessels?", "3. traffic lane"], "open"),
+    (["Name of vessel 1"], "neither"),
+    (["give her another name", "Name of vessel 1"], "Petrel"),
+    (["What is the status of Petrel?", "6. constrained by draft"], "Sailing"),
+    (["Name of vessel 2"], "petrel"),
+    (["already has a vessel named petrel", "Name of vessel 2"], "Tern"),
     (["What is the status of Tern?", "1. power-driven"], "sail"),
     (["Is there another vessel?", "1. yes", "2. no"], "no"),
+    (["Relative bearing of Tern from Petrel"], "400"),
+    (["Type 0 to 360", "Relative bearing of Tern from Petrel"], "000 overtaking"),
+    (["Relative bearing of Petrel from Tern"], "040 overtaking"),
+    (["can't both be overtaking", "Relative bearing of Petrel from Tern"], "040"),
+    (["What next?", "3. quit"], "new"),
+    (["Where are the vessels?", "3. traffic lane"], "open"),
+    (["Name of vessel 1"], "Petrel"),
+    (["What is the status of Petrel?", "7. as before"], "A"),
+    (["Name of vessel 2"], "Tern"),
+    (["What is the status of Tern?", "7. as before"], "A"),
+    (["Is there another vessel?", "2. no"], "no"),
     (["Relative bearing of Tern from Petrel"], "000"),
     (["Relative bearing of Petrel from Tern"], "040"),
     (["On which side does Petrel", "1. port", "2. starboard"], "port"),
@@ -26,6 +41,12 @@ DIALOGUE = [
     (["Which is to windward?", "1. Petrel", "2. Tern"], "Tern"),
     (["What next?", "3. quit"], "quit"),
 ]
+
+# The replies that aren't refused.
+ACCEPTED = (
+    "open,Petrel,sail,Tern,sail,no,000 overtaking,040,"
+    "new,open,Petrel,A,Tern,A,no,000,040,port,port,Tern,"
+)
 
 
 def wait_for(terminal, texts):
@@ -59,5 +80,15 @@ def converse(term, redirections):
     os.close(terminal)
 
 
-converse("xterm", "2> errors")
-converse("xterm", "> report 2> errors")
+piped = subprocess.run(
+    [os.environ["PROGRAM"]], input=ACCEPTED.replace(",", "\n"), capture_output=True, text=True
+).stdout
+assert piped.count("Gives way   Tern\n") == 2
+
+# A dumb terminal gets plain lines in place of menus.
+for term in ["xterm", "dumb"]:
+    for errors in ["", "2> errors"]:
+        converse(term, errors)
+        converse(term, f"> report {errors}")
+        with open("report") as report:
+            assert report.read() == piped, "the report isn't alone on standard output"
