@@ -22,6 +22,8 @@ length, the channel or lane, the wind and overtaking only when the answer could 
 - After a scenario, you can start another or show an earlier one. To reuse a vessel, give her name
   again (Up brings it back), and choose "as before".
 
+On a terminal, the questions still show if standard output or standard error is redirected.
+
 Answers can also be piped in, one to a line. The questions go to standard error.
 
     printf '%s\n' narrow Tanker power Petrel sail no 'red 40' 'green 50' following confined |

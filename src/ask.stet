@@ -1,5 +1,6 @@
 // Asks the user one question at a time. A terminal gets menus and a line editor, and anything else
 // gets plain lines. Questions go to standard error, so that standard output holds only the reports.
+// If that's redirected and the answers are typed, they go straight to the terminal.
 import io
 import screen_io
 import system
@@ -17,33 +18,36 @@ pub type NoAnswer =
 pub fn choose(question: Str, choices: [Text], suggested: Size? = 0) -> Size {
   // Wherever text is typed, it's `find_choice` that says what it picks.
   claim if succeeds {
-    (last menu.show returned :marked(marked) and result == marked)
+    (last menu_reply returned some(:marked(marked)) and result == marked)
       or (last find_choice(_, among) returned some(index) and among == choices and result == index)
   }
 
-  rows = if can_number(choices) { numbered(choices) } else { copy choices }
   way = if can_number(choices) { "a number from 1 to {choices.size}" } else { "a choice in full" }
   loop {
-    shown = on_terminal(screen => with screen_io.ScreenIo = screen {
-      menu.show(question, rows, suggested, text => find_choice(try printable(text), choices))
-    })
-
-    reply = match shown {
+    reply = match menu_reply(question, choices, suggested) {
       some(:marked(index)) => return index
       some(:escaped) => fail NoAnswer.escaped
       some(:typed(text)) => printable(text)
-      none => plain_line("{question}\n  {rows.join("\n  ")}")
+      none => plain_line("{question}\n  {rows(choices).join("\n  ")}")
     }
 
     if reply is some(typed) and find_choice(typed, choices) is some(index) { return index }
-    io.print_error("Type {way}, or the start of just one choice.")
+    tell("Type {way}, or the start of just one choice.")
   }
+}
+
+// Returns none if there's no terminal.
+fn menu_reply(question: Str, choices: [Text], suggested: Size?) -> menu.Reply? {
+  on_terminal(screen => with screen_io.ScreenIo = screen {
+    menu.show(question, rows(choices), suggested, text => find_choice(try printable(text), choices))
+  })
 }
 
 // A number can't stand both for a vessel named "2" and for the second choice.
 fn can_number(choices: [Text]) -> Bool { choices.all(choice => choice.to_int() is none) }
 
-fn numbered(choices: [Text]) -> List<Text> {
+fn rows(choices: [Text]) -> List<Text> {
+  if not can_number(choices) { return copy choices }
   List.filled_by(choices.size, index => "{index + 1}. {choices[index]}")
 }
 
@@ -52,7 +56,21 @@ fn numbered(choices: [Text]) -> List<Text> {
 fn on_terminal<T: Owned, E>(run: fn(terminal.PromptIo) -> T fails E) -> T? {
   if not Terminal.is_terminal(:input) { return none }
 
-  some(terminal.prompt(run)) catch terminal.NoTerminal(_) { none }
+  {
+    if Terminal.is_terminal(:error) { return terminal.prompt(run) }
+    some(terminal.take_over_output(() => terminal.prompt(run)))
+  } catch terminal.NoTerminal(_) {
+    none
+  }
+}
+
+// Prints where whoever is answering will see it.
+pub fn tell(text: Str) {
+  if Terminal.is_terminal(:input) and not Terminal.is_terminal(:error) {
+    terminal.take_over_output(() => Console.print(text)) catch _ { io.print_error(text) }
+  } else {
+    io.print_error(text)
+  }
 }
 
 // Finds a choice by its number, by its start, or by an abbreviation that it has in parentheses.
@@ -101,7 +119,7 @@ spec fn has_twin(choices: [Text], index: Size) -> Bool {
 pub fn until_valid<T: Owned>(question: Str, hint: Str, parse: fn(Str) -> T?) -> T {
   loop {
     if parse(line(question)) is some(value) { return value }
-    io.print_error(hint)
+    tell(hint)
   }
 }
 
@@ -117,14 +135,14 @@ fn edited_line(question: Str, history: [Text]) -> Text? {
   while on_terminal(screen => with screen_io.ScreenIo = screen { input.read() }) is some(result) {
     :text(edited) = result else fail screen_io.Interrupted {}
     if printable(edited) is some(typed) { return typed }
-    io.print_error(unprintable_hint)
+    tell(unprintable_hint)
   }
 
   none
 }
 
 fn plain_line(question: Str) -> Text {
-  io.print_error(question)
+  tell(question)
   loop {
     bytes = io.read_stdin_line(system.no_limit) else fail NoAnswer.input_ended
     if printable(bytes) is some(typed) {
@@ -133,7 +151,7 @@ fn plain_line(question: Str) -> Text {
       return typed
     }
 
-    io.print_error(unprintable_hint)
+    tell(unprintable_hint)
   }
 }
 

@@ -1,7 +1,6 @@
 // Asks for a scenario: the waters, the vessels, and then what the rules need for each pair.
 part guarantees/replies
 
-import io
 import unicode
 import ./ask
 import ./bearing { Bearing, Sighting }
@@ -126,9 +125,9 @@ fn ask_name(others: [Vessel], earlier: [Vessel]) -> Text {
       ask.line("Name of vessel {number} (Enter for {unnamed})?", earlier.map(vessel => vessel.name))
     name: Text = if typed.is_empty() { unnamed } else { typed }
     if unicode.name_key(name) == "neither" {
-      io.print_error("\"Neither\" is one of the answers, so give her another name.")
+      ask.tell("\"Neither\" is one of the answers, so give her another name.")
     } else if others.any(other => other.is_named(name)) {
-      io.print_error("This scenario already has a vessel named {name}.")
+      ask.tell("This scenario already has a vessel named {name}.")
     } else {
       return name
     }
@@ -183,7 +182,7 @@ fn ask_bearings(waters: Waters, first: Vessel, second: Vessel) -> Encounter {
   of_second = ask_bearing(second.name, first.name)
   var of_first = ask_bearing(first.name, second.name)
   while of_second.is_overtaking and of_first.is_overtaking {
-    io.print_error(
+    ask.tell(
       "They can't both be overtaking, and you've said that {second.name} is. "
         + "Type this bearing without the word."
     )

@@ -16,7 +16,7 @@ table Action | label: Str {
 
 pub fn run() {
   // Apart from a terminal's prompts, standard output gets only the reports.
-  claim never uses Stdout except [io.write_stdout, ask.choose, ask.line]
+  claim never uses Stdout except [io.write_stdout, ask.choose, ask.line, ask.tell]
   claim never uses io.write_stdout except [describe, review]
 
   var history = List<Scenario>(), action = Action.describe
