@@ -677,3 +677,42 @@ test "a title that two scenarios share shows neither" with scenarios {
     expect typed_on_terminal(asked) == answer(both).stdout
   })
 }
+
+// Whether the run ended by refusing this line of its input.
+fn stopped_at(run: CommandResult, number: Int) -> Bool {
+  run.exit_code == 1
+    and run.stderr.lines().last() is some(message)
+    and message.starts_with("keepclear: line {number}: ")
+}
+
+test "a typo in a pipe stops the run, and says where and what was expected" with scenarios {
+  with_console(() => {
+    run = answer("opne;A;power;B;power;no;045;315")
+    expect stopped_at(run, 1) and run.stdout == ""
+    expect run.stderr.ends_with("""
+      Where are the vessels?
+        1. open water
+        2. narrow channel
+        3. traffic lane
+      > opne
+      keepclear: line 1: Type a number from 1 to 3, or the start of just one choice.
+
+      """)
+  })
+}
+
+test "a report that was printed before a typo stands" with scenarios {
+  with_console(() => {
+    first = "open;A;power;B;power;no;045;315"
+    run = answer("{first};new;open;C;powre;power;D;power;no;045;315")
+    expect stopped_at(run, 12) and run.stdout == answer(first).stdout
+  })
+}
+
+test "a second overtaker in a pipe stops the run" with scenarios {
+  with_console(() => {
+    run = answer("open;A;power;B;power;no;030 overtaking;300 overtaking")
+    expect stopped_at(run, 8) and run.stdout == ""
+    expect run.stderr.contains("line 8: They can't both be overtaking")
+  })
+}
