@@ -716,3 +716,67 @@ test "a second overtaker in a pipe stops the run" with scenarios {
     expect run.stderr.contains("line 8: They can't both be overtaking")
   })
 }
+
+// A session that meets every kind of question. Each good line comes before those that it refuses.
+const whole_session: List<Text> = [
+  "narrow|opne||4",
+  "Ship|neither",
+  "power|powre||7",
+  "Launch|SHIP|Neither",
+  "power|as before",
+  "no|maybe",
+  "040 overtaking|361|overtaking|",
+  "320|320 overtaking|red",
+  "crossing|c",
+  "confined|4",
+  "12.5|0|ten",
+  "new|",
+  "open|0",
+  "",
+  "sail|x",
+  "Tern|vessel 1",
+  "sail|x",
+  "no|x",
+  "000|x",
+  "040|x",
+  "port|x",
+  "port|x",
+  "Tern|Petrel|",
+  "new|x",
+  "traffic|x",
+  "Ship",
+  "as|x",
+  "Launch",
+  "as|x",
+  "no|x",
+  "010|x",
+  "190|x",
+  "no|x",
+  "yes|x",
+  "yes|x",
+  "show|x",
+  "2|4|Ship",
+  "quit|x",
+]
+
+test "any bad line in a pipe is the last one used, and a terminal asks again" with scenarios {
+  with_console(() => {
+    good = whole_session.map(line => Text(line.cut('|').0))
+    whole = answer(good.join(";"))
+    expect whole.exit_code == 0 and whole.stdout.count("Scenario") == 4
+
+    at = each(0..good.size)
+    bad = each(whole_session[at].split('|').list()[1..] + ["a\u{202e}b"])
+    before = good[..at].map(line => "{line};").join("")
+
+    // The right line follows the bad one, so a run that went on would finish.
+    answers = "{before}{bad};{good[at..].join(";")}"
+    run = answer(answers)
+    expect stopped_at(run, at + 1)
+    expect run.stdout == run_command("", input: before.replace(";", "\n")).stdout
+    expect run.stderr == answer("{before}{bad}").stderr
+
+    // On a terminal, Enter alone may take a suggested choice.
+    expect bad.is_empty() or typed_on_terminal(answers) == whole.stdout
+  })
+}
