@@ -21,9 +21,6 @@
   The order of entry can change which follow-ups are needed, and so which facts the report lists
   beside each vessel, and the order of two duties under one rule. The alternative is to ask all that
   either order would, some of which wouldn't matter.
-- **Should a pipe stop at an answer that it can't use?** It asks again, so the later lines go to the
-  wrong questions. If none of them names any waters, it prints no report and still exits with 0. The
-  alternative is to exit with 1 at the first bad line, even if a person is typing into the pipe.
 - **May a tack be unknown?** It has to be given, so Rule 12(a)(iii), on doubt about the other's tack,
   isn't covered. The alternative is to ask what each vessel can see, and then both might give way.
 
@@ -38,6 +35,7 @@
 5. Each answer is the one that the regulations give, and names the rule that it rests on.
 6. I'm asked only questions that matter, and nothing that matters is guessed for me.
 7. The same typed text picks the same choice on a terminal and in a pipe.
+8. Once a piped line is refused, no later line is used, and the exit code isn't 0.
 
 ## Other rules that a user would notice
 - Exactly 22.5° abaft the beam (112.5° or 247.5°) isn't in the overtaking sector.
@@ -68,8 +66,9 @@
 - "NUC", "RAM" or "CBD" picks nothing for a vessel recalled with that status, since it also fits
   "as before".
 - A list of names suggests no choice, so Enter alone picks nothing there until an arrow is pressed.
-  In a pipe, an empty line doesn't stand for the suggested choice.
+- In a pipe, an empty line doesn't stand for the suggested choice. So one that's left after the last
+  scenario is refused, at "What next?". Lines after "quit" aren't read.
 - Earlier scenarios and vessels last until the program ends, and nothing is saved. A recalled vessel
   has her latest status and length, but is asked again about the wind and the channel or lane.
-- An answer that can't be understood is asked for again, in a pipe too. Input that ends partway
-  through a scenario prints no report for it, and exits with 1. A failure to read or write exits with 2.
+- Input that ends partway through a scenario prints no report for it, and exits with 1. A failure to
+  read or write exits with 2.

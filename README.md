@@ -53,6 +53,9 @@ prints
                   collision, Tanker must still keep clear.
       Assumes     neither is still overtaking the other (Rule 13(d))
 
+A terminal asks again after an answer that can't be used. Any other input stops at that line, gives
+its number and what was expected on standard error, and exits with 1. Earlier reports stand.
+
 ## What's proved, and what's tested
 
 NOTES.md says how the regulations were read where they leave room. The proofs show that the program
@@ -90,8 +93,8 @@ follows that reading, and not that the reading is right.
 - If you give the same facts when asked, neither the order of entry nor the other vessels change a
   pair's roles, reasons or duties.
 
-**From your replies to the page** (src/ask.stet, src/interview.stet, src/report.stet and
-src/session.stet):
+**From your replies to the page** (src/ask.stet, src/interview.stet, src/report.stet,
+src/session.stet and src/main.stet):
 
 - One function says which choice typed text picks, on a terminal and in a pipe. That a terminal hands
   it just what you typed is only tested.
@@ -104,10 +107,12 @@ src/session.stet):
   "Not impede", with a row for each duty. It ends with the "Assumes" row exactly when overtaking was
   neither said nor asked about. That's proved of the rows before they're wrapped.
 - The report that's printed is of the scenario that you just described, or chose to see again.
+- If a line is refused and the input isn't a terminal, the exit code is 1. That every bad line is
+  refused, that its number is right and that no later line is used are only tested.
 
 **Only tested:** reading keys and lines, and picking a choice by its start or by the arrows; the menus between scenarios;
 reading and writing a bearing or a length; telling whether two names are the same; wrapping the rows;
-the list of vessels that heads a report; and the exit codes. The sentence that explains each rule
+the list of vessels that heads a report; and the other exit codes. The sentence that explains each rule
 isn't proved, and only some are tested. One test enters generated fleets of three in every order,
 through the whole program, and a script runs 200 vessels.
 

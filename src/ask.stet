@@ -14,8 +14,37 @@ pub type NoAnswer =
   | input_ended  // Plain lines ran out.
   | escaped      // Esc was pressed in a menu.
 
+// Input that isn't a terminal had a line that can't be used. Lines are numbered from 1.
+pub data BadLine { number: Int, reason: Text }
+
+// Counts the plain lines that have been read.
+port LineCount {
+  add_one()
+  total() readonly -> Int
+}
+
+shared type Counter { lines: Int = 0 }
+
+Counter is LineCount {
+  fn add_one(edit self) { @lines += 1 }
+  fn total(self) -> Int { @lines }
+}
+
+default LineCount = Counter {}
+
+// Refuses the latest answer, for a reason that says what's expected. Only a terminal may be asked
+// again, since a script's later lines would go to the wrong questions.
+pub fn refuse(reason: Str) {
+  claim if succeeds { Terminal.is_terminal(:input) returned true }
+
+  if not Terminal.is_terminal(:input) { fail BadLine { number: LineCount.total(), reason } }
+  tell(reason)
+}
+
 // Shows a menu, and returns the index of the choice. On a terminal, Enter alone takes `suggested`.
 pub fn choose(question: Str, choices: [Text], suggested: Size? = 0) -> Size {
+  claim if refuse failed { fails BadLine }
+
   // Wherever text is typed, it's `find_choice` that says what it picks.
   claim if succeeds {
     (last menu_reply returned some(:marked(marked)) and result == marked)
@@ -32,7 +61,7 @@ pub fn choose(question: Str, choices: [Text], suggested: Size? = 0) -> Size {
     }
 
     if reply is some(typed) and find_choice(typed, choices) is some(index) { return index }
-    tell("Type {way}, or the start of just one choice.")
+    refuse("Type {way}, or the start of just one choice.")
   }
 }
 
@@ -65,7 +94,7 @@ fn on_terminal<T: Owned, E>(run: fn(terminal.PromptIo) -> T fails E) -> T? {
 }
 
 // Prints where whoever is answering will see it.
-pub fn tell(text: Str) {
+fn tell(text: Str) {
   if Terminal.is_terminal(:input) and not Terminal.is_terminal(:error) {
     terminal.take_over_output(() => Console.print(text)) catch _ { io.print_error(text) }
   } else {
@@ -115,17 +144,21 @@ spec fn has_twin(choices: [Text], index: Size) -> Bool {
   }
 }
 
-// Asks until `parse` accepts the answer, and shows `hint` after each one that it doesn't.
+// Asks until `parse` accepts the answer, and refuses any other with `hint`.
 pub fn until_valid<T: Owned>(question: Str, hint: Str, parse: fn(Str) -> T?) -> T {
+  claim if refuse failed { fails BadLine }
+
   loop {
     if parse(line(question)) is some(value) { return value }
-    tell(hint)
+    refuse(hint)
   }
 }
 
 // Returns a line of printable text, with one space between its words, as a report would wrap it. On
 // a terminal, Up and Ctrl-R bring back the lines in `history`, which is oldest first.
 pub fn line(question: Str, history: [Text] = []) -> Text {
+  claim if refuse failed { fails BadLine }
+
   edited_line(question, history) else plain_line(question)
 }
 
@@ -135,7 +168,7 @@ fn edited_line(question: Str, history: [Text]) -> Text? {
   while on_terminal(screen => with screen_io.ScreenIo = screen { input.read() }) is some(result) {
     :text(edited) = result else fail screen_io.Interrupted {}
     if printable(edited) is some(typed) { return typed }
-    tell(unprintable_hint)
+    refuse(unprintable_hint)
   }
 
   none
@@ -145,13 +178,14 @@ fn plain_line(question: Str) -> Text {
   tell(question)
   loop {
     bytes = io.read_stdin_line(system.no_limit) else fail NoAnswer.input_ended
+    LineCount.add_one()
     if printable(bytes) is some(typed) {
       // A terminal has shown the answer already.
       if not Terminal.is_terminal(:input) { io.print_error("> {typed}") }
       return typed
     }
 
-    tell(unprintable_hint)
+    refuse(unprintable_hint)
   }
 }
 

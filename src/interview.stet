@@ -17,6 +17,8 @@ pub fn ask_waters() -> Waters {
 
 // `earlier` has the vessels of earlier scenarios, oldest first.
 pub fn ask_scenario(waters: Waters, earlier: [Vessel]) -> Scenario {
+  claim if ask.refuse failed { fails ask.BadLine }
+
   // Each vessel is one that was entered, and has a name of her own for the questions to go by.
   claim if succeeds {
     result.waters == waters and every vessel in result.vessels {
@@ -125,9 +127,9 @@ fn ask_name(others: [Vessel], earlier: [Vessel]) -> Text {
       ask.line("Name of vessel {number} (Enter for {unnamed})?", earlier.map(vessel => vessel.name))
     name: Text = if typed.is_empty() { unnamed } else { typed }
     if unicode.name_key(name) == "neither" {
-      ask.tell("\"Neither\" is one of the answers, so give her another name.")
+      ask.refuse("\"Neither\" is one of the answers, so give her another name.")
     } else if others.any(other => other.is_named(name)) {
-      ask.tell("This scenario already has a vessel named {name}.")
+      ask.refuse("This scenario already has a vessel named {name}. Give her another name.")
     } else {
       return name
     }
@@ -135,6 +137,8 @@ fn ask_name(others: [Vessel], earlier: [Vessel]) -> Text {
 }
 
 fn ask_pair(waters: Waters, first: Vessel, second: Vessel) -> Answer {
+  claim if ask.refuse failed { fails ask.BadLine }
+
   // The ruling is on just what the user said, each fact in its own place.
   claim if succeeds {
     result.pair.waters == waters
@@ -182,7 +186,7 @@ fn ask_bearings(waters: Waters, first: Vessel, second: Vessel) -> Encounter {
   of_second = ask_bearing(second.name, first.name)
   var of_first = ask_bearing(first.name, second.name)
   while of_second.is_overtaking and of_first.is_overtaking {
-    ask.tell(
+    ask.refuse(
       "They can't both be overtaking, and you've said that {second.name} is. "
         + "Type this bearing without the word."
     )

@@ -113,12 +113,14 @@ test "three vessels make three pairs, and nothing is asked twice" with scenarios
   })
 }
 
-test "a bad answer is asked for again" with scenarios {
+test "on a terminal, a bad answer is asked for again" with scenarios {
   with_console(() => {
-    run = answer("9;;narrow;A;steam;1; a ;\u{1b}c;B;1;no;361;40;320;following;confined;0;-3;ten;20")
-    expect run.stdout == answer("narrow;A;1;B;1;no;40;320;following;confined;20").stdout
-    expect run.exit_code == 0
-    expect run.stderr.contains("This scenario already has a vessel named a.")
+    answers = "9;;narrow;A;steam;1; a ;\u{1b}c;B;1;no;361;40;320;following;confined;0;-3;ten;20"
+    console = start_command("TERM=dumb", has_piped_output: true, has_terminal: true)
+    console.type_text("{answers};quit;".replace(";", "\r"))
+    expect console.wait_for_exit(5s) == 0
+    expect console.stdout() == answer("narrow;A;1;B;1;no;40;320;following;confined;20").stdout
+    expect console.terminal_output().contains("This scenario already has a vessel named a.")
   })
 }
 
@@ -354,9 +356,9 @@ fn Fleet.enter(self, order: [Size]) -> Text {
   loop {
     run = answer(script)
     if run.exit_code == 0 { return run.stdout }
+    expect run.stderr.ends_with("the input ended in the middle of a scenario\n")
     since_last_reply = run.stderr.split_text("\n> ").last() else panic("there's always one part")
     question = since_last_reply.cut('\n').1 else panic("no question was asked")
-    expect not question.starts_with("Type")
     script.add(";{@reply(question)}")
   }
 }
@@ -443,7 +445,8 @@ test "the vessels' names never turn a reply to a follow-up into another" with sc
 test "vessels named 1 and 2 are chosen by their names" with scenarios {
   with_console(() => {
     abeam = "open;1;power;2;power;no;080;275"
-    expect answer("{abeam};3").stderr.contains("clear?\n  neither\n  1\n  2\n> 3\nType a choice")
+    expect answer("{abeam};3").stderr
+      .contains("clear?\n  neither\n  1\n  2\n> 3\nkeepclear: line 9: Type a choice")
     expect answer("{abeam};2").stdout.contains("Gives way   2\n              Rule 13(d):")
     expect answer("{abeam};1").stdout.contains("Gives way   1\n              Rule 13(d):")
     expect answer("{abeam};neither").stdout.contains("Gives way   1\n              Rule 15:")
@@ -455,11 +458,13 @@ test "vessels named 1 and 2 are chosen by their names" with scenarios {
   })
 }
 
-test "a name that the report couldn't tell from something else is asked for again" with scenarios {
+test "a name that the report couldn't tell from something else is refused" with scenarios {
   with_console(() => {
     name = each("neither", "Neither", "Sea  Fox")
-    run = answer("open;Sea Fox;power;{name};Hulk;power;no;080;275;Hulk")
-    expect run.stdout == answer("open;Sea Fox;power;Hulk;power;no;080;275;Hulk").stdout
+    answers = "open;Sea Fox;power;{name};Hulk;power;no;080;275;Hulk"
+    expect stopped_at(answer(answers), 4)
+    expect typed_on_terminal(answers)
+      == answer("open;Sea Fox;power;Hulk;power;no;080;275;Hulk").stdout
   })
 }
 

@@ -15,8 +15,11 @@ table Action | label: Str {
 }
 
 pub fn run() {
+  // Nothing on the way up from a refused line swallows its failure.
+  claim if ask.refuse failed { fails ask.BadLine }
+
   // Apart from a terminal's prompts, standard output gets only the reports.
-  claim never uses Stdout except [io.write_stdout, ask.choose, ask.line, ask.tell]
+  claim never uses Stdout except [io.write_stdout, ask.choose, ask.line, ask.refuse]
   claim never uses io.write_stdout except [describe, review]
 
   var history = List<Scenario>(), action = Action.describe

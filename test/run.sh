@@ -19,6 +19,12 @@ code=0
 printf '%s\n' open A power | "$PROGRAM" > report 2> questions || code=$?
 [ "$code" = 1 ] && [ ! -s report ] || { echo "an unfinished scenario exited with $code"; exit 1; }
 
+# So is a typo, even if the lines after it would never start a scenario.
+code=0
+printf '%s\n' opne A power B power no 045 315 | "$PROGRAM" > report 2> questions || code=$?
+[ "$code" = 1 ] && [ ! -s report ] || { echo "a typo exited with $code"; exit 1; }
+grep -q '^keepclear: line 1: ' questions || { echo "a typo's line wasn't named"; exit 1; }
+
 # Input that can't be read, or a report that can't be written, isn't taken for success.
 code=0
 "$PROGRAM" < . > report 2> questions || code=$?
