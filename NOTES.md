@@ -1,28 +1,7 @@
 # Notes
 
 ## Open questions about the spec
-- **Which rules?** SPEC.md names none. The program follows the international collision regulations
-  (COLREGs, 1972), for vessels under way and in sight of one another. It has no inland rules, no
-  restricted visibility (Rule 19), and only the six statuses that SPEC.md lists.
-- **Head-on, Rule 14 has both vessels turn, but SPEC.md says that both never give way.** The answer
-  is that neither gives way nor stands on, and that each alters course to starboard.
-- **Relative to what is a vessel's bearing, among three or more?** One bearing each can't place a
-  pair, so for every pair the user gives the bearing of each vessel from the other. Pairs are judged
-  one by one, and their bearings aren't checked against each other.
-- **Is a length always asked for?** SPEC.md lists it for each vessel, but also says to ask only what
-  matters. It's asked for only where Rule 9(b) or 10(j) could turn on it, so never in open water.
-- **Does a vessel constrained by her draft outrank others?** Classroom "pecking orders" say so, but
-  Rule 18(d) only says not to impede her. So she gives way and stands on as the power-driven vessel
-  that she is (Rule 3(h)), even to a sailing vessel, and the duty not to impede her is reported too.
-- **Who gives way between two hampered vessels of one rank?** That's two fishing vessels, or any two
-  that are not under command or restricted in ability to maneuver. Unless one overtakes, the answer
-  is neither, under Rule 2. Some schools apply Rules 14 and 15 to them instead.
-- **Does "swapping changes nothing else" cover the questions?** It's taken to be about the answers.
-  The order of entry can change which follow-ups are needed, and so which facts the report lists
-  beside each vessel, and the order of two duties under one rule. The alternative is to ask all that
-  either order would, some of which wouldn't matter.
-- **May a tack be unknown?** It has to be given, so Rule 12(a)(iii), on doubt about the other's tack,
-  isn't covered. The alternative is to ask what each vessel can see, and then both might give way.
+None.
 
 ## Rules that must always hold
 1. An overtaking vessel keeps clear of the one she overtakes, whatever their statuses. A vessel that
@@ -38,6 +17,21 @@
 8. Once a piped line is refused, no later line is used, and the exit code isn't 0.
 
 ## Other rules that a user would notice
+- The rules are the international collision regulations (COLREGs, 1972), for vessels under way and in
+  sight of one another. There are no inland rules, no restricted visibility (Rule 19), and only the
+  six statuses that SPEC.md lists.
+- Head-on, neither vessel gives way or stands on, and each alters course to starboard (Rule 14).
+- For every pair, the user gives the bearing of each vessel from the other. Pairs are judged one by
+  one, and their bearings aren't checked against each other.
+- A length is asked for only where Rule 9(b) or 10(j) could turn on it, so never in open water.
+- A vessel constrained by her draft gives way and stands on as the power-driven vessel that she is
+  (Rule 3(h)), even to a sailing vessel. The duty not to impede her (Rule 18(d)) is reported too.
+- Between two hampered vessels of one rank, neither gives way, under Rule 2, unless one overtakes.
+  That's two fishing vessels, or any two that are not under command or restricted in ability to
+  maneuver.
+- The order of entry may change the follow-ups and the facts that head the report, but never an
+  answer. Two duties under one rule are listed in the order of entry.
+- A tack has to be given whenever it's asked for.
 - Exactly 22.5° abaft the beam (112.5° or 247.5°) isn't in the overtaking sector.
 - Overtaking is asked about when one vessel is in the other's stern sector and heading her way, or
   when their headings are less than 90° apart (Rule 13(d)). Doubt counts as overtaking. It isn't
@@ -50,7 +44,7 @@
 - Power-driven vessels are head-on when each sees the other within 6° of her bow. If only one does,
   they are crossing. Green to green or red to red, beyond 6°, they are passing and neither gives way.
 - Nor are power-driven vessels crossing if they're side by side on parallel or diverging courses.
-  Converging by as little as 0.1° is crossing.
+  Neither gives way, under Rule 7. Converging by as little as 0.1° is crossing.
 - Status and the sailing rules decide even between vessels that are passing or diverging.
 - On one tack, the windward vessel is taken from the bearings if they show her.
 - The waters are the same for all of a scenario's vessels.

@@ -2,7 +2,8 @@
 
 A console for navigation instructors and students. Describe two or more vessels, and for every pair
 it says who gives way, who stands on, who mustn't impede, and which rule of the international
-collision regulations (COLREGs) each answer rests on. It's for vessels in sight of one another.
+collision regulations (COLREGs) each answer rests on. It's for vessels in sight of one another. A
+tack has to be given, so Rule 12(a)(iii), on doubt about the other vessel's tack, isn't covered.
 
 ## Running it
 
