@@ -57,8 +57,8 @@ None.
   to be typed in full.
 - A choice that's typed in full is taken, even if it also starts another, as "Ark" does "Ark Royal".
   Two scenarios with the same title have to be told apart by their numbers.
-- "NUC", "RAM" or "CBD" picks nothing for a vessel recalled with that status, since it also fits
-  "as before".
+- "NUC", "RAM" or "CBD" picks nothing for a vessel recalled with that status and no length, since
+  it also fits "as before".
 - A list of names suggests no choice, so Enter alone picks nothing there until an arrow is pressed.
 - In a pipe, an empty line doesn't stand for the suggested choice. So one that's left after the last
   scenario is refused, at "What next?". Lines after "quit" aren't read.

@@ -97,8 +97,8 @@ follows that reading, and not that the reading is right.
 **From your replies to the page** (src/ask.stet, src/interview.stet, src/report.stet,
 src/session.stet and src/main.stet):
 
-- One function says which choice typed text picks, on a terminal and in a pipe. That a terminal hands
-  it just what you typed is only tested.
+- One function says which choice typed text picks, on a terminal and in a pipe. That it's handed just
+  what you typed is only tested.
 - Each fact that a ruling uses is your reply to a question about that vessel or pair, or was recalled
   at your choice. What's carried from pair to pair stays with the vessel that it was said of.
 - A bearing that's taken with "overtaking" after it makes that vessel the overtaker, and no later
@@ -111,11 +111,12 @@ src/session.stet and src/main.stet):
 - If a line is refused and the input isn't a terminal, the exit code is 1. That every bad line is
   refused, that its number is right and that no later line is used are only tested.
 
-**Only tested:** reading keys and lines, and picking a choice by its start or by the arrows; the menus between scenarios;
-reading and writing a bearing or a length; telling whether two names are the same; wrapping the rows;
-the list of vessels that heads a report; and the other exit codes. The sentence that explains each rule
-isn't proved, and only some are tested. One test enters generated fleets of three in every order,
-through the whole program, and a script runs 200 vessels.
+**Only tested:** reading keys and lines, and picking a choice by its start or by the arrows; where
+the questions show; the menus between scenarios; reading and writing a bearing or a length; telling
+whether two names are the same; wrapping the rows; the list of vessels that heads a report; and the
+other exit codes. The sentence that explains each rule isn't proved, and only some are tested. One
+test enters generated fleets of three in every order, through the whole program. One script runs 200
+vessels, and another types into the program on a pseudo-terminal.
 
 A bearing's range, and that a length is above 0, are checked at run time as they're read. The proofs
 are about runs that finish, so they don't show that the program never crashes.

@@ -26,6 +26,7 @@ pub fn pairs_among(count: Size) -> List<(Size, Size)> {
 
   var pairs = List<(Size, Size)>()
   for first in 0..count {
+    // So far it has just the pairs that begin with an earlier vessel.
     invariant every a: Size {
       every b: Size { pairs.has((a, b)) == (a < first and a < b < count) }
     }
