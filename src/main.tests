@@ -765,6 +765,7 @@ const whole_session: List<Text> = [
 ]
 
 test "any bad line in a pipe is the last one used, and a terminal asks again" with scenarios {
+  set_time_limit(120s)
   with_console(() => {
     good = whole_session.map(line => Text(line.cut('|').0))
     whole = answer(good.join(";"))
