@@ -9,20 +9,23 @@ None.
    says so.
 2. No answer makes both vessels of a pair give way.
 3. Entering two vessels in the other order swaps their roles, and changes nothing else. Among three
-   or more, the order of entry changes no pair's answer.
+   or more, the order of entry changes no pair's answer. In a plot, no pair's figures or answer depend
+   on the order of the contacts or, with two vessels, on which is first.
 4. A duty not to impede never changes who keeps clear, and keeping clear never cancels one.
 5. Each answer is the one that the regulations give, and names the rule that it rests on.
 6. I'm asked only questions that matter, and nothing that matters is guessed for me.
 7. The same typed text picks the same choice on a terminal and in a pipe.
 8. Once a piped line is refused, no later line is used, and the exit code isn't 0.
+9. In a plot, a pair at risk never gets a Rule 7 answer, and without risk only an overtaker gives way.
+10. No closest point of approach (CPA) cancels an overtaker's duty, or a duty not to impede.
 
 ## Other rules that a user would notice
 - The rules are the international collision regulations (COLREGs, 1972), for vessels under way and in
   sight of one another. There are no inland rules, no restricted visibility (Rule 19), and only the
   six statuses that SPEC.md lists.
 - Head-on, neither vessel gives way or stands on, and each alters course to starboard (Rule 14).
-- For every pair, the user gives the bearing of each vessel from the other. Pairs are judged one by
-  one, and their bearings aren't checked against each other.
+- Pairs are judged one by one. Outside a plot, the user gives the bearing of each vessel from the
+  other, and different pairs' bearings aren't checked against each other.
 - A length is asked for only where Rule 9(b) or 10(j) could turn on it, so never in open water.
 - A vessel constrained by her draft gives way and stands on as the power-driven vessel that she is
   (Rule 3(h)), even to a sailing vessel. The duty not to impede her (Rule 18(d)) is reported too.
@@ -33,9 +36,9 @@ None.
   answer. Two duties under one rule are listed in the order of entry.
 - A tack has to be given whenever it's asked for.
 - Exactly 22.5° abaft the beam (112.5° or 247.5°) isn't in the overtaking sector.
-- Overtaking is asked about when one vessel is in the other's stern sector and heading her way, or
-  when their headings are less than 90° apart (Rule 13(d)). Doubt counts as overtaking. It isn't
-  asked about if a bearing said "overtaking".
+- Outside a plot, overtaking is asked about when one vessel is in the other's stern sector and heading
+  her way, or when their headings are less than 90° apart (Rule 13(d)). Doubt counts as overtaking.
+  It isn't asked about if a bearing said "overtaking".
 - A vessel that's overtaking gives way under Rule 13(a) while she's in the other's stern sector and
   heading her way, and otherwise under Rule 13(d).
 - If both bearings of a pair say "overtaking", the second is refused.
@@ -45,7 +48,24 @@ None.
   they are crossing. Green to green or red to red, beyond 6°, they are passing and neither gives way.
 - Nor are power-driven vessels crossing if they're side by side on parallel or diverging courses.
   Neither gives way, under Rule 7. Converging by as little as 0.1° is crossing.
-- Status and the sailing rules decide even between vessels that are passing or diverging.
+- Status and the sailing rules decide even between vessels that are passing or diverging, unless a
+  plot shows no risk of collision.
+- In a plot, the first of these that fits decides for a pair:
+  1. A vessel that a contact's line makes the overtaker gives way.
+  2. If they're closing, a vessel in the other's stern sector and heading her way is overtaking. She
+     gives way under Rule 13(a), at any CPA, with no question.
+  3. If there's risk, or their range is less than the safe distance, and their bearings alone would
+     have overtaking asked about, I'm asked which came up from astern. One that I name gives way.
+  4. Without risk, neither gives way or stands on, under Rule 7, and the wind isn't asked about.
+  5. With risk, the rules above decide from the bearings. Where they'd answer by Rule 7, neither
+     gives way or stands on, under Rule 8(d).
+- A plot's pair has the "Assumes" row unless 1 or 2 decided, or 3 asked.
+- A plot's bearings are rounded to 0.1°, its distances to 0.01 mile and its times to 0.1 minute,
+  halves up, and it's judged by the rounded figures. So a CPA under 0.05 minutes ahead isn't closing.
+- In a plot, directions are 0 to 360 and speeds 0 to 99.9 knots, with one decimal at most. Distances
+  are 0.01 to 99.99 miles, with two at most. A sign, an exponent, a unit or a further decimal, even
+  a zero, is refused. So is a contact whose range from an earlier one rounds to 0.00.
+- A stopped vessel's course is her heading.
 - On one tack, the windward vessel is taken from the bearings if they show her.
 - The waters are the same for all of a scenario's vessels.
 - Under Rule 10(j), any vessel following the lane counts as power-driven unless she's sailing.
@@ -57,12 +77,13 @@ None.
   to be typed in full.
 - A choice that's typed in full is taken, even if it also starts another, as "Ark" does "Ark Royal".
   Two scenarios with the same title have to be told apart by their numbers.
-- "NUC", "RAM" or "CBD" picks nothing for a vessel recalled with that status and no length, since
-  it also fits "as before".
+- "NUC", "RAM" or "CBD" picks that status for a recalled vessel too, and never "as before". A choice
+  that repeats another after a colon leaves the abbreviation to that one.
 - A list of names suggests no choice, so Enter alone picks nothing there until an arrow is pressed.
 - In a pipe, an empty line doesn't stand for the suggested choice. So one that's left after the last
   scenario is refused, at "What next?". Lines after "quit" aren't read.
 - Earlier scenarios and vessels last until the program ends, and nothing is saved. A recalled vessel
-  has her latest status and length, but is asked again about the wind and the channel or lane.
+  has her latest status and length, but is asked again about the wind, the channel or lane, and her
+  line in a plot.
 - Input that ends partway through a scenario prints no report for it, and exits with 1. A failure to
   read or write exits with 2.
