@@ -129,7 +129,17 @@ fn find_choice(typed: Str, choices: [Text]) -> Size? {
   key = unicode.name_key(typed)
   labels = choices.map(choice => unicode.name_key(choice))
   if labels.has(key) { return find_only(labels, label => label == key) }
-  find_only(labels, label => label.starts_with(key) or label.ends_with("({key})"))
+  find_only(
+    labels,
+    label => label.starts_with(key)
+      or (label.ends_with("({key})") and not repeats_one(label, labels)),
+  )
+}
+
+// Whether a label repeats another after a colon, as "as before: not under command (NUC)" does. The
+// abbreviation is then the other's.
+fn repeats_one(label: Str, labels: [Text]) -> Bool {
+  label.cut_text(": ").1 is some(rest) and labels.has(rest)
 }
 
 // Returns none if no label fits, or several do.

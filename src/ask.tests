@@ -14,6 +14,11 @@ test "an unclear answer chooses nothing" {
   expect find_choice(each("", "0", "5", "-1", "ar", "command"), choices) is none
 }
 
+test "a choice that repeats another leaves it the abbreviation, but two that share one get neither" {
+  expect find_choice("nuc", choices + ["as before: not under command (NUC)"]) == 2
+  expect find_choice("sea", ["Fox (Sea)", each("Red Fox (Sea)", "No. 2: Hen (Sea)")]) is none
+}
+
 test "only printable text is taken" {
   expect printable(" Écho\t") == "Écho"
   expect printable([0x1b, 'c']) is none

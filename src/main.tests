@@ -232,6 +232,18 @@ test "a vessel described afresh keeps nothing, and is then recalled that way" wi
   })
 }
 
+test "an abbreviation picks its status for a recalled vessel too" with scenarios {
+  with_console(() => {
+    (typed, rule) = each(("nuc", "18(a)(i)"), ("RAM", "18(a)(ii)"), ("Cbd", "15"))
+    once = "open;A;power;B;{typed};no;040;320"
+    run = answer("{once};new;{once}")
+    expect run.exit_code == 0
+    expect run.stdout.count("Gives way   A\n              Rule {rule}:") == 2
+    expect ["  Range", "  CPA", "  Risk"].all(heading => not run.stdout.contains(heading))
+    expect typed_on_terminal("{once};new;{once}") == run.stdout
+  })
+}
+
 test "on a terminal, Up brings back an earlier name" with scenarios {
   with_console(() => {
     console = start_command("", has_terminal: true)
