@@ -3,6 +3,8 @@
 // An optional fact is one that's asked for only if it matters. A rule that needs a missing one
 // fails with the Question for it, so the rules themselves decide what the user is asked.
 import ./bearing { Bearing }
+import ./plot { Cpa }
+import ./track { Distance, Miles }
 import ./vessel { Vessel }
 
 pub table Waters | label: Str {
@@ -23,12 +25,18 @@ pub type Overtaker = neither | vessel(Who)
 
 pub type Question = length(Who) | passage(Who) | overtaker | tack(Who) | windward
 
+// What a plot says of a pair, besides their bearings. They have no `cpa` unless they're closing.
+pub data Approach { range: Miles, cpa: Cpa?, safe_distance: Distance }
+
+pub fn Approach.has_risk(self) -> Bool { @cpa is some(cpa) and cpa.distance < @safe_distance }
+
 pub data Encounter {
   waters: Waters,
   first: Vessel,
   second: Vessel,
-  from_first: Bearing,   // Where the first vessel sees the second.
-  from_second: Bearing,  // Where the second vessel sees the first.
+  from_first: Bearing,         // Where the first vessel sees the second.
+  from_second: Bearing,        // Where the second vessel sees the first.
+  approach: Approach? = none,  // Only in a plot.
   overtaker: Overtaker? = none,
   windward: Who? = none,
 }
@@ -46,6 +54,12 @@ pub fn Encounter.bearing_from(self, who: Who) -> Bearing {
 pub fn Encounter.is_following(self, who: Who) -> Bool {
   bearing.sector(@bearing_from(who.other())) is :astern
     and not bearing.is_abaft_beam(@bearing_from(who))
+}
+
+// Returns the vessel that a plot shows to be coming up from astern (Rule 13(b)).
+pub fn Encounter.closing_follower(self) -> Who? {
+  if @approach is not some(Approach { cpa: some(_), .. }) { return none }
+  if @is_following(:first) { :first } else if @is_following(:second) { :second } else { none }
 }
 
 // Whether the two headings are less than 90° apart. On the same heading, the bearings would differ

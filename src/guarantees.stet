@@ -22,12 +22,12 @@ pub proof fn an_overtaker_keeps_clear(pair: Encounter, who: Who) {
 }
 
 // The harm behind rule 1: a vessel astern of another and heading her way is never told to stand on,
-// unless she's just been passed, and there's no answer until the user says whether she's gaining.
+// unless she's just been passed. There's no answer until the user or a plot says if she's gaining.
 pub proof fn a_follower_never_stands_on(pair: Encounter) {
   require 112.5 < pair.from_second < 247.5, pair.from_first <= 90 or pair.from_first >= 270
 
   claim if decide(pair) is :ruled(ruling) {
-    pair.overtaker is not none
+    (pair.overtaker is not none or pair.approach is not none)
       and (not must_give_way(ruling, :second) or pair.overtaker == some(:vessel(:second)))
   }
 }
@@ -39,6 +39,7 @@ pub spec fn is_swapped(a: Encounter, b: Encounter) -> Bool {
     and b.second == a.first
     and b.from_first == a.from_second
     and b.from_second == a.from_first
+    and b.approach == a.approach
     and match a.overtaker {
       some(:vessel(who)) => b.overtaker == some(:vessel(opposite(who)))
       else => b.overtaker == a.overtaker
@@ -83,7 +84,7 @@ spec fn steers_alike(a: Vessel, b: Vessel) -> Bool {
 // waters, the lengths, how each vessel uses the channel or lane, and being constrained by draft.
 pub proof fn not_impeding_never_becomes_keeping_clear(a: Encounter, b: Encounter) {
   require steers_alike(a.first, b.first), steers_alike(a.second, b.second)
-  require a.from_first == b.from_first, a.from_second == b.from_second
+  require a.from_first == b.from_first, a.from_second == b.from_second, a.approach == b.approach
   require a.overtaker == b.overtaker, a.windward == b.windward
 
   claim if decide(a) is :ruled(one) and decide(b) is :ruled(other) { one.verdict == other.verdict }

@@ -1,4 +1,4 @@
-// Who keeps out of whose way: Rules 12 to 18.
+// Who keeps out of whose way: Rules 7, 8 and 12 to 18.
 import ./bearing { Sector }
 import ./encounter { Encounter, Question, Who }
 import ./vessel { Tack }
@@ -22,6 +22,8 @@ pub type Situation =
   | diverging      // Rule 7
   | head_on        // Rule 14
   | unranked       // Rule 2
+  | no_risk        // Rule 7
+  | too_close      // Rule 8(d)
 
 pub fn verdict(pair: Encounter) -> Verdict fails Question {
   // Rule 13 applies "notwithstanding anything" in the others, so it comes first.
@@ -29,6 +31,20 @@ pub fn verdict(pair: Encounter) -> Verdict fails Question {
     return :gives_way(who, if pair.is_following(who) { :overtaking } else { :not_past_and_clear })
   }
 
+  approach = pair.approach else return by_bearings(pair)
+  if not approach.has_risk() { return :neither(:no_risk) }
+
+  // The plot shows a risk, even where the bearings alone wouldn't.
+  found = by_bearings(pair)
+  if found is :neither(:not_closing | :passing_clear | :diverging) {
+    :neither(:too_close)
+  } else {
+    found
+  }
+}
+
+// Decides between vessels of which neither is overtaking.
+fn by_bearings(pair: Encounter) -> Verdict fails Question {
   if is_opening(pair) { return :neither(:not_closing) }
 
   first = pair.first.status
@@ -45,16 +61,23 @@ pub fn verdict(pair: Encounter) -> Verdict fails Question {
   }
 }
 
-// Bearings can't show whether a follower is gaining, or whether a vessel that's now abeam came up
-// from astern, so the user is asked wherever either is likely. After a large turn, it's up to the
-// user to say so, and the report says what was assumed.
 fn overtaker(pair: Encounter) -> Who? fails Question {
-  if pair.overtaker is none
-      and (pair.is_following(:first) or pair.is_following(:second) or pair.has_similar_headings()) {
-    fail Question.overtaker
-  }
+  if pair.overtaker is some(:vessel(who)) { return who }
+  if pair.closing_follower() is some(who) { return who }
+  if pair.overtaker is none and is_overtaking_in_doubt(pair) { fail Question.overtaker }
+  none
+}
 
-  if pair.overtaker is some(:vessel(who)) { who } else { none }
+// Bearings can't show whether a follower is gaining, or whether a vessel that's now abeam came up
+// from astern, so the user is asked wherever either is likely. After a large turn, or if a plot has
+// them well clear, it's up to the user to say so, and the report says what was assumed.
+fn is_overtaking_in_doubt(pair: Encounter) -> Bool {
+  is_well_clear = pair.approach is some(approach)
+    and not approach.has_risk()
+    and approach.range >= approach.safe_distance
+
+  not is_well_clear
+    and (pair.is_following(:first) or pair.is_following(:second) or pair.has_similar_headings())
 }
 
 // Whether the range can't be closing, given that neither vessel is overtaking.

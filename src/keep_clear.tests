@@ -1,5 +1,7 @@
 import ./bearing { Bearing }
-import ./encounter { Overtaker }
+import ./encounter { Approach, Overtaker }
+import ./plot { Cpa }
+import ./track { Miles }
 import ./vessel { Status, Vessel }
 
 fn meeting(first: Status, from_first: Bearing, second: Status, from_second: Bearing) -> Encounter {
@@ -102,4 +104,39 @@ test "who's to windward is asked only if the bearings don't show it" {
 test "an overtaking vessel on starboard tack keeps clear of port tack" {
   expect told(sailing(:starboard, 10, :port, 200), :vessel(:first))
     == :gives_way(:first, :overtaking)
+}
+
+// The safe distance is 1 mile. They're closing if they have a CPA.
+fn plotted(pair: Encounter, range: Miles, cpa: Miles?) -> Encounter {
+  closest = cpa.map(distance => Cpa { distance, time: 10 })
+  Encounter { ..pair, approach: Approach { range, cpa: closest, safe_distance: 1 } }
+}
+
+test "without risk neither gives way, whatever the statuses, and the wind isn't asked about" {
+  pair = meeting(each(Status.all), 25, each(Status.all), 295)
+  expect verdict(plotted(pair, 4, each(none, 1, 3))) == :neither(:no_risk)
+}
+
+test "with risk the bearings decide, but never by Rule 7" {
+  expect verdict(plotted(meeting(:power, 25, :power, 295), 4, 0.99))
+    == :gives_way(:first, :crossing)
+  expect verdict(plotted(meeting(:sail, 25, :sail, 295), 4, 0.99)) fails :tack(:first)
+  expect verdict(plotted(meeting(:power, 10, :power, 10), 3, 0.52)) == :neither(:too_close)
+  expect told(plotted(meeting(:power, 70, :power, 250), 1, 0.94), :neither) == :neither(:too_close)
+}
+
+test "a vessel that's closing from astern is overtaking, at any CPA, unless the other is named" {
+  pair = plotted(meeting(each(Status.all), 150, each(Status.all), 330), 3, each(0, 1.5))
+  expect verdict(pair) == :gives_way(:second, :overtaking)
+  expect told(pair, :vessel(:first)) == :gives_way(:first, :not_past_and_clear)
+}
+
+test "in a plot, overtaking is asked about only with risk, or within the safe distance" {
+  abeam = meeting(:power, 80, :power, 275)
+  astern = meeting(:power, 150, :power, 330)
+  expect verdict(each(plotted(abeam, 4, 0.99), plotted(abeam, 0.99, none))) fails :overtaker
+  expect verdict(plotted(astern, 0.99, none)) fails :overtaker
+  expect told(plotted(astern, 0.99, none), :vessel(:second)) == :gives_way(:second, :overtaking)
+  expect verdict(each(plotted(abeam, 4, 1), plotted(abeam, 1, none), plotted(astern, 1, none)))
+    == :neither(:no_risk)
 }

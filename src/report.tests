@@ -4,7 +4,7 @@ test "each verdict and duty cites its rule" {
   expect Ground.all.map(ground => cited(ground_text(ground, :power, :sail))).join(", ")
     == "Rule 13(a), Rule 13(d), Rule 18(a)(iv), Rule 12(a)(i), Rule 12(a)(ii), Rule 15"
   expect Situation.all.map(situation => cited(situation_text(situation))).join(", ")
-    == "Rule 7, Rule 7, Rule 7, Rule 14, Rule 2"
+    == "Rule 7, Rule 7, Rule 7, Rule 14, Rule 2, Rule 7, Rule 8(d)"
   expect Rule.all.map(rule => cited(rule_text(rule))).join(", ")
     == "Rule 9(b), Rule 9(c), Rule 9(d), Rule 10(i), Rule 10(j), Rule 18(d)"
 }

@@ -1,5 +1,5 @@
 // The whole answer for one pair of vessels.
-part guarantees, guarantees/questions, guarantees/steering
+part guarantees, guarantees/questions, guarantees/risk, guarantees/steering
 
 import ./bearing { Bearing }
 import ./encounter { Encounter, Overtaker, Question, Waters, Who }

@@ -60,7 +60,8 @@ spec fn ground_number(ground: Ground, own: Status, other: Status) -> [u8] {
 spec fn situation_number(situation: Situation) -> [u8] {
   match situation {
     :unranked => "2"
-    :not_closing | :passing_clear | :diverging => "7"
+    :not_closing | :passing_clear | :diverging | :no_risk => "7"
+    :too_close => "8(d)"
     :head_on => "14"
   }
 }

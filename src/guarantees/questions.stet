@@ -19,11 +19,18 @@ pub proof fn no_question_comes_twice(pair: Encounter) {
   claim if decide(pair) is :needs(question) { not is_answered(pair, question) }
 }
 
-// One is coming from astern, or their headings are so alike that she may have done (Rule 13(d)).
+// One is coming from astern, or their headings are so alike that she may have done (Rule 13(d)). In
+// a plot they also have to be at risk or within the safe distance, with neither seen to overtake.
 spec fn may_be_overtaking(pair: Encounter) -> Bool {
-  comes_from_astern(pair, :first)
+  by_bearings = comes_from_astern(pair, :first)
     or comes_from_astern(pair, :second)
     or not (900 <= other_heading(pair, :first) <= 2700)
+
+  approach = pair.approach else return by_bearings
+  by_bearings
+    and (is_at_risk(pair) or approach.range < approach.safe_distance)
+    and not closes_from_astern(pair, :first)
+    and not closes_from_astern(pair, :second)
 }
 
 // There's no ruling on a vessel that may be overtaking until the user says, and no other is asked
@@ -50,6 +57,7 @@ pub spec fn adds_facts(less: Encounter, more: Encounter) -> Bool {
     and more.waters == less.waters
     and more.from_first == less.from_first
     and more.from_second == less.from_second
+    and more.approach == less.approach
     and (less.windward is none or more.windward == less.windward)
     and (more.overtaker == less.overtaker
       or (less.overtaker is none and (more.overtaker is some(:neither) or may_be_overtaking(less))))

@@ -31,21 +31,28 @@ pub spec fn comes_from_astern(pair: Encounter, who: Who) -> Bool {
   heads_toward(pair, who) and is_astern(sees(pair, opposite(who)))
 }
 
-// Neither is overtaking or astern of the other, and at least one is heading the other's way.
+// Neither is overtaking or astern of the other, and at least one is heading the other's way. In a
+// plot, there's also risk of collision.
 spec fn are_approaching(pair: Encounter) -> Bool {
   pair.overtaker is none | some(:neither)
+    and (pair.approach is none or is_at_risk(pair))
     and not is_astern(pair.from_first)
     and not is_astern(pair.from_second)
     and (heads_toward(pair, :first) or heads_toward(pair, :second))
 }
 
-// Rule 13: only a vessel that the user names is overtaking. It's 13(a) while she's still astern.
+// The user names her, or else names nobody and a plot shows her closing from astern.
+spec fn is_overtaker(pair: Encounter, who: Who) -> Bool {
+  if pair.overtaker is some(:vessel(named)) { named == who } else { closes_from_astern(pair, who) }
+}
+
+// Rule 13: only such a vessel is overtaking. It's 13(a) while she's still astern.
 pub proof fn overtaking_is_by_rule_13(pair: Encounter, who: Who) {
-  spec is_named = pair.overtaker == some(:vessel(who))
+  spec overtakes = is_overtaker(pair, who)
   claim if decide(pair) is :ruled(ruling) {
-    (ruling.verdict == :gives_way(who, :overtaking)) == (is_named and comes_from_astern(pair, who))
+    (ruling.verdict == :gives_way(who, :overtaking)) == (overtakes and comes_from_astern(pair, who))
       and (ruling.verdict == :gives_way(who, :not_past_and_clear))
-        == (is_named and not comes_from_astern(pair, who))
+        == (overtakes and not comes_from_astern(pair, who))
   }
 }
 
@@ -143,7 +150,8 @@ spec fn are_hampered_alike(pair: Encounter) -> Bool {
       and pair.second.status is :restricted | :not_under_command)
 }
 
-// Rules 2 and 7: the other four cases in which neither gives way.
+// Rules 2 and 7: four more cases in which neither gives way. Rule 7's are only for bearings, and
+// risk.stet has those for a plot.
 pub proof fn neither_is_by_rule_2_or_7(pair: Encounter) {
   claim if decide(pair) is :ruled(ruling) {
     (ruling.verdict == :neither(:unranked)) == (are_approaching(pair) and are_hampered_alike(pair))
@@ -151,12 +159,15 @@ pub proof fn neither_is_by_rule_2_or_7(pair: Encounter) {
 
   claim if decide(pair) is :ruled(ruling) {
     (ruling.verdict == :neither(:not_closing))
-      == (pair.overtaker is none | some(:neither) and not are_approaching(pair))
+      == (pair.approach is none
+        and pair.overtaker is none | some(:neither)
+        and not are_approaching(pair))
   }
 
   claim if decide(pair) is :ruled(ruling) {
     (ruling.verdict == :neither(:passing_clear))
-      == (approach_under_power(pair)
+      == (pair.approach is none
+        and approach_under_power(pair)
         and ((is_on_side(pair.from_first, :port) and is_on_side(pair.from_second, :port))
           or (is_on_side(pair.from_first, :starboard)
             and is_on_side(pair.from_second, :starboard))))
@@ -164,7 +175,8 @@ pub proof fn neither_is_by_rule_2_or_7(pair: Encounter) {
 
   claim if decide(pair) is :ruled(ruling) {
     (ruling.verdict == :neither(:diverging))
-      == (approach_under_power(pair)
+      == (pair.approach is none
+        and approach_under_power(pair)
         and (diverges_to_starboard(pair, :first) or diverges_to_starboard(pair, :second)))
   }
 }
@@ -203,7 +215,8 @@ spec fn fit_headings(pair: Encounter, first: Motion, second: Motion) -> Bool {
 }
 
 // Vessels that are closing are never told that they aren't. Neither gives way only if they're
-// head-on, or hampered alike, or if their bearing is changing so that they'll pass.
+// head-on, or hampered alike, or if their bearing is changing so that they'll pass, or if a plot
+// shows no risk.
 pub proof fn closing_vessels_are_not_left_alone(pair: Encounter, first: Motion, second: Motion) {
   require are_closing(pair, first, second)
 
@@ -211,9 +224,11 @@ pub proof fn closing_vessels_are_not_left_alone(pair: Encounter, first: Motion, 
     match situation {
       :not_closing => false
       :passing_clear => not is_steady(first, second)
-      :diverging => not (is_steady(first, second) and fit_headings(pair, first, second))
+      :diverging | :too_close =>
+        not (is_steady(first, second) and fit_headings(pair, first, second))
       :head_on => is_ahead(pair.from_first) and is_ahead(pair.from_second)
       :unranked => are_hampered_alike(pair)
+      :no_risk => is_without_risk(pair)
     }
   }
 }

@@ -1,0 +1,68 @@
+// Rules 9 and 10 of NOTES.md, proved for any figures that a plot could give a pair. That no CPA
+// cancels a duty not to impede, or that of an overtaker who's named, is in guarantees.stet.
+part of ruling
+
+pub spec fn is_at_risk(pair: Encounter) -> Bool {
+  pair.approach is some(approach)
+    and approach.cpa is some(cpa)
+    and cpa.distance < approach.safe_distance
+}
+
+spec fn is_without_risk(pair: Encounter) -> Bool {
+  pair.approach is not none and not is_at_risk(pair)
+}
+
+pub spec fn closes_from_astern(pair: Encounter, who: Who) -> Bool {
+  pair.approach is some(approach) and approach.cpa is not none and comes_from_astern(pair, who)
+}
+
+spec fn has_overtaker(pair: Encounter) -> Bool {
+  is_overtaker(pair, :first) or is_overtaker(pair, :second)
+}
+
+spec fn is_by_rule_7(verdict: Verdict) -> Bool {
+  verdict is :neither(:not_closing | :passing_clear | :diverging | :no_risk)
+}
+
+pub proof fn risk_never_gets_rule_7(pair: Encounter) {
+  require is_at_risk(pair)
+
+  claim if decide(pair) is :ruled(ruling) { not is_by_rule_7(ruling.verdict) }
+}
+
+// Nor is the wind asked about.
+pub proof fn without_risk_only_an_overtaker_gives_way(pair: Encounter, who: Who) {
+  claim if is_without_risk(pair) and decide(pair) is :ruled(ruling) {
+    must_give_way(ruling, who) == is_overtaker(pair, who)
+  }
+
+  claim if decide(pair) is :ruled(ruling) {
+    (ruling.verdict == :neither(:no_risk)) == (is_without_risk(pair) and not has_overtaker(pair))
+  }
+
+  claim if is_without_risk(pair) { decide(pair) is not :needs(:tack(_) | :windward) }
+}
+
+// However far off she'll pass, a vessel that's closing from astern gives way, and isn't asked
+// about.
+pub proof fn no_cpa_lets_off_an_overtaker(pair: Encounter, who: Who) {
+  require closes_from_astern(pair, who), pair.overtaker != some(:vessel(opposite(who)))
+
+  claim decide(pair) is not :needs(:overtaker)
+  claim if decide(pair) is :ruled(ruling) { ruling.verdict == :gives_way(who, :overtaking) }
+}
+
+// With risk and no overtaker, the answer is the one for the bearings alone, with Rule 8(d) in place
+// of Rule 7. Nothing else is answered by Rule 8(d).
+pub proof fn risk_is_decided_by_the_bearings(pair: Encounter) {
+  spec unplotted = Encounter { ..pair, approach: none, overtaker: :neither }
+  claim if decide(pair) is :ruled(ruling) {
+    if is_at_risk(pair) and not has_overtaker(pair) {
+      decide(unplotted) is :ruled(plain)
+        and ruling.verdict
+          == if is_by_rule_7(plain.verdict) { :neither(:too_close) } else { plain.verdict }
+    } else {
+      ruling.verdict != :neither(:too_close)
+    }
+  }
+}
