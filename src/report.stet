@@ -39,6 +39,10 @@ fn particulars(vessel: Vessel, waters: Waters) -> Text {
     })
   }
 
+  if vessel.track is some(track) {
+    parts.push("course {bearing.format(track.course)}, {track.speed.text()} kn")
+  }
+
   parts.join(", ")
 }
 
@@ -64,25 +68,46 @@ fn Row.wrapped(self) -> Text {
 }
 
 fn rows(answer: Answer) -> List<Row> {
-  claim result.size >= 4 and shows_bearings(result[0], answer.pair)
-  claim result.size >= 4 and shows_verdict(result[1], result[2], answer)
-  spec assumed = if answer.pair.overtaker is none { 1 } else { 0 }
-  claim result.size >= 4 and shows_duties(result[3..result.size - assumed], answer)
+  spec plotted = if answer.pair.approach is none { 0 } else { 3 }
+  spec assumed = if is_assumed(answer.pair) { 1 } else { 0 }
+  claim result.size >= 4 + plotted and shows_bearings(result[0], answer.pair)
+  claim result.size >= 4 + plotted and shows_approach(result[1..1 + plotted], answer.pair)
+  claim result.size >= 4 + plotted
+    and shows_verdict(result[1 + plotted], result[2 + plotted], answer)
+  claim result.size >= 4 + plotted
+    and shows_duties(result[3 + plotted..result.size - assumed], answer)
 
   // A pair that's only taken not to be overtaking says so, and no other does.
-  claim result.size >= 4
-    and shows_assumption(result[result.size - 1]) == (answer.pair.overtaker is none)
+  claim result.size >= 4 and shows_assumption(result[result.size - 1]) == is_assumed(answer.pair)
 
   bearings = "{sighting(answer.pair, :first)}\n{sighting(answer.pair, :second)}"
   [Row { heading: "Bearings", body: bearings }]
+    + approach_rows(answer.pair)
     + verdict_rows(answer)
     + duty_rows(answer)
     + assumption_rows(answer.pair)
 }
 
-// The overtaker is none only if it was neither asked for nor given with a bearing.
+fn approach_rows(pair: Encounter) -> List<Row> {
+  claim shows_approach(result, pair)
+
+  approach = pair.approach else return []
+  closest: Text = if approach.cpa is some(cpa) {
+    "{cpa.distance.text()} nm in {cpa.time.text()} min"
+  } else {
+    "not closing"
+  }
+
+  [
+    Row { heading: "Range", body: "{approach.range.text()} nm" },
+    Row { heading: "CPA", body: closest },
+    Row { heading: "Risk", body: if approach.has_risk() { "yes" } else { "no" } },
+  ]
+}
+
+// The overtaker is none only if it was neither asked for nor given with a bearing or a track.
 fn assumption_rows(pair: Encounter) -> List<Row> {
-  if pair.overtaker is not none { return [] }
+  if pair.overtaker is not none or pair.closing_follower() is not none { return [] }
   [Row { heading: "Assumes", body: "neither is still overtaking the other (Rule 13(d))" }]
 }
 

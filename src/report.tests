@@ -1,3 +1,7 @@
+import ./encounter { Approach }
+import ./plot { Cpa }
+import ./track { Track }
+
 fn cited(text: Str) -> Text { text.cut(':').0 }
 
 test "each verdict and duty cites its rule" {
@@ -109,4 +113,30 @@ test "a vessel's line gives all that's known of her" {
     == "sailing, 9.5 m, wind on the starboard side, following the traffic lane"
   expect particulars(Vessel { name: "", status: :power, length: 100 }, :open)
     == "power-driven, 100 m"
+  expect particulars(Vessel { ..yacht, track: Track { course: 7.5, speed: 0 } }, :traffic_lane)
+    == "{particulars(yacht, :traffic_lane)}, course 007.5°, 0.0 kn"
+}
+
+// Brig is on Alba's quarter, heading her way, 3 miles off.
+fn plotted_page(cpa: Cpa?) -> Text {
+  answer_text(answered(Encounter {
+    waters: :open,
+    first: Vessel { name: "Alba", status: :power },
+    second: Vessel { name: "Brig", status: :sail },
+    from_first: 150,
+    from_second: 330,
+    approach: Approach { range: 3, cpa, safe_distance: 1 },
+  }))
+}
+
+test "a plotted pair's figures follow its bearings" {
+  expect plotted_page(Cpa { distance: 0.5, time: 52 }).contains(
+    "from Brig\n  Range       3.00 nm\n  CPA         0.50 nm in 52.0 min\n  Risk        yes\n"
+  )
+  expect plotted_page(none).contains("  CPA         not closing\n  Risk        no\n  Gives way")
+}
+
+test "nothing is assumed of a pair that the plot shows to be overtaking" {
+  expect not plotted_page(Cpa { distance: 1.5, time: 52 }).contains("Assumes")
+  expect plotted_page(none).contains("Assumes")
 }

@@ -1,5 +1,6 @@
 // What the user says about one vessel.
 import unicode
+import ./track { Track }
 
 // `rank` is the order of Rule 18(a) to (c), in which the lower keeps out of the way of the higher.
 // A vessel constrained by her draft is power-driven (Rule 3(h)), and is only not to be impeded.
@@ -22,13 +23,14 @@ pub type Passage = confined | following | crossing
 // The side that a sailing vessel has the wind on.
 pub type Tack = port | starboard
 
-// An optional field is none until an answer turns on it.
+// She has a track only in a plot. Any other optional field is none until an answer turns on it.
 pub data Vessel {
   name: Text,
   status: Status,
   length: Length? = none,
   passage: Passage? = none,
   tack: Tack? = none,
+  track: Track? = none,
 }
 
 pub fn Vessel.is_named(self, name: Str) -> Bool {

@@ -12,6 +12,22 @@ spec fn shows_bearings(row: Row, pair: Encounter) -> Bool {
         + "{first} bears {bearing.format(pair.from_second)} from {second}"
 }
 
+// A plotted pair has these three rows, and any other has none.
+spec fn shows_approach(rows: [Row], pair: Encounter) -> Bool {
+  approach = pair.approach else return rows.is_empty()
+  rows.size == 3
+    and rows[0].heading == "Range"
+    and rows[0].body == "{approach.range.text()} nm"
+    and rows[1].heading == "CPA"
+    and (if approach.cpa is some(cpa) {
+      rows[1].body == "{cpa.distance.text()} nm in {cpa.time.text()} min"
+    } else {
+      rows[1].body == "not closing"
+    })
+    and rows[2].heading == "Risk"
+    and rows[2].body == if ruling.is_at_risk(pair) { "yes" } else { "no" }
+}
+
 // Whether the row has this heading, and then the subject on a line above the rule's number.
 spec fn says(row: Row, heading: Str, subject: [u8], number: [u8]) -> Bool {
   row.heading == heading
@@ -107,6 +123,13 @@ spec fn shows_note(row: Row, answer: Answer) -> Bool {
         } else {
           row.body.ends_with("It doesn't change who keeps clear.")
         })
+}
+
+// Overtaking was neither said, nor asked about, nor shown by a plot.
+spec fn is_assumed(pair: Encounter) -> Bool {
+  pair.overtaker is none
+    and not ruling.closes_from_astern(pair, :first)
+    and not ruling.closes_from_astern(pair, :second)
 }
 
 spec fn shows_assumption(row: Row) -> Bool {

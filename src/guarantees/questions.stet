@@ -45,6 +45,7 @@ pub proof fn overtaking_is_asked_where_it_may_be(pair: Encounter) {
 // Whether `more` has all the facts that `less` has, and perhaps others.
 pub spec fn tells_more(less: Vessel, more: Vessel) -> Bool {
   more.status == less.status
+    and more.track == less.track
     and (less.length is none or more.length == less.length)
     and (less.passage is none or more.passage == less.passage)
     and (less.tack is none or more.tack == less.tack)
