@@ -41,6 +41,33 @@ pub data Encounter {
   windward: Who? = none,
 }
 
+// Works out two vessels of a plot, given in the order of entry.
+pub fn plotted(
+  waters: Waters,
+  safe_distance: Distance,
+  first: Vessel,
+  second: Vessel,
+) -> Encounter {
+  (some(own), some(other)) = (first.track, second.track) else panic("a plot's vessels have tracks")
+
+  // A contact's line speaks only of her and the vessel that the plot is taken from.
+  overtaker: Overtaker? = match other.overtaking {
+    some(:overtaking) if own.range == 0 => :vessel(:second)
+    some(:overtaken) if own.range == 0 => :vessel(:first)
+    else => none
+  }
+
+  Encounter {
+    waters,
+    first,
+    second,
+    from_first: plot.relative_bearing(own, other),
+    from_second: plot.relative_bearing(other, own),
+    approach: Approach { range: plot.range(own, other), cpa: plot.cpa(own, other), safe_distance },
+    overtaker,
+  }
+}
+
 pub fn Encounter.vessel(self, who: Who) -> edit Vessel {
   if who is :first { @first } else { @second }
 }

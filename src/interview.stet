@@ -5,18 +5,55 @@ import unicode
 import ./ask
 import ./bearing { Bearing, Sighting }
 import ./encounter { Encounter, Overtaker, Question, Waters, Who }
+import ./plot
 import ./ruling
 import ./scenario { Answer, Scenario }
+import ./track { Distance, Track }
 import ./vessel { Length, Passage, Status, Tack, Vessel }
+
+// Vessels are given by their relative bearings in some waters, or by a radar plot.
+pub type Place = waters(Waters) | plot
+
+pub fn ask_place() -> Place {
+  claim if succeeds {
+    if result is :waters(waters) { chose(waters.label) } else { chose("plot") }
+  }
+
+  var choices = Waters.all.map(waters => (Text(waters.label), Place.waters(waters)))
+  choices.push(("plot", :plot))
+  pick("Where are the vessels?", choices)
+}
+
+// `earlier` has the vessels of earlier scenarios, oldest first.
+pub fn ask_scenario_at(place: Place, earlier: [Vessel]) -> Scenario {
+  if place is :waters(waters) { return ask_scenario(waters, none, earlier) }
+
+  waters = ask_waters()
+  ask_scenario(waters, ask_safe_distance(), earlier)
+}
 
 pub fn ask_waters() -> Waters {
   claim if succeeds { chose(result.label) }
 
-  Waters.all[ask.choose("Where are the vessels?", Waters.all.map(waters => Text(waters.label)))]
+  Waters.all[ask.choose("In which waters?", Waters.all.map(waters => Text(waters.label)))]
 }
 
-// `earlier` has the vessels of earlier scenarios, oldest first.
-pub fn ask_scenario(waters: Waters, earlier: [Vessel]) -> Scenario {
+pub fn ask_safe_distance() -> Distance {
+  claim before ask.line(question) { question.starts_with("Safe passing distance,") }
+  claim if succeeds {
+    last ask.line returned typed
+      and if typed.is_empty() { result == 1 } else { track.parse_distance(typed) == result }
+  }
+
+  ask.until_valid<Distance>(
+    "Safe passing distance, in nautical miles (Enter for 1)?",
+    "Type 0.01 to 99.99, with up to two decimals, or nothing for 1.",
+    typed => if typed.is_empty() { 1 } else { track.parse_distance(typed) },
+  )
+}
+
+// It's a plot if it has a safe distance.
+pub fn ask_scenario(waters: Waters, safe_distance: Distance?, earlier: [Vessel]) -> Scenario {
   claim if ask.refuse failed { fails ask.BadLine }
 
   // Each vessel is one that was entered, and has a name of her own for the questions to go by.
@@ -31,10 +68,12 @@ pub fn ask_scenario(waters: Waters, earlier: [Vessel]) -> Scenario {
   }
 
   claim if succeeds {
-    every answer in result.answers { is_met_as_told(answer.pair) }
+    every answer in result.answers { is_met_as_told(answer.pair, safe_distance) }
   }
 
-  claim if succeeds { last ask_for_another returned false }
+  claim if succeeds {
+    result.safe_distance == safe_distance and last ask_for_another returned false
+  }
 
   var vessels = List<Vessel>()
   while vessels.size < 2 or ask_for_another() {
@@ -43,10 +82,10 @@ pub fn ask_scenario(waters: Waters, earlier: [Vessel]) -> Scenario {
       any ask_vessel returned entered { entered == vessel }
     }
 
-    vessels.push(ask_vessel(vessels, earlier))
+    vessels.push(ask_vessel(vessels, earlier, is_plot: safe_distance is not none))
   }
 
-  ask_pairs(waters, vessels)
+  ask_pairs(waters, safe_distance, vessels)
 }
 
 fn ask_for_another() -> Bool {
@@ -55,16 +94,17 @@ fn ask_for_another() -> Bool {
   pick<Bool>("Is there another vessel?", [("yes", true), ("no", false)], suggested: 1)
 }
 
-fn ask_pairs(waters: Waters, entered: [Vessel]) -> Scenario {
+fn ask_pairs(waters: Waters, safe_distance: Distance?, entered: [Vessel]) -> Scenario {
   // What's carried from pair to pair stays with the vessel that it was said of.
   claim if succeeds {
     result.waters == waters
+      and result.safe_distance == safe_distance
       and result.vessels.size == entered.size
       and every at, vessel in entered { is_as_told(vessel, result.vessels[at], waters) }
   }
 
   claim if succeeds {
-    every answer in result.answers { is_met_as_told(answer.pair) }
+    every answer in result.answers { is_met_as_told(answer.pair, safe_distance) }
   }
 
   var vessels = copy entered, answers = List<Answer>()
@@ -73,7 +113,7 @@ fn ask_pairs(waters: Waters, entered: [Vessel]) -> Scenario {
     invariant vessels.size == entered.size and answers.size == done
     invariant every at, answer in answers { scenario.is_about(answer, waters, vessels, pairs[at]) }
 
-    answer = ask_pair(waters, vessels[first], vessels[second])
+    answer = ask_pair(waters, safe_distance, vessels[first], vessels[second])
 
     // What was learned about each vessel holds for her other pairs too.
     vessels[first] = answer.pair.first
@@ -81,10 +121,10 @@ fn ask_pairs(waters: Waters, entered: [Vessel]) -> Scenario {
     answers.push(answer)
   }
 
-  Scenario.new(waters, vessels, answers)
+  Scenario.new(waters, safe_distance, vessels, answers)
 }
 
-fn ask_vessel(others: [Vessel], earlier: [Vessel]) -> Vessel {
+fn ask_vessel(others: [Vessel], earlier: [Vessel], is_plot: Bool) -> Vessel {
   claim if succeeds { last ask_name returned name and result.name == name }
   claim before ask.choose(question) {
     last ask_name returned name and question == "What is the status of {name}?"
@@ -99,19 +139,71 @@ fn ask_vessel(others: [Vessel], earlier: [Vessel]) -> Vessel {
         and result.length == before.length)
   }
 
+  claim if succeeds {
+    if is_plot {
+      last ask_track(name, before) returned told
+        and name == result.name
+        and before == others
+        and result.track == told
+    } else {
+      result.track is none
+    }
+  }
+
   name = ask_name(others, earlier)
   var choices = Status.all.map(status => (Text(status.label), Vessel { name, status }))
   var suggested = 0
 
-  // This comes last so that the statuses keep their numbers. Her passage and her tack belonged to
-  // the earlier scenario, so they're left behind.
+  // This comes last so that the statuses keep their numbers. Her passage, tack and track belonged
+  // to the earlier scenario, so they're left behind.
   if earlier.last_where(vessel => vessel.is_named(name)) is some(before) {
     suggested = choices.size
     recalled = Vessel { name, status: before.status, length: before.length }
     choices.push(("as before: {recalled.description()}", recalled))
   }
 
-  pick("What is the status of {name}?", choices, suggested)
+  var entered = pick("What is the status of {name}?", choices, suggested)
+  if is_plot { entered.track = ask_track(name, others) }
+  entered
+}
+
+fn ask_track(name: Str, others: [Vessel]) -> Track {
+  claim before ask.line(question) {
+    question.starts_with(
+      if others.is_empty() {
+        "Course and speed of {name} "
+      } else {
+        "True bearing and range of {name} from {others[0].name},"
+      }
+    )
+  }
+
+  claim if succeeds {
+    last ask.line returned typed
+      and (if others.is_empty() { track.parse_first(typed) } else { track.parse_contact(typed) })
+        == result
+  }
+
+  first = others.first() else return ask.until_valid(
+    "Course and speed of {name} (as 000 12)?",
+    "Type a true course from 0 to 360, and a speed from 0 to 99.9 knots. Each may have one decimal.",
+    track.parse_first,
+  )
+
+  loop {
+    contact = ask.until_valid(
+      "True bearing and range of {name} from {first.name}, then her course and speed (as 045 4 270 12)?",
+      "Type a true bearing (0 to 360), a range (0.01 to 99.99 miles), a true course and a speed "
+        + "(0 to 99.9 knots). The range may have two decimals, and the others one. Add \"overtaking\" "
+        + "if {name} is overtaking {first.name}, or \"overtaken\" if {first.name} is overtaking her.",
+      track.parse_contact,
+    )
+
+    in_her_place = others.first_where(
+      other => other.track is some(there) and plot.range(there, contact) == 0
+    ) else return contact
+    ask.refuse("That puts {name} 0.00 nm from {in_her_place.name}. Give another bearing or range.")
+  }
 }
 
 fn ask_name(others: [Vessel], earlier: [Vessel]) -> Text {
@@ -136,7 +228,7 @@ fn ask_name(others: [Vessel], earlier: [Vessel]) -> Text {
   }
 }
 
-fn ask_pair(waters: Waters, first: Vessel, second: Vessel) -> Answer {
+fn ask_pair(waters: Waters, safe_distance: Distance?, first: Vessel, second: Vessel) -> Answer {
   claim if ask.refuse failed { fails ask.BadLine }
 
   // The ruling is on just what the user said, each fact in its own place.
@@ -144,12 +236,12 @@ fn ask_pair(waters: Waters, first: Vessel, second: Vessel) -> Answer {
     result.pair.waters == waters
       and is_as_told(first, result.pair.first, waters)
       and is_as_told(second, result.pair.second, waters)
-      and is_met_as_told(result.pair)
+      and is_met_as_told(result.pair, safe_distance)
   }
 
   // A vessel that's said to be overtaking gives way, whatever else is said.
   claim if succeeds {
-    last ask_bearings returned sighted
+    last meet returned sighted
       and if sighted.overtaker is some(:vessel(who)) {
         result.ruling.verdict is :gives_way(named, :overtaking | :not_past_and_clear)
           and named == who
@@ -159,10 +251,10 @@ fn ask_pair(waters: Waters, first: Vessel, second: Vessel) -> Answer {
   // A follow-up is only ever the question that the rules need next.
   claim before follow_up(pair, question) { ruling.decide(pair) == :needs(question) }
 
-  var pair = ask_bearings(waters, first, second)
+  var pair = meet(waters, safe_distance, first, second)
   loop {
-    invariant pair.waters == waters and is_met_as_told(pair)
-    invariant last ask_bearings returned sighted
+    invariant pair.waters == waters and is_met_as_told(pair, safe_distance)
+    invariant last meet returned sighted
       and (sighted.overtaker is none or pair.overtaker == sighted.overtaker)
     invariant is_as_told(first, pair.first, waters) and is_as_told(second, pair.second, waters)
 
@@ -173,11 +265,18 @@ fn ask_pair(waters: Waters, first: Vessel, second: Vessel) -> Answer {
   }
 }
 
+// Works out how two vessels lie from a plot, or else asks.
+fn meet(waters: Waters, safe_distance: Distance?, first: Vessel, second: Vessel) -> Encounter {
+  distance = safe_distance else return ask_bearings(waters, first, second)
+  encounter.plotted(waters, distance, first, second)
+}
+
 fn ask_bearings(waters: Waters, first: Vessel, second: Vessel) -> Encounter {
   claim if succeeds {
     result.waters == waters
       and result.first == first
       and result.second == second
+      and result.approach is none
       and result.windward is none
   }
 
@@ -298,32 +397,34 @@ fn ask_windward(pair: Encounter) -> Who {
 
 // Doubt counts as overtaking, by Rule 13(c).
 fn ask_overtaker(pair: Encounter) -> Overtaker {
-  // Where one is astern, the question is about her, and "yes" makes her the overtaker.
+  // Where one is astern, the question is about her, and "yes" makes her the overtaker. A plot has
+  // already shown whether she's gaining, so there it's only asked which came up.
   claim before ask.choose(question) {
     every who: Who {
-      if ruling.comes_from_astern(pair, who) {
+      if may_be_gaining(pair, who) {
         question.starts_with("Is {ruling.own_vessel(pair, who).name} coming up")
       }
     }
   }
 
   claim before ask.choose(asked) {
-    ruling.comes_from_astern(pair, :first)
-      or ruling.comes_from_astern(pair, :second)
+    may_be_gaining(pair, :first)
+      or may_be_gaining(pair, :second)
       or asked.starts_with("Which came up from astern,")
   }
 
   claim if succeeds {
-    has_follower = ruling.comes_from_astern(pair, :first) or ruling.comes_from_astern(pair, :second)
+    has_follower = may_be_gaining(pair, :first) or may_be_gaining(pair, :second)
     match result {
       :neither => if has_follower { chose_one_starting("no,") } else { chose("neither") }
-      :vessel(who) if ruling.comes_from_astern(pair, who) => chose_one_starting("yes,")
+      :vessel(who) if may_be_gaining(pair, who) => chose_one_starting("yes,")
       :vessel(_) if has_follower => chose_one_starting("just passed by the vessel ahead,")
       :vessel(who) => chose(ruling.own_vessel(pair, who).name)
     }
   }
 
-  if Who.all.first_where(who => pair.is_following(who)) is some(follower) {
+  if pair.approach is none
+      and Who.all.first_where(who => pair.is_following(who)) is some(follower) {
     behind = pair.vessel(follower).name
     ahead = pair.vessel(follower.other()).name
     return pick<Overtaker>("Is {behind} coming up with {ahead} from astern?", [

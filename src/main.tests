@@ -711,8 +711,9 @@ test "a typo in a pipe stops the run, and says where and what was expected" with
         1. open water
         2. narrow channel
         3. traffic lane
+        4. plot
       > opne
-      keepclear: line 1: Type a number from 1 to 3, or the start of just one choice.
+      keepclear: line 1: Type a number from 1 to 4, or the start of just one choice.
 
       """)
   })
@@ -736,7 +737,7 @@ test "a second overtaker in a pipe stops the run" with scenarios {
 
 // A session that meets every kind of question. Each good line comes before those that it refuses.
 const whole_session: List<Text> = [
-  "narrow|opne||4",
+  "narrow|opne||5",
   "Ship|neither",
   "power|powre||7",
   "Launch|SHIP|Neither",
@@ -796,5 +797,39 @@ test "any bad line in a pipe is the last one used, and a terminal asks again" wi
 
     // On a terminal, Enter alone may take a suggested choice.
     expect bad.is_empty() or typed_on_terminal(answers) == whole.stdout
+  })
+}
+
+// A plot in open water, whose first vessel heads north at 12 knots.
+const plot_start = "plot;open;1;A;power;000 12"
+
+test "a plot's report gives its figures, and can be shown again" with scenarios {
+  with_console(() => {
+    plotted = "{plot_start};B;power;045 4 270 12;no"
+    report = answer(plotted).stdout
+    expect report.trim() == """
+      Scenario 1: open water, safe distance 1.00 nm
+        A: power-driven, course 000°, 12.0 kn
+        B: power-driven, course 270°, 12.0 kn
+
+      A and B
+        Bearings    B bears 045° from A
+                    A bears 315° from B
+        Range       4.00 nm
+        CPA         0.00 nm in 14.1 min
+        Risk        yes
+        Gives way   A
+                    Rule 15: two power-driven vessels are crossing, and the other is
+                    coming from her starboard side. She avoids crossing ahead if she
+                    can.
+        Stands on   B
+                    Rule 17: she keeps her course and speed, but may act if the other
+                    doesn't, and must if the other's action alone can't avoid
+                    collision.
+        Not impede  no duty
+        Assumes     neither is still overtaking the other (Rule 13(d))
+      """
+    expect answer("{plotted};show;1").stdout == report + report
+    expect typed_on_terminal(plotted) == report
   })
 }

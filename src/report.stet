@@ -18,7 +18,9 @@ pub fn text(scenario: Scenario, number: Int) -> Text {
   // The page ends with every answer, once and in order.
   claim result.ends_with(scenario.answers.flat_map(answer => "\n{answer_text(answer)}".bytes))
 
-  var page = "Scenario {number}: {scenario.waters.label}\n"
+  var page = "Scenario {number}: {scenario.waters.label}"
+  if scenario.safe_distance is some(distance) { page.add(", safe distance {distance.text()} nm") }
+  page.add("\n")
   for vessel in scenario.vessels {
     page.add("  {vessel.name}: {particulars(vessel, scenario.waters)}\n")
   }

@@ -2,6 +2,7 @@
 import ./encounter { Encounter, Question, Waters }
 import ./not_impede { Duty }
 import ./ruling { Ruling }
+import ./track { Distance }
 import ./vessel { Vessel }
 
 pub type Answer { pub readonly pair: Encounter, pub readonly ruling: Ruling }
@@ -72,6 +73,7 @@ pub spec fn is_about(
 
 pub type Scenario {
   pub readonly waters: Waters,
+  pub readonly safe_distance: Distance?,  // Only a plot has one.
   pub readonly vessels: List<Vessel>,
   pub readonly answers: List<Answer>,
 }
@@ -86,12 +88,13 @@ spec fn answers_every_pair(waters: Waters, vessels: [Vessel], answers: [Answer])
 
 pub fn Scenario.new(
   waters: Waters,
+  safe_distance: Distance?,
   take vessels: List<Vessel>,
   take answers: List<Answer>,
 ) -> Scenario {
   proved require answers_every_pair(waters, vessels, answers)
 
-  Scenario { waters, vessels, answers }
+  Scenario { waters, safe_distance, vessels, answers }
 }
 
 // Whether `truth` is the pair of this answer, with all that the scenario came to know of them.

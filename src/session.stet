@@ -52,7 +52,16 @@ fn next_action(history: [Scenario]) -> Action {
 
 fn describe(edit history: List<Scenario>) {
   // What's printed, and kept, is the scenario that was just described, in the waters just chosen.
-  claim before interview.ask_scenario(waters) { last interview.ask_waters returned waters }
+  claim before interview.ask_scenario(waters, safe_distance) {
+    if safe_distance is some(distance) {
+      last interview.ask_place returned :plot
+        and last interview.ask_waters returned waters
+        and last interview.ask_safe_distance returned distance
+    } else {
+      last interview.ask_place returned :waters(chosen) and chosen == waters
+    }
+  }
+
   claim before io.write_stdout(page) {
     last interview.ask_scenario returned described
       and page == "\n{report.text(described, old history.size + 1)}\n"
@@ -65,8 +74,8 @@ fn describe(edit history: List<Scenario>) {
   }
 
   earlier = history.flat_map(scenario => scenario.vessels)
-  waters = interview.ask_waters()
-  described = interview.ask_scenario(waters, earlier) catch NoAnswer(reason) {
+  place = interview.ask_place()
+  described = interview.ask_scenario_at(place, earlier) catch NoAnswer(reason) {
     if reason is :input_ended { fail Unfinished {} }
     fail reason
   }

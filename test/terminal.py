@@ -15,7 +15,7 @@ ESCAPE_SEQUENCE = re.compile(r"\x1b\[[0-?]*[ -/]*[@-~]")
 # What the terminal has to show at each step, and the reply that's then typed.
 DIALOGUE = [
     (["Where are the vessels?", "1. open water", "3. traffic lane"], "opne"),
-    (["Type a number from 1 to 3", "Where are the vessels?", "3. traffic lane"], "open"),
+    (["Type a number from 1 to 4", "Where are the vessels?", "3. traffic lane"], "open"),
     (["Name of vessel 1"], "neither"),
     (["give her another name", "Name of vessel 1"], "Petrel"),
     (["What is the status of Petrel?", "6. constrained by draft"], "Sailing"),

@@ -44,7 +44,7 @@ spec fn is_as_told(before: Vessel, after: Vessel, waters: Waters) -> Bool {
 }
 
 // Whether the pair's own facts are what the user said when asked about these two, in this order.
-spec fn is_met_as_told(pair: Encounter) -> Bool {
+spec fn is_met_as_told(pair: Encounter, safe_distance: Distance?) -> Bool {
   overtaker_was_told = any ask_overtaker(asked) returned overtaker {
     is_same_meeting(asked, pair) and pair.overtaker == overtaker
   }
@@ -53,8 +53,35 @@ spec fn is_met_as_told(pair: Encounter) -> Bool {
     is_same_meeting(asked, pair) and pair.windward == windward
   }
 
-  (were_sighted(pair, pair.overtaker) or (were_sighted(pair, none) and overtaker_was_told))
+  (were_placed(pair, safe_distance, pair.overtaker)
+      or (were_placed(pair, safe_distance, none) and overtaker_was_told))
     and (pair.windward is none or windward_was_told)
+}
+
+spec fn were_placed(pair: Encounter, safe_distance: Distance?, named: Overtaker?) -> Bool {
+  if safe_distance is some(distance) {
+    were_plotted(pair, distance, named)
+  } else {
+    pair.approach is none and were_sighted(pair, named)
+  }
+}
+
+// Whether the figures are those of these two tracks, and it's the second's line that has `named` an
+// overtaker. It can only do so for her pair with the vessel at the center of the plot.
+spec fn were_plotted(pair: Encounter, safe_distance: Distance, named: Overtaker?) -> Bool {
+  pair.first.track is some(first)
+    and pair.second.track is some(second)
+    and pair.from_first == plot.relative_bearing(first, second)
+    and pair.from_second == plot.relative_bearing(second, first)
+    and pair.approach is some(approach)
+    and approach.range == plot.range(first, second)
+    and approach.cpa == plot.cpa(first, second)
+    and approach.safe_distance == safe_distance
+    and named is not some(:neither)
+    and (named is some(:vessel(:second)))
+      == (first.range == 0 and second.overtaking is some(:overtaking))
+    and (named is some(:vessel(:first)))
+      == (first.range == 0 and second.overtaking is some(:overtaken))
 }
 
 // Whether both bearings were given, with "overtaking" after just that of the vessel who is `named`.
@@ -76,4 +103,8 @@ spec fn is_same_meeting(a: Encounter, b: Encounter) -> Bool {
     and a.second.name == b.second.name
     and a.from_first == b.from_first
     and a.from_second == b.from_second
+}
+
+spec fn may_be_gaining(pair: Encounter, who: Who) -> Bool {
+  pair.approach is none and ruling.comes_from_astern(pair, who)
 }
