@@ -772,8 +772,24 @@ const whole_session: List<Text> = [
   "no|x",
   "yes|x",
   "yes|x",
+  "new|x",
+  "plot|x",
+  "open|plot|4|",
+  "0.5|0|100|0.501|1 nm",
+  "Ship",
+  "as|x",
+  "000 12|000|000 12 overtaking|045 4 270 12|",
+  "Launch",
+  "as|x",
+  "090 0.2 000 16|000 12|090 0.2 000 16 over|",
+  "yes|x",
+  "Tern",
+  "as|x",
+  "270 9 180 5|090 0.2 180 5",
+  "no|x",
+  "Launch|Tern|",
   "show|x",
-  "2|4|Ship",
+  "2|5|Ship",
   "quit|x",
 ]
 
@@ -782,7 +798,7 @@ test "any bad line in a pipe is the last one used, and a terminal asks again" wi
   with_console(() => {
     good = whole_session.map(line => Text(line.cut('|').0))
     whole = answer(good.join(";"))
-    expect whole.exit_code == 0 and whole.stdout.count("Scenario") == 4
+    expect whole.exit_code == 0 and whole.stdout.count("Scenario") == 5
 
     at = each(0..good.size)
     bad = each(whole_session[at].split('|').list()[1..] + ["a\u{202e}b"])
@@ -831,5 +847,184 @@ test "a plot's report gives its figures, and can be shown again" with scenarios 
       """
     expect answer("{plotted};show;1").stdout == report + report
     expect typed_on_terminal(plotted) == report
+  })
+}
+
+// Returns a report's rows for one pair, with single spaces in place of its layout.
+fn rows_of(report: Str, title: Str) -> Text {
+  from_title = report.cut_text("\n\n{title}\n").1 else panic("the report lacks a pair")
+  from_title.cut_text("\n\n").0.words().list().join(" ")
+}
+
+// Pipes in a plot of A and B, which has to need just these answers, and returns their rows.
+fn judged(answers: Str) -> Text {
+  run = answer(answers)
+  expect run.exit_code == 0 and run.stderr.ends_with(last_menu)
+  rows_of(run.stdout, "A and B")
+}
+
+const by_rule_7 = "Gives way neither Stands on neither Rule 7:"
+
+test "every pair of a plot is worked out, two contacts included" with scenarios {
+  with_console(() => {
+    run = answer("{plot_start};B;power;045 4 270 12;yes;C;power;315 4 090 12;no")
+    expect run.exit_code == 0 and run.stdout.count(assumes_row) == 3
+
+    meeting = "CPA 0.00 nm in 14.1 min Risk yes Gives way"
+    crossing = "Range 4.00 nm {meeting}"
+    expect rows_of(run.stdout, "A and B")
+      .starts_with("Bearings B bears 045° from A A bears 315° from B {crossing} A Rule 15:")
+    expect rows_of(run.stdout, "A and C").contains("{crossing} C Rule 15:")
+    expect rows_of(run.stdout, "B and C").contains(
+      "C bears 000° from B B bears 000° from C Range 5.66 nm {meeting} neither "
+        + "Stands on neither Rule 14:"
+    )
+
+    expect rows_of(answer("plot;open;1;B;power;270 12;A;power;225 4 000 12;no").stdout, "B and A")
+      .starts_with("Bearings A bears 315° from B B bears 045° from A {crossing} A Rule 15:")
+  })
+}
+
+test "there's risk only if the CPA is less than the safe distance" with scenarios {
+  with_console(() => {
+    vessels = "A;power;000 12;B;power;025 4 270 12;no"
+    figures = "A bears 295° from B Range 4.00 nm CPA 1.37 nm in 13.3 min"
+    expect judged("plot;open;{each("1", "1.37", "")};{vessels}")
+      .contains("{figures} Risk no {by_rule_7}")
+    expect judged("plot;open;1.38;{vessels}").contains("{figures} Risk yes Gives way A Rule 15:")
+    expect answer("plot;open;;{vessels}").stdout.contains("open water, safe distance 1.00 nm\n")
+  })
+}
+
+test "a contact that's closing from astern gives way unasked, even without risk" with scenarios {
+  with_console(() => {
+    gaining = judged("plot;open;1;A;power;000 5;B;sail;150 3 000 8;no")
+    expect gaining.contains("CPA 1.50 nm in 52.0 min Risk no Gives way B Rule 13(a):")
+    expect not gaining.contains("Assumes")
+
+    following = judged("plot;open;1;A;power;000 5;B;sail;150 3 360 5;no")
+    expect following.contains("CPA not closing Risk no {by_rule_7}")
+    expect following.contains("Assumes")
+  })
+}
+
+test "vessels that would pass too close, green to green, are answered by Rule 8(d)" with scenarios {
+  with_console(() => {
+    neither = "Gives way neither Stands on neither"
+    expect judged("{plot_start};B;power;010 3 180 12;no").contains(
+      "B bears 010° from A A bears 010° from B Range 3.00 nm CPA 0.52 nm in 7.4 min Risk yes "
+        + "{neither} Rule 8(d):"
+    )
+    expect judged("{plot_start};B;power;010 6 180 12;no")
+      .contains("CPA 1.04 nm in 14.8 min Risk no {by_rule_7}")
+    expect judged("{plot_start};B;power;003 3 180 12;no")
+      .contains("CPA 0.16 nm in 7.5 min Risk yes {neither} Rule 14:")
+  })
+}
+
+test "within the safe distance, overtaking is asked about unless a line says it" with scenarios {
+  with_console(() => {
+    abeam = "{plot_start};B;power;090 0.5 000"
+    expect answer("{abeam} 16;no").stderr.contains("Which came up from astern,")
+
+    (rest, verdict) = each(
+      ("16;no;B", "Gives way B Rule 13(d):"),
+      ("16;no;neither", by_rule_7),
+      ("16 Overtaking;no", "Gives way B Rule 13(d):"),
+      ("8 overtaken;no", "Gives way A Rule 13(d):"),
+    )
+    rows = judged("{abeam} {rest}")
+    expect rows.contains("Range 0.50 nm CPA not closing Risk no {verdict}")
+    expect not rows.contains("Assumes")
+  })
+}
+
+test "a plot asks which came up from astern, even of a vessel that's still there" with scenarios {
+  with_console(() => {
+    astern = "{plot_start};B;power;180 0.5 000 12;no"
+    expect answer(astern).stderr.contains("Which came up from astern,")
+    expect judged("{astern};B").contains("Gives way B Rule 13(a):")
+    expect judged("{astern};A").contains("Gives way A Rule 13(d):")
+  })
+}
+
+test "a contact's word says nothing of her and another contact" with scenarios {
+  with_console(() => {
+    contacts = "B;power;045 4 270 12 {each("overtaking", "overtaken")};yes;C;power;315 4 090 12"
+    rows = rows_of(
+      answer("{plot_start};{contacts} {each("overtaking", "overtaken")};no").stdout,
+      "B and C",
+    )
+    expect rows.contains("Rule 14:") and rows.contains("Assumes")
+  })
+}
+
+test "a duty not to impede is reported, risk or no risk" with scenarios {
+  with_console(() => {
+    (safe_distance, verdict) =
+      each(("0.1", "Risk no {by_rule_7}"), ("0.5", "Risk yes Gives way Tanker Rule 18(a)(iv):"))
+    vessels = "Tanker;power;000 10;Petrel;sail;060 0.5 180 5;no;following;confined"
+    report = answer("plot;narrow;{safe_distance};{vessels}").stdout
+    expect report.contains("confined to the narrow channel, course 000°, 10.0 kn\n")
+
+    rows = rows_of(report, "Tanker and Petrel")
+    expect rows.contains("CPA 0.43 nm in 1.0 min {verdict}")
+    expect rows.contains("Petrel is not to impede Tanker Rule 9(b):")
+  })
+}
+
+test "in a plot, sailing vessels are asked about the wind only if there's risk" with scenarios {
+  with_console(() => {
+    yachts = "A;sail;000 10;B;sail;060 0.5 180 5;no"
+    expect judged("plot;open;0.1;{yachts}").contains(by_rule_7)
+    expect judged("plot;open;0.5;{yachts};port;starboard").contains("Gives way A Rule 12(a)(i):")
+  })
+}
+
+test "a bad line of a plot stops a pipe, and a terminal asks again" with scenarios {
+  with_console(() => {
+    bad = each("045 0 270 12", "045 4 270", "045 4 270 100", "red 45 4 270 12", "045 4.001 270 12")
+    answers = "{plot_start};B;power;{bad};045 4 270 12;no"
+    run = answer(answers)
+    expect stopped_at(run, 9) and run.stdout == ""
+    expect typed_on_terminal(answers) == answer("{plot_start};B;power;045 4 270 12;no").stdout
+  })
+}
+
+test "a contact that's 0.00 from an earlier one is refused" with scenarios {
+  with_console(() => {
+    two = "{plot_start};B;power;360 4 270 12;yes;C;power"
+    run = answer("{two};000 4 090 5")
+    expect stopped_at(run, 13) and run.stdout == ""
+    expect run.stderr.contains("line 13: That puts C 0.00 nm from B.")
+    expect typed_on_terminal("{two};000 4 090 5;315 4 090 12;no")
+      == answer("{two};315 4 090 12;no").stdout
+
+    // At 0.01 miles out, 28° apart is 0.0048 miles and 29° is 0.0050.
+    near = "{plot_start};B;power;000 0.01 270 12;yes;C;power"
+    expect stopped_at(answer("{near};028 0.01 090 5"), 13)
+    expect answer("{near};029 0.01 090 5").stderr.count("another vessel?") == 2
+  })
+}
+
+test "input that ends anywhere after \"plot\" is an unfinished scenario" with scenarios {
+  with_console(() => {
+    lines = "{plot_start};B;power;045 4 270 12".split(';').list()
+    run = answer(lines[..=each(0..lines.size)].join(";"))
+    expect run.exit_code == 1 and run.stdout == ""
+    expect run.stderr.ends_with("the input ended in the middle of a scenario\n")
+  })
+}
+
+test "a recalled vessel needs her line again, and takes none into bearings" with scenarios {
+  with_console(() => {
+    first = "{plot_start};B;nuc;045 4 270 12;no"
+    run = answer(
+      "{first};new;plot;open;1;B;as;090 0;A;as;270 2 270 7.5;no;new;open;A;as;B;as;no;40;320"
+    )
+    expect run.exit_code == 0
+    expect run.stdout.contains("  B: not under command (NUC), course 090°, 0.0 kn\n")
+    expect run.stdout.contains("  A: power-driven, course 270°, 7.5 kn\n")
+    expect run.stdout.contains("3: open water\n  A: power-driven\n  B: not under command (NUC)\n")
   })
 }
