@@ -32,11 +32,14 @@ pub proof fn a_follower_never_stands_on(pair: Encounter) {
   }
 }
 
+// A vessel's track depends on whose plot she's on.
+spec fn is_same_vessel(a: Vessel, b: Vessel) -> Bool { a == Vessel { ..b, track: a.track } }
+
 // Whether `b` is `a` with its two vessels entered in the other order.
 pub spec fn is_swapped(a: Encounter, b: Encounter) -> Bool {
   b.waters == a.waters
-    and b.first == a.second
-    and b.second == a.first
+    and is_same_vessel(b.first, a.second)
+    and is_same_vessel(b.second, a.first)
     and b.from_first == a.from_second
     and b.from_second == a.from_first
     and b.approach == a.approach

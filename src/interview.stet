@@ -184,6 +184,13 @@ fn ask_track(name: Str, others: [Vessel]) -> Track {
         == result
   }
 
+  // No contact is taken that's 0.00 from an earlier vessel.
+  claim if succeeds {
+    every other in others {
+      if other.track is some(there) { plot.range(there, result) != 0 }
+    }
+  }
+
   first = others.first() else return ask.until_valid(
     "Course and speed of {name} (as 000 12)?",
     "Type a true course from 0 to 360, and a speed from 0 to 99.9 knots. Each may have one decimal.",

@@ -5,6 +5,8 @@ import ./bearing { Bearing }
 import ./encounter { Encounter, Overtaker, Question, Waters, Who }
 import ./keep_clear { Verdict }
 import ./not_impede { Duty, Rule }
+import ./plot
+import ./track { Distance, Track }
 import ./vessel { Length, Passage, Status, Tack, Vessel }
 
 pub data Ruling { verdict: Verdict, duties: List<Duty> }

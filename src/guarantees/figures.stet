@@ -27,6 +27,11 @@ pub spec fn is_replotted(a: Track, b_from_a: Track, b: Track, a_from_b: Track) -
     and a_from_b.speed == a.speed
     and b_from_a.course == b.course
     and b_from_a.speed == b.speed
+    and match b_from_a.overtaking {
+      some(:overtaking) => a_from_b.overtaking is some(:overtaken)
+      some(:overtaken) => a_from_b.overtaking is some(:overtaking)
+      none => a_from_b.overtaking is none
+    }
 }
 
 // It doesn't matter which of two vessels the plot is taken from.

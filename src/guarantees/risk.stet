@@ -1,4 +1,4 @@
-// Rules 9 and 10 of NOTES.md, proved for any figures that a plot could give a pair. That no CPA
+// Rules 3, 9 and 10 of NOTES.md, proved for any figures that a plot could give a pair. That no CPA
 // cancels a duty not to impede, or that of an overtaker who's named, is in guarantees.stet.
 part of ruling
 
@@ -65,4 +65,47 @@ pub proof fn risk_is_decided_by_the_bearings(pair: Encounter) {
       ruling.verdict != :neither(:too_close)
     }
   }
+}
+
+// Two contacts make the same pair in either order, so `order_only_swaps_roles` covers them.
+pub proof fn contacts_may_come_in_any_order(
+  waters: Waters,
+  safe: Distance,
+  a: Vessel,
+  b: Vessel,
+  of_a: Track,
+  of_b: Track,
+) {
+  require a.track == of_a, b.track == of_b, of_a.range > 0, of_b.range > 0
+  require of_a.range != of_b.range or of_a.bearing != of_b.bearing
+
+  claim if encounter.plotted(waters, safe, a, b) returns one
+      and encounter.plotted(waters, safe, b, a) returns other {
+    is_swapped(one, other)
+  }
+
+  plot.order_changes_no_figure(of_a, of_b)
+}
+
+// So do two vessels, whichever of them the plot is taken from.
+pub proof fn either_vessel_may_come_first(
+  waters: Waters,
+  safe: Distance,
+  a: Vessel,
+  b: Vessel,
+  of_a: Track,
+  b_from_a: Track,
+  of_b: Track,
+  a_from_b: Track,
+) {
+  require plot.is_replotted(of_a, b_from_a, of_b, a_from_b)
+
+  spec (first_a, contact_b) = (Vessel { ..a, track: of_a }, Vessel { ..b, track: b_from_a })
+  spec (first_b, contact_a) = (Vessel { ..b, track: of_b }, Vessel { ..a, track: a_from_b })
+  claim if encounter.plotted(waters, safe, first_a, contact_b) returns one
+      and encounter.plotted(waters, safe, first_b, contact_a) returns other {
+    is_swapped(one, other)
+  }
+
+  plot.either_may_be_first(of_a, b_from_a, of_b, a_from_b)
 }
