@@ -1,0 +1,152 @@
+#!/usr/bin/env python3
+# Pipes large plots into the built program, $PROGRAM, and checks every pair's figures against a
+# plain model that works to 60 digits. The program's floats alone couldn't say what's an exact half.
+import math
+import os
+import random
+import re
+import subprocess
+from collections import namedtuple
+from decimal import Decimal, getcontext
+from itertools import combinations
+
+getcontext().prec = 60
+PI = Decimal("3.14159265358979323846264338327950288419716939937510582097494459")
+HAIR = Decimal("1e-40")
+SAFE_DISTANCE = 100
+
+# In tenths of a degree, hundredths of a mile and tenths of a knot.
+Track = namedtuple("Track", "bearing range course speed")
+
+
+def series_sine(angle):
+    total, term = 0, angle
+    for power in range(1, 120, 2):
+        total += term
+        term *= -angle * angle / ((power + 1) * (power + 2))
+    return total
+
+
+# For every twentieth of a degree, since bearings are rounded at those.
+SINES = [series_sine(PI * twentieths / 3600) for twentieths in range(7200)]
+
+
+def east_north(size, twentieths):
+    return size * SINES[twentieths % 7200], size * SINES[(twentieths + 1800) % 7200]
+
+
+def minus(a, b):
+    return a[0] - b[0], a[1] - b[1]
+
+
+def rounded(figure):
+    return math.floor(figure + Decimal("0.5") + HAIR)
+
+
+def offset(a, b):
+    return minus(east_north(b.range, 2 * b.bearing), east_north(a.range, 2 * a.bearing))
+
+
+def distance(east, north):
+    return rounded((east * east + north * north).sqrt())
+
+
+def relative_bearing(observer, seen):
+    east, north = offset(observer, seen)
+    below = math.floor(math.degrees(math.atan2(east, north)) * 10)
+    half_east, half_north = east_north(1, 2 * below + 1)
+    reaches_half = east * half_north - north * half_east > -HAIR
+    return (below + reaches_half - observer.course) % 3600
+
+
+# Returns the CPA and its time, or None if they aren't closing.
+def cpa(a, b):
+    east, north = offset(a, b)
+    rate = minus(east_north(b.speed, 2 * b.course), east_north(a.speed, 2 * a.course))
+    if rate == (0, 0):
+        return None
+    when = -(east * rate[0] + north * rate[1]) / (rate[0] ** 2 + rate[1] ** 2)
+    time = rounded(when * 60)
+    return (distance(east + rate[0] * when, north + rate[1] * when), time) if time > 0 else None
+
+
+def tenths(units):
+    return f"{units // 10}.{units % 10}"
+
+
+def miles(units):
+    return f"{units // 100}.{units % 100:02}"
+
+
+def degrees(units):
+    return tenths(units).zfill(5).removesuffix(".0")
+
+
+# Returns what a pair's rows have to say, and whether overtaking is asked about.
+def model(a, b):
+    ours, theirs = relative_bearing(a, b), relative_bearing(b, a)
+    apart, closest = distance(*offset(a, b)), cpa(a, b)
+    risk = closest is not None and closest[0] < SAFE_DISTANCE
+    has_follower = any(
+        1125 < ahead < 2475 and not 900 < behind < 2700
+        for ahead, behind in [(ours, theirs), (theirs, ours)]
+    )
+    head_alike = not 900 <= (a.course - b.course) % 3600 <= 2700
+    is_asked = (
+        not (closest and has_follower)
+        and (risk or apart < SAFE_DISTANCE)
+        and (has_follower or head_alike)
+    )
+    passing = f"{miles(closest[0])} nm in {tenths(closest[1])} min" if closest else "not closing"
+    rows = degrees(ours), degrees(theirs), miles(apart), passing, "yes" if risk else "no"
+    return rows, is_asked
+
+
+ROWS = re.compile(
+    r"Bearings .* bears (.*)° .*\n.* bears (.*)° .*\n"
+    r"  Range +(.*) nm\n  CPA +(.*)\n  Risk +(.*)\n"
+)
+
+
+# Enters a plot whose figures are drawn from these. They have to allow a place for every vessel.
+def check(vessels, directions, ranges, speeds):
+    pick = random.Random(vessels).choice
+    tracks = [Track(0, 0, pick(directions), pick(speeds))]
+    while len(tracks) < vessels:
+        contact = Track(pick(directions), pick(ranges), pick(directions), pick(speeds))
+        if all(distance(*offset(earlier, contact)) > 0 for earlier in tracks):
+            tracks.append(contact)
+
+    lines = ["plot", "open", miles(SAFE_DISTANCE)]
+    for at, track in enumerate(tracks):
+        place = f"{tenths(track.bearing)} {miles(track.range)} " if at > 0 else ""
+        lines += ["", "power", f"{place}{tenths(track.course)} {tenths(track.speed)}"]
+        if at > 0:
+            lines.append("yes" if at + 1 < vessels else "no")
+
+    pairs = [(pair, *model(*pair)) for pair in combinations(tracks, 2)]
+    lines += ["neither" for _, _, is_asked in pairs if is_asked]
+    run = subprocess.run(
+        [os.environ["PROGRAM"]], input="\n".join(lines) + "\n", capture_output=True, text=True
+    )
+    assert run.returncode == 0, run.stderr[-200:]
+
+    shown = ROWS.findall(run.stdout)
+    assert len(shown) == len(pairs)
+    for (pair, expected, _), found in zip(pairs, shown):
+        assert found == expected, f"{pair}: expected {expected}, but found {found}"
+
+
+# Anywhere within the limits.
+check(200, range(3600), range(1, 10000), range(1000))
+
+# Round angles, at which many figures are exact halves.
+check(199, range(0, 3600, 300), range(1, 60), range(0, 250, 20))
+
+# Vessels whose places or motions nearly cancel, at both ends of the limits.
+check(
+    120,
+    [(base + step) % 3600 for base in range(0, 3600, 900) for step in range(-2, 3)],
+    [1, 2, 5, 400, 401, 5000, 9997, 9998, 9999],
+    [0, 1, 2, 120, 998, 999],
+)
