@@ -10,8 +10,9 @@ tack has to be given, so Rule 12(a)(iii), on doubt about the other vessel's tack
     stet build -o tmp/keepclear
     tmp/keepclear
 
-It asks for the waters, each vessel's name and status, and each pair's bearings. It asks about
-length, the channel or lane, the wind and overtaking only when the answer could turn on them.
+It asks for the waters, each vessel's name and status, and each pair's bearings, or else takes
+[a radar plot](#a-plot). It asks about length, the channel or lane, the wind and overtaking only when
+the answer could turn on them.
 
 - In a menu, type a choice's number, its start or its abbreviation, in any case. Text that fits no
   choice, or several, picks nothing. Or use the arrows: Enter alone takes the marked choice. Esc
@@ -57,6 +58,48 @@ prints
 A terminal asks again after an answer that can't be used. Any other input stops at that line, gives
 its number and what was expected on standard error, and exits with 1. Earlier reports stand.
 
+### A plot
+
+Choose "plot" at "Where are the vessels?", and give the waters and a safe passing distance in nautical
+miles (an empty line means 1). One line then follows each vessel's status:
+
+- For the first, her true course and her speed in knots: `000 12`.
+- For each contact, her true bearing and range from the first, then her course and speed:
+  `045 4 270 12`. Add `overtaking` if she's overtaking the first, or `overtaken` if the first is
+  overtaking her.
+
+Every pair is worked out on a flat sea, at steady courses and speeds, with its closest point of
+approach (CPA).
+
+    printf '%s\n' plot open 1 A power '000 12' B power '025 4 270 12' no | tmp/keepclear 2> /dev/null
+
+prints
+
+    Scenario 1: open water, safe distance 1.00 nm
+      A: power-driven, course 000°, 12.0 kn
+      B: power-driven, course 270°, 12.0 kn
+
+    A and B
+      Bearings    B bears 025° from A
+                  A bears 295° from B
+      Range       4.00 nm
+      CPA         1.37 nm in 13.3 min
+      Risk        no
+      Gives way   neither
+      Stands on   neither
+                  Rule 7: at these courses and speeds, the plot shows no risk of
+                  collision. Keep watching.
+      Not impede  no duty
+      Assumes     neither is still overtaking the other (Rule 13(d))
+
+There's risk of collision if a pair is closing and its CPA is less than the safe distance. Without
+risk, only an overtaker gives way. With risk, the bearings decide, and where no steering rule fits,
+each vessel acts in good time under Rule 8(d). A vessel that's closing from astern is overtaking,
+at any CPA, with no question and no "Assumes" row.
+
+**The safe distance only stands in for a watchkeeper's judgment under Rule 7.** The regulations give
+no such figure, and if there's any doubt, risk of collision is deemed to exist.
+
 ## What's proved, and what's tested
 
 NOTES.md says how the regulations were read where they leave room. The proofs show that the program
@@ -73,10 +116,22 @@ follows that reading, and not that the reading is right.
   applies, whoever keeps clear.
 - A vessel gives way under Rule 12, 13, 15 or 18, or neither does under Rule 2, 7 or 14, exactly when
   that rule applies.
-- Vessels that are closing, at any speeds ahead, are never told that they aren't, unless you say
-  that the one astern isn't gaining. On a collision course one gives way, unless they're head-on or
-  both hampered and of one rank. Under Rule 15 it's then never the one that has the other to port.
+- Outside a plot, vessels that are closing, at any speeds ahead, are never told that they aren't,
+  unless you say that the one astern isn't gaining. On a collision course one gives way, unless
+  they're head-on or both hampered and of one rank. Under Rule 15 it's then never the one that has
+  the other to port.
 - Vessels on parallel or diverging courses are never told that they're crossing.
+
+**In a plot** (src/guarantees/risk.stet and src/guarantees/figures.stet). The rulings are proved for
+any figures. That the figures are the right ones for the lines that you typed is only tested.
+
+- A pair at risk never gets a Rule 7 answer. Unless one is overtaking, it gets the answer for its
+  bearings, with Rule 8(d) in place of Rule 7.
+- Without risk, only an overtaker gives way, and the wind isn't asked about.
+- A vessel that's closing from astern gives way at any CPA, unless you say that the other is
+  overtaking. No CPA cancels the duty of an overtaker that you name, or a duty not to impede.
+- A pair has the same bearings, range, CPA and ruling whichever of two contacts comes first, and
+  whichever of two vessels the plot is taken from.
 
 **The follow-up questions** (src/guarantees/questions.stet):
 
@@ -87,12 +142,14 @@ follows that reading, and not that the reading is right.
   other's beam and heading her way, or their headings are less than 90° apart. Otherwise it's taken
   that neither is. That this catches every overtaker, while both hold their courses, is only tested.
   It misses one that has since made a large turn, unless you add "overtaking" to her bearing.
+- A plot asks that only if the pair is at risk or within the safe distance, and neither is closing
+  from astern.
 
 **Any number of vessels** (src/scenario.stet):
 
 - Every pair has one answer, which is the ruling for its facts.
 - If you give the same facts when asked, neither the order of entry nor the other vessels change a
-  pair's roles, reasons or duties.
+  pair's roles, reasons or duties. In a plot of three or more, the first vessel has to be the same.
 
 **From your replies to the page** (src/ask.stet, src/interview.stet, src/report.stet,
 src/session.stet and src/main.stet):
@@ -100,23 +157,31 @@ src/session.stet and src/main.stet):
 - One function says which choice typed text picks, on a terminal and in a pipe. That it's handed just
   what you typed is only tested.
 - Each fact that a ruling uses is your reply to a question about that vessel or pair, or was recalled
-  at your choice. What's carried from pair to pair stays with the vessel that it was said of.
+  at your choice, or was worked out from those two vessels' lines of a plot. What's carried from pair
+  to pair stays with the vessel that it was said of.
 - A bearing that's taken with "overtaking" after it makes that vessel the overtaker, and no later
-  reply undoes that. The word is never taken for both vessels of a pair.
+  reply undoes that. The word is never taken for both vessels of a pair. The word on a contact's line
+  holds likewise, for just her pair with the first vessel.
+- No contact is taken whose range from an earlier vessel works out as 0.00.
 - In the menus that describe a scenario, the choice that's reported is stored as what its label says.
 - For every pair, the report has the right names and rule numbers under "Gives way", "Stands on" and
-  "Not impede", with a row for each duty. It ends with the "Assumes" row exactly when overtaking was
-  neither said nor asked about. That's proved of the rows before they're wrapped.
+  "Not impede", with a row for each duty. Only a plot has the "Range", "CPA" and "Risk" rows, which
+  show the figures that the ruling used. A pair ends with the "Assumes" row exactly when overtaking
+  wasn't said, asked about or shown by a plot. That's proved of the rows before they're wrapped.
 - The report that's printed is of the scenario that you just described, or chose to see again.
 - If a line is refused and the input isn't a terminal, the exit code is 1. That every bad line is
   refused, that its number is right and that no later line is used are only tested.
 
-**Only tested:** reading keys and lines, and picking a choice by its start or by the arrows; where
-the questions show; the menus between scenarios; reading and writing a bearing or a length; telling
-whether two names are the same; wrapping the rows; the list of vessels that heads a report; and the
-other exit codes. The sentence that explains each rule isn't proved, and only some are tested. One
-test enters generated fleets of three in every order, through the whole program. One script runs 200
-vessels, and another types into the program on a pseudo-terminal.
+**Only tested:** reading keys and lines, and picking a choice by its start, its abbreviation or the
+arrows; where the questions show; the menus between scenarios; reading and writing a bearing, a
+length or a line of a plot; telling whether two names are the same; wrapping the rows; the lines
+that head a report; and the other exit codes. The sentence that explains each rule isn't proved, and
+only some are tested. One test enters generated fleets of three in every order, through the whole
+program. One script runs 200 vessels, and another types into the program on a pseudo-terminal.
+
+A third script checks the figures of some 46,000 plotted pairs against a model that works to 60
+digits. The program works in floats. So that exact halves round up, it takes a figure for a half if
+it falls short by less than 1e-14 of the most that it could have been.
 
 A bearing's range, and that a length is above 0, are checked at run time as they're read. The proofs
 are about runs that finish, so they don't show that the program never crashes.
