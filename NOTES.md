@@ -9,14 +9,15 @@ None.
    says so.
 2. No answer makes both vessels of a pair give way.
 3. Entering two vessels in the other order swaps their roles, and changes nothing else. Among three
-   or more, the order of entry changes no pair's answer. In a plot, no pair's figures or answer depend
-   on the order of the contacts or, with two vessels, on which is first.
+   or more, the order of entry changes no pair's answer. In a plot, no pair's figures or answer
+   depend on the order of the contacts or, with two vessels, on which is first.
 4. A duty not to impede never changes who keeps clear, and keeping clear never cancels one.
 5. Each answer is the one that the regulations give, and names the rule that it rests on.
 6. I'm asked only questions that matter, and nothing that matters is guessed for me.
 7. The same typed text picks the same choice on a terminal and in a pipe.
 8. Once a piped line is refused, no later line is used, and the exit code isn't 0.
-9. In a plot, a pair at risk never gets a Rule 7 answer, and without risk only an overtaker gives way.
+9. In a plot, a pair at risk never gets a Rule 7 answer, and without risk only an overtaker
+   gives way.
 10. No closest point of approach (CPA) cancels an overtaker's duty, or a duty not to impede.
 
 ## Other rules that a user would notice
@@ -36,9 +37,9 @@ None.
   answer. Two duties under one rule are listed in the order of entry.
 - A tack has to be given whenever it's asked for.
 - Exactly 22.5° abaft the beam (112.5° or 247.5°) isn't in the overtaking sector.
-- Outside a plot, overtaking is asked about when one vessel is in the other's stern sector and heading
-  her way, or when their headings are less than 90° apart (Rule 13(d)). Doubt counts as overtaking.
-  It isn't asked about if a bearing said "overtaking".
+- Outside a plot, overtaking is asked about when one vessel is in the other's stern sector and
+  heading her way, or when their headings are less than 90° apart (Rule 13(d)). Doubt counts as
+  overtaking. It isn't asked about if a bearing said "overtaking".
 - A vessel that's overtaking gives way under Rule 13(a) while she's in the other's stern sector and
   heading her way, and otherwise under Rule 13(d).
 - If both bearings of a pair say "overtaking", the second is refused.

@@ -60,8 +60,8 @@ its number and what was expected on standard error, and exits with 1. Earlier re
 
 ### A plot
 
-Choose "plot" at "Where are the vessels?", and give the waters and a safe passing distance in nautical
-miles (an empty line means 1). One line then follows each vessel's status:
+Choose "plot" at "Where are the vessels?", and give the waters and a safe passing distance in
+nautical miles (an empty line means 1). One line then follows each vessel's status:
 
 - For the first, her true course and her speed in knots: `000 12`.
 - For each contact, her true bearing and range from the first, then her course and speed:

@@ -199,10 +199,12 @@ fn ask_track(name: Str, others: [Vessel]) -> Track {
 
   loop {
     contact = ask.until_valid(
-      "True bearing and range of {name} from {first.name}, then her course and speed (as 045 4 270 12)?",
+      "True bearing and range of {name} from {first.name}, then her course and speed "
+        + "(as 045 4 270 12)?",
       "Type a true bearing (0 to 360), a range (0.01 to 99.99 miles), a true course and a speed "
-        + "(0 to 99.9 knots). The range may have two decimals, and the others one. Add \"overtaking\" "
-        + "if {name} is overtaking {first.name}, or \"overtaken\" if {first.name} is overtaking her.",
+        + "(0 to 99.9 knots). The range may have two decimals, and the others one. Add "
+        + "\"overtaking\" if {name} is overtaking {first.name}, or \"overtaken\" if {first.name} "
+        + "is overtaking her.",
       track.parse_contact,
     )
 

@@ -893,6 +893,7 @@ test "there's risk only if the CPA is less than the safe distance" with scenario
       .contains("{figures} Risk no {by_rule_7}")
     expect judged("plot;open;1.38;{vessels}").contains("{figures} Risk yes Gives way A Rule 15:")
     expect answer("plot;open;;{vessels}").stdout.contains("open water, safe distance 1.00 nm\n")
+    expect typed_on_terminal("plot;open;;{vessels}") == answer("plot;open;1;{vessels}").stdout
   })
 }
 

@@ -201,8 +201,9 @@ fn situation_text(situation: Situation) -> Text {
         + "collision, as good seamanship requires."
     :no_risk =>
       "Rule 7: at these courses and speeds, the plot shows no risk of collision. Keep watching."
-    :too_close => "Rule 8(d): there is risk of collision, but no steering rule makes either give way. Each acts "
-      + "in good time to pass at a safe distance."
+    :too_close =>
+      "Rule 8(d): there is risk of collision, but no steering rule makes either give way. Each "
+        + "acts in good time to pass at a safe distance."
   }
 }
 
