@@ -1,7 +1,10 @@
 # Notes
 
 ## Open questions about the spec
-None.
+- Should a busy plot's pair that has no risk, but has an overtaker or a duty not to impede, be
+  shortened too? The ticket "Shorten a busy plot's report" lists every pair without risk, under
+  "neither gives way or stands on". That would let off the overtaker and drop the duty, against rules
+  1, 5 and 10 below. So such a pair stays in full, after the pairs at risk and before the list.
 
 ## Rules that must always hold
 1. An overtaking vessel keeps clear of the one she overtakes, whatever their statuses. A vessel that
@@ -19,6 +22,8 @@ None.
 9. In a plot, a pair at risk never gets a Rule 7 answer, and without risk only an overtaker
    gives way.
 10. No closest point of approach (CPA) cancels an overtaker's duty, or a duty not to impede.
+11. Every pair of a plot is in its report exactly once, and a pair at risk is always in full.
+12. The shorter report of a busy plot changes no figure, and no question that I'm asked.
 
 ## Other rules that a user would notice
 - The rules are the international collision regulations (COLREGs, 1972), for vessels under way and in
@@ -60,7 +65,13 @@ None.
   4. Without risk, neither gives way or stands on, under Rule 7, and the wind isn't asked about.
   5. With risk, the rules above decide from the bearings. Where they'd answer by Rule 7, neither
      gives way or stands on, under Rule 8(d).
-- A plot's pair has the "Assumes" row unless 1 or 2 decided, or 3 asked.
+- A plot's pair has the "Assumes" row, or a star if it's listed, unless 1 or 2 decided, or 3 asked.
+- A plot of three or more vessels reports the pairs at risk in full, then any others with an
+  overtaker or a duty not to impede in full, and then lists the rest, one to a line. Each of the
+  three groups is in the order of entry. The list's lines aren't wrapped, and an empty list has no
+  heading.
+- Where the stand-on vessel has a duty not to impede, the Rule 8(f) note says that the other must
+  still keep clear "if there is risk of collision". Under Rule 13 it says so without that condition.
 - A plot's bearings are rounded to 0.1°, its distances to 0.01 mile and its times to 0.1 minute,
   halves up, and it's judged by the rounded figures. So a CPA under 0.05 minutes ahead isn't closing.
 - In a plot, directions are 0 to 360 and speeds 0 to 99.9 knots, with one decimal at most. Distances
