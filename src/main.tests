@@ -1029,3 +1029,29 @@ test "a recalled vessel needs her line again, and takes none into bearings" with
     expect run.stdout.contains("3: open water\n  A: power-driven\n  B: not under command (NUC)\n")
   })
 }
+
+test "the note puts no condition on an overtaker's duty to keep clear" with scenarios {
+  with_console(() => {
+    (bearings, rule, ending) = each(
+      ("010;190 overtaking", "13(a)", "Tanker must still keep clear."),
+      ("red 40;green 50 overtaking", "13(d)", "Tanker must still keep clear."),
+      (
+        "red 40;green 50",
+        "18(a)(iv)",
+        "If there is risk of collision, Tanker must still keep clear.",
+      ),
+    )
+    run = answer("narrow;Tanker;power;Petrel;sail;no;{bearings};following;confined")
+    rows = rows_of(run.stdout, "Tanker and Petrel")
+    expect rows.contains("Gives way Tanker Rule {rule}:")
+    expect rows.cut_text(" Assumes").0.ends_with("so Petrel acts early to leave sea room. {ending}")
+  })
+}
+
+test "an overtaker's note has no condition in a plot that shows no risk" with scenarios {
+  with_console(() => {
+    rows = judged("plot;open;1;A;power;000 5;B;cbd;150 3 000 8;no")
+    expect rows.contains("Risk no Gives way B Rule 13(a):")
+    expect rows.ends_with("so A acts early to leave sea room. B must still keep clear.")
+  })
+}

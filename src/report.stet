@@ -217,13 +217,20 @@ fn duty_rows(answer: Answer) -> List<Row> {
 }
 
 fn note(answer: Answer) -> Text {
-  if answer.ruling.verdict is :gives_way(who, _)
+  if answer.ruling.verdict is :gives_way(who, ground)
       and answer.ruling.duties.any(duty => duty.who != who) {
     giving_way = answer.pair.vessel(who).name
     standing_on = answer.pair.vessel(who.other()).name
+
+    // An overtaker keeps clear with or without risk.
+    condition = if ground is :overtaking | :not_past_and_clear {
+      ""
+    } else {
+      "If there is risk of collision, "
+    }
+
     return "Rule 8(f): standing on doesn't end the duty not to impede, so "
-      + "{standing_on} acts early to leave sea room. If there is risk of collision, {giving_way} "
-      + "must still keep clear."
+      + "{standing_on} acts early to leave sea room. {condition}{giving_way} must still keep clear."
   }
 
   "Rule 8(f): not impeding means acting early to leave sea room. It doesn't change who keeps clear."

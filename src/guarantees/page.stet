@@ -111,19 +111,23 @@ spec fn duty_number(rule: Rule) -> [u8] {
 }
 
 // If the stand-on vessel has a duty not to impede, the note leaves the other one keeping clear.
+// Under Rule 13 it puts no condition on that.
 spec fn shows_note(row: Row, answer: Answer) -> Bool {
   row.heading == "Note"
     and row.body.starts_with("Rule 8(f):")
-    and (if answer.ruling.verdict is :gives_way(who, _)
+    and (if answer.ruling.verdict is :gives_way(who, ground)
         and any duty in answer.ruling.duties { duty.who == ruling.opposite(who) } {
           row.body.ends_with(
             " so {name_of(answer.pair, ruling.opposite(who))} acts early to leave sea room. "
-              + "If there is risk of collision, {name_of(answer.pair, who)} must still keep clear."
+              + (if is_rule_13(ground) { "" } else { "If there is risk of collision, " })
+              + "{name_of(answer.pair, who)} must still keep clear."
           )
         } else {
           row.body.ends_with("It doesn't change who keeps clear.")
         })
 }
+
+spec fn is_rule_13(ground: Ground) -> Bool { ground is :overtaking | :not_past_and_clear }
 
 // Overtaking was neither said, nor asked about, nor shown by a plot.
 spec fn is_assumed(pair: Encounter) -> Bool {
