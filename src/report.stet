@@ -1,5 +1,5 @@
 // Puts a scenario's answers into words, each with the rule that it rests on.
-part guarantees/page
+part guarantees/page, guarantees/sections
 
 import unicode
 import unicode/wrapping
@@ -7,6 +7,7 @@ import ./bearing
 import ./encounter { Encounter, Waters, Who }
 import ./keep_clear { Ground, Situation }
 import ./not_impede { Duty, Rule }
+import ./plot { Cpa }
 import ./ruling
 import ./scenario { Answer, Scenario }
 import ./vessel { Status, Vessel }
@@ -14,10 +15,64 @@ import ./vessel { Status, Vessel }
 const page_width = 79
 const heading_width = 14
 
-pub fn text(scenario: Scenario, number: Int) -> Text {
-  // The page ends with every answer, once and in order.
-  claim result.ends_with(scenario.answers.flat_map(answer => "\n{answer_text(answer)}".bytes))
+// Where a pair stands in the report. The first two are printed in full.
+type Section = at_risk | other_in_full | listed
 
+pub fn text(scenario: Scenario, number: Int) -> Text {
+  // Each pair is in one section, and the page has each section's pairs once and in order.
+  claim result
+    == opening_lines(scenario, number).bytes
+      + full_section(scenario, :at_risk)
+      + full_section(scenario, :other_in_full)
+      + listed_section(scenario)
+
+  var page = opening_lines(scenario, number)
+  add_in_full(edit page, scenario, :at_risk)
+  add_in_full(edit page, scenario, :other_in_full)
+  add_list(edit page, scenario)
+  page
+}
+
+// A line of the list can't say that a vessel gives way or mustn't impede, so a pair that has either
+// duty stays in full, even without risk (rule 10 of NOTES.md).
+fn section_of(answer: Answer, vessel_count: Size) -> Section {
+  if answer.pair.approach is some(approach) and approach.has_risk() { return :at_risk }
+
+  has_no_duty = answer.ruling.verdict is :neither(:no_risk) and answer.ruling.duties.is_empty()
+  if vessel_count >= 3 and has_no_duty { :listed } else { :other_in_full }
+}
+
+fn add_in_full(edit page: Text, scenario: Scenario, section: Section) {
+  for answer in scenario.answers {
+    if section_of(answer, scenario.vessels.size) == section { page.add("\n{answer_text(answer)}") }
+  }
+}
+
+fn add_list(edit page: Text, scenario: Scenario) {
+  var lines = "", has_star = false
+  for answer in scenario.answers {
+    if section_of(answer, scenario.vessels.size) is :listed {
+      lines.add(list_line(answer.pair))
+      if assumes_no_overtaking(answer.pair) { has_star = true }
+    }
+  }
+
+  if lines.is_empty() { return }
+  page.add("\nNo risk of collision: neither gives way or stands on (Rule 7)\n")
+  page.add(lines)
+  if has_star {
+    page.add("  * Assumes neither is still overtaking the other (Rule 13(d))\n")
+  }
+}
+
+fn list_line(pair: Encounter) -> Text {
+  approach = pair.approach else panic("only a plot's pairs are listed")
+  closest: Text = if approach.cpa is some(cpa) { "CPA {cpa_text(cpa)}" } else { "not closing" }
+  star = if assumes_no_overtaking(pair) { " *" } else { "" }
+  "  {pair.first.name} and {pair.second.name}: range {approach.range.text()} nm, {closest}{star}\n"
+}
+
+fn opening_lines(scenario: Scenario, number: Int) -> Text {
   var page = "Scenario {number}: {scenario.waters.label}"
   if scenario.safe_distance is some(distance) { page.add(", safe distance {distance.text()} nm") }
   page.add("\n")
@@ -25,7 +80,6 @@ pub fn text(scenario: Scenario, number: Int) -> Text {
     page.add("  {vessel.name}: {particulars(vessel, scenario.waters)}\n")
   }
 
-  for answer in scenario.answers { page.add("\n{answer_text(answer)}") }
   page
 }
 
@@ -94,12 +148,7 @@ fn approach_rows(pair: Encounter) -> List<Row> {
   claim shows_approach(result, pair)
 
   approach = pair.approach else return []
-  closest: Text = if approach.cpa is some(cpa) {
-    "{cpa.distance.text()} nm in {cpa.time.text()} min"
-  } else {
-    "not closing"
-  }
-
+  closest: Text = if approach.cpa is some(cpa) { cpa_text(cpa) } else { "not closing" }
   [
     Row { heading: "Range", body: "{approach.range.text()} nm" },
     Row { heading: "CPA", body: closest },
@@ -107,9 +156,15 @@ fn approach_rows(pair: Encounter) -> List<Row> {
   ]
 }
 
+fn cpa_text(cpa: Cpa) -> Text { "{cpa.distance.text()} nm in {cpa.time.text()} min" }
+
 // The overtaker is none only if it was neither asked for nor given with a bearing or a track.
+fn assumes_no_overtaking(pair: Encounter) -> Bool {
+  pair.overtaker is none and pair.closing_follower() is none
+}
+
 fn assumption_rows(pair: Encounter) -> List<Row> {
-  if pair.overtaker is not none or pair.closing_follower() is not none { return [] }
+  if not assumes_no_overtaking(pair) { return [] }
   [Row { heading: "Assumes", body: "neither is still overtaking the other (Rule 13(d))" }]
 }
 

@@ -1,5 +1,4 @@
 import ./encounter { Approach }
-import ./plot { Cpa }
 import ./track { Track }
 
 fn cited(text: Str) -> Text { text.cut(':').0 }

@@ -1,6 +1,7 @@
 #!/usr/bin/env python3
 # Pipes large plots into the built program, $PROGRAM, and checks every pair's figures against a
 # plain model that works to 60 digits. The program's floats alone couldn't say what's an exact half.
+# It also checks which pairs are in full and which are listed, and their order.
 import math
 import os
 import random
@@ -8,7 +9,7 @@ import re
 import subprocess
 from collections import namedtuple
 from decimal import Decimal, getcontext
-from itertools import combinations
+from itertools import combinations, zip_longest
 
 getcontext().prec = 60
 PI = Decimal("3.14159265358979323846264338327950288419716939937510582097494459")
@@ -17,6 +18,7 @@ SAFE_DISTANCE = 100
 
 # In tenths of a degree, hundredths of a mile and tenths of a knot.
 Track = namedtuple("Track", "bearing range course speed")
+Pair = namedtuple("Pair", "title rows is_at_risk is_overtaking is_asked")
 
 
 def series_sine(angle):
@@ -82,8 +84,8 @@ def degrees(units):
     return tenths(units).zfill(5).removesuffix(".0")
 
 
-# Returns what a pair's rows have to say, and whether overtaking is asked about.
-def model(a, b):
+# Works out what a pair's rows have to say, and whether overtaking is shown or asked about.
+def model(title, a, b):
     ours, theirs = relative_bearing(a, b), relative_bearing(b, a)
     apart, closest = distance(*offset(a, b)), cpa(a, b)
     risk = closest is not None and closest[0] < SAFE_DISTANCE
@@ -92,20 +94,60 @@ def model(a, b):
         for ahead, behind in [(ours, theirs), (theirs, ours)]
     )
     head_alike = not 900 <= (a.course - b.course) % 3600 <= 2700
+    is_overtaking = closest is not None and has_follower
     is_asked = (
-        not (closest and has_follower)
-        and (risk or apart < SAFE_DISTANCE)
-        and (has_follower or head_alike)
+        not is_overtaking and (risk or apart < SAFE_DISTANCE) and (has_follower or head_alike)
     )
     passing = f"{miles(closest[0])} nm in {tenths(closest[1])} min" if closest else "not closing"
     rows = degrees(ours), degrees(theirs), miles(apart), passing, "yes" if risk else "no"
-    return rows, is_asked
+    return Pair(title, rows, risk, is_overtaking, is_asked)
+
+
+# Returns the lines of the list that these pairs make.
+def model_list(pairs):
+    lines = ["No risk of collision: neither gives way or stands on (Rule 7)"] if pairs else []
+    for pair in pairs:
+        _, _, apart, passing, _ = pair.rows
+        label = "" if passing == "not closing" else "CPA "
+        star = "" if pair.is_asked else " *"
+        lines.append(f"  {pair.title}: range {apart} nm, {label}{passing}{star}")
+    if any(line.endswith("*") for line in lines):
+        lines.append("  * Assumes neither is still overtaking the other (Rule 13(d))")
+    return lines
 
 
 ROWS = re.compile(
-    r"Bearings .* bears (.*)° .*\n.* bears (.*)° .*\n"
+    r"(.*)\n  Bearings .* bears (.*)° .*\n.* bears (.*)° .*\n"
     r"  Range +(.*) nm\n  CPA +(.*)\n  Risk +(.*)\n"
 )
+
+
+# Enters the plot with one status for every vessel, and returns what follows the vessels' lines.
+def report_blocks(tracks, status, questions):
+    lines = ["plot", "open", miles(SAFE_DISTANCE)]
+    for at, track in enumerate(tracks):
+        place = f"{tenths(track.bearing)} {miles(track.range)} " if at > 0 else ""
+        lines += ["", status, f"{place}{tenths(track.course)} {tenths(track.speed)}"]
+        if at > 0:
+            lines.append("yes" if at + 1 < len(tracks) else "no")
+
+    lines += ["neither"] * questions
+    run = subprocess.run(
+        [os.environ["PROGRAM"]], input="\n".join(lines) + "\n", capture_output=True, text=True
+    )
+    assert run.returncode == 0, run.stderr[-200:]
+    return run.stdout.strip().split("\n\n")[1:]
+
+
+def check_report(blocks, in_full, listed):
+    assert len(blocks) == len(in_full) + bool(listed)
+    for pair, block in zip(in_full, blocks):
+        found = ROWS.match(block)
+        assert found and found.groups() == (pair.title, *pair.rows), f"{pair}, but found {block}"
+
+    lines = blocks[-1].split("\n") if listed else []
+    for expected, found in zip_longest(model_list(listed), lines):
+        assert found == expected, f"expected {expected}, but found {found}"
 
 
 # Enters a plot whose figures are drawn from these. They have to allow a place for every vessel.
@@ -117,24 +159,22 @@ def check(vessels, directions, ranges, speeds):
         if all(distance(*offset(earlier, contact)) > 0 for earlier in tracks):
             tracks.append(contact)
 
-    lines = ["plot", "open", miles(SAFE_DISTANCE)]
-    for at, track in enumerate(tracks):
-        place = f"{tenths(track.bearing)} {miles(track.range)} " if at > 0 else ""
-        lines += ["", "power", f"{place}{tenths(track.course)} {tenths(track.speed)}"]
-        if at > 0:
-            lines.append("yes" if at + 1 < vessels else "no")
-
-    pairs = [(pair, *model(*pair)) for pair in combinations(tracks, 2)]
-    lines += ["neither" for _, _, is_asked in pairs if is_asked]
-    run = subprocess.run(
-        [os.environ["PROGRAM"]], input="\n".join(lines) + "\n", capture_output=True, text=True
+    pairs = [
+        model(f"Vessel {first} and Vessel {second}", a, b)
+        for (first, a), (second, b) in combinations(enumerate(tracks, 1), 2)
+    ]
+    questions = sum(pair.is_asked for pair in pairs)
+    at_risk = [pair for pair in pairs if pair.is_at_risk]
+    others = [pair for pair in pairs if not pair.is_at_risk]
+    check_report(
+        report_blocks(tracks, "power", questions),
+        in_full=at_risk + [pair for pair in others if pair.is_overtaking],
+        listed=[pair for pair in others if not pair.is_overtaking],
     )
-    assert run.returncode == 0, run.stderr[-200:]
 
-    shown = ROWS.findall(run.stdout)
-    assert len(shown) == len(pairs)
-    for (pair, expected, _), found in zip(pairs, shown):
-        assert found == expected, f"{pair}: expected {expected}, but found {found}"
+    # Vessels constrained by their draft mustn't impede each other, so every pair is in full, and
+    # its bearings are checked too.
+    check_report(report_blocks(tracks, "cbd", questions), in_full=at_risk + others, listed=[])
 
 
 # Anywhere within the limits.
