@@ -94,7 +94,7 @@ pub proof fn not_impeding_never_becomes_keeping_clear(a: Encounter, b: Encounter
 }
 
 // Rules 9, 10 and 18(d), in their own words. A fact that's missing counts for nothing.
-spec fn must_not_impede(waters: Waters, own: Vessel, other: Vessel, rule: Rule) -> Bool {
+pub spec fn must_not_impede(waters: Waters, own: Vessel, other: Vessel, rule: Rule) -> Bool {
   is_small_or_sail = own.status is :sail or (own.length is some(length) and length < 20)
   only_in_channel = waters is :narrow_channel and other.passage is some(:confined)
   follows_lane = waters is :traffic_lane and other.passage is some(:following | :confined)

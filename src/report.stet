@@ -36,6 +36,9 @@ pub fn text(scenario: Scenario, number: Int) -> Text {
 // A line of the list can't say that a vessel gives way or mustn't impede, so a pair that has either
 // duty stays in full, even without risk (rule 10 of NOTES.md).
 fn section_of(answer: Answer, vessel_count: Size) -> Section {
+  claim (result is :at_risk) == ruling.is_at_risk(answer.pair)
+  claim (result is :listed) == (vessel_count >= 3 and is_all_clear(answer))
+
   if answer.pair.approach is some(approach) and approach.has_risk() { return :at_risk }
 
   has_no_duty = answer.ruling.verdict is :neither(:no_risk) and answer.ruling.duties.is_empty()
@@ -43,14 +46,24 @@ fn section_of(answer: Answer, vessel_count: Size) -> Section {
 }
 
 fn add_in_full(edit page: Text, scenario: Scenario, section: Section) {
-  for answer in scenario.answers {
+  claim page == (old page).bytes + full_section(scenario, section)
+
+  for done, answer in scenario.answers {
+    invariant page == (old page).bytes + in_full(answers_in(scenario, section, done))
+
     if section_of(answer, scenario.vessels.size) == section { page.add("\n{answer_text(answer)}") }
   }
 }
 
 fn add_list(edit page: Text, scenario: Scenario) {
+  claim page == (old page).bytes + listed_section(scenario)
+
   var lines = "", has_star = false
-  for answer in scenario.answers {
+  for done, answer in scenario.answers {
+    invariant lines == as_lines(answers_in(scenario, :listed, done))
+    invariant lines.is_empty() == answers_in(scenario, :listed, done).is_empty()
+    invariant has_star == any_is_assumed(answers_in(scenario, :listed, done))
+
     if section_of(answer, scenario.vessels.size) is :listed {
       lines.add(list_line(answer.pair))
       if assumes_no_overtaking(answer.pair) { has_star = true }
@@ -66,6 +79,8 @@ fn add_list(edit page: Text, scenario: Scenario) {
 }
 
 fn list_line(pair: Encounter) -> Text {
+  claim shows_listed(result, pair)
+
   approach = pair.approach else panic("only a plot's pairs are listed")
   closest: Text = if approach.cpa is some(cpa) { "CPA {cpa_text(cpa)}" } else { "not closing" }
   star = if assumes_no_overtaking(pair) { " *" } else { "" }

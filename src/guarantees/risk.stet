@@ -8,7 +8,7 @@ pub spec fn is_at_risk(pair: Encounter) -> Bool {
     and cpa.distance < approach.safe_distance
 }
 
-spec fn is_without_risk(pair: Encounter) -> Bool {
+pub spec fn is_without_risk(pair: Encounter) -> Bool {
   pair.approach is not none and not is_at_risk(pair)
 }
 
@@ -16,7 +16,7 @@ pub spec fn closes_from_astern(pair: Encounter, who: Who) -> Bool {
   pair.approach is some(approach) and approach.cpa is not none and comes_from_astern(pair, who)
 }
 
-spec fn has_overtaker(pair: Encounter) -> Bool {
+pub spec fn has_overtaker(pair: Encounter) -> Bool {
   is_overtaker(pair, :first) or is_overtaker(pair, :second)
 }
 
