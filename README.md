@@ -97,6 +97,22 @@ risk, only an overtaker gives way. With risk, the bearings decide, and where no 
 each vessel acts in good time under Rule 8(d). A vessel that's closing from astern is overtaking,
 at any CPA, with no question and no "Assumes" row.
 
+A plot of three or more vessels prints the pairs at risk first, in full, and ends with a list of
+those without risk.
+
+    printf '%s\n' plot open 1 A power '000 12' B power '025 4 270 12' yes C power '045 4 270 12' no |
+      tmp/keepclear 2> /dev/null
+
+prints "A and C" in full, and then
+
+    No risk of collision: neither gives way or stands on (Rule 7)
+      A and B: range 4.00 nm, CPA 1.37 nm in 13.3 min *
+      B and C: range 1.39 nm, not closing *
+      * Assumes neither is still overtaking the other (Rule 13(d))
+
+A star stands for the "Assumes" row. A pair that has an overtaker or a duty not to impede is never
+listed. Without risk, it's printed in full between the pairs at risk and the list.
+
 **The safe distance only stands in for a watchkeeper's judgment under Rule 7.** The regulations give
 no such figure, and if there's any doubt, risk of collision is deemed to exist.
 
@@ -164,10 +180,17 @@ src/session.stet and src/main.stet):
   holds likewise, for just her pair with the first vessel.
 - No contact is taken whose range from an earlier vessel works out as 0.00.
 - In the menus that describe a scenario, the choice that's reported is stored as what its label says.
-- For every pair, the report has the right names and rule numbers under "Gives way", "Stands on" and
-  "Not impede", with a row for each duty. Only a plot has the "Range", "CPA" and "Risk" rows, which
-  show the figures that the ruling used. A pair ends with the "Assumes" row exactly when overtaking
-  wasn't said, asked about or shown by a plot. That's proved of the rows before they're wrapped.
+- After the lines that head it, a report has every pair exactly once: those at risk in full, then any
+  others in full, then the list, each in the order of entry. A pair is listed exactly when it's in a
+  plot of three or more, with no risk, no overtaker and no duty not to impede.
+- For a pair in full, the report has the right names and rule numbers under "Gives way", "Stands on"
+  and "Not impede", with a row for each duty. Only a plot has the "Range", "CPA" and "Risk" rows,
+  which show the figures that the ruling used. A pair ends with the "Assumes" row exactly when
+  overtaking wasn't said, asked about or shown by a plot. That's proved of the rows before they're
+  wrapped.
+- A listed pair's line has the figures of its "Range" and "CPA" rows, and a star exactly when it would
+  have the "Assumes" row. The list has its heading only if it has a pair, and its last line about the
+  star only if a pair has one.
 - The report that's printed is of the scenario that you just described, or chose to see again.
 - If a line is refused and the input isn't a terminal, the exit code is 1. That every bad line is
   refused, that its number is right and that no later line is used are only tested.
@@ -180,8 +203,9 @@ only some are tested. One test enters generated fleets of three in every order, 
 program. One script runs 200 vessels, and another types into the program on a pseudo-terminal.
 
 A third script checks the figures of some 46,000 plotted pairs against a model that works to 60
-digits. The program works in floats. So that exact halves round up, it takes a figure for a half if
-it falls short by less than 1e-14 of the most that it could have been.
+digits, both in full and as they're listed, and that just the expected number of questions is asked.
+The program works in floats. So that exact halves round up, it takes a figure for a half if it falls
+short by less than 1e-14 of the most that it could have been.
 
 A bearing's range, and that a length is above 0, are checked at run time as they're read. The proofs
 are about runs that finish, so they don't show that the program never crashes.
