@@ -118,13 +118,15 @@ no such figure, and if there's any doubt, risk of collision is deemed to exist.
 
 ## What's proved, and what's tested
 
+A pair's *ruling* is who gives way, who stands on and who mustn't impede, and under which rules.
 NOTES.md says how the regulations were read where they leave room. The proofs show that the program
-follows that reading, and not that the reading is right.
+follows that reading, and not that the reading is right. They leave out most of how your typing is
+read and how the report is laid out, as "Only tested" says below.
 
 **The ruling for any pair** (src/guarantees.stet and src/guarantees/steering.stet):
 
 - A vessel that you say is overtaking gives way, whatever the bearings and statuses.
-- Both vessels never give way, even if each is entered first in turn.
+- The two vessels never both give way, even if each is entered first in turn.
 - With the same facts in the other order, each vessel has the same role, reason and duties.
 - Who keeps clear doesn't depend on the waters, a length, the use of a channel or lane, or being
   constrained by draft, so a duty not to impede never turns into one to keep clear.
@@ -132,62 +134,69 @@ follows that reading, and not that the reading is right.
   applies, whoever keeps clear.
 - A vessel gives way under Rule 12, 13, 15 or 18, or neither does under Rule 2, 7 or 14, exactly when
   that rule applies.
-- Outside a plot, vessels that are closing, at any speeds ahead, are never told that they aren't,
-  unless you say that the one astern isn't gaining. On a collision course one gives way, unless
-  they're head-on or both hampered and of one rank. Under Rule 15 it's then never the one that has
-  the other to port.
-- Vessels on parallel or diverging courses are never told that they're crossing.
+- Outside a plot, unless you say that the one astern isn't gaining:
+  - Vessels that are closing, at any speeds ahead, are never told that they aren't.
+  - On a collision course one gives way, unless they're head-on, or both are fishing, or each is not
+    under command or restricted. Under Rule 15, it's never the one that has the other to port.
+- Vessels side by side on parallel or diverging courses are never told that they're crossing. One
+  that's within 6° of the other's bow can still count as crossing after she has crossed it.
 
 **In a plot** (src/guarantees/risk.stet and src/guarantees/figures.stet). The rulings are proved for
-any figures. That the figures are the right ones for the lines that you typed is only tested.
+any bearings, range and CPA. That those are the right ones for the lines that you typed is only
+tested. A CPA less than 3 seconds ahead counts as "not closing", and so as no risk.
 
 - A pair at risk never gets a Rule 7 answer. Unless one is overtaking, it gets the answer for its
   bearings, with Rule 8(d) in place of Rule 7.
 - Without risk, only an overtaker gives way, and the wind isn't asked about.
 - A vessel that's closing from astern gives way at any CPA, unless you say that the other is
   overtaking. No CPA cancels the duty of an overtaker that you name, or a duty not to impede.
-- A pair has the same bearings, range, CPA and ruling whichever of two contacts comes first, and
-  whichever of two vessels the plot is taken from.
+- A pair has the same bearings, range, CPA and ruling whichever of two contacts comes first. So does
+  a plot of two vessels, whichever of them it's taken from.
 
 **The follow-up questions** (src/guarantees/questions.stet):
 
 - Each could change the ruling, for some replies to the rest, and none asks for a fact that's known.
 - No length, use of a channel or lane, or fact about the wind that wasn't asked for could have
   changed the ruling.
-- There's no ruling until you've said who is overtaking, if one vessel is more than 22.5° abaft the
-  other's beam and heading her way, or their headings are less than 90° apart. Otherwise it's taken
-  that neither is. That this catches every overtaker, while both hold their courses, is only tested.
-  It misses one that has since made a large turn, unless you add "overtaking" to her bearing.
-- A plot asks that only if the pair is at risk or within the safe distance, and neither is closing
-  from astern.
+- Outside a plot, you have to say who is overtaking if one vessel is more than 22.5° abaft the
+  other's beam and heading her way, or if their headings are less than 90° apart. That this catches
+  every overtaker, while both hold their courses, is only tested.
+- A plot asks the same, but only if the pair is at risk or within the safe distance, and neither is
+  closing from astern.
+
+So an overtaker can be missed if she has made a large turn, or has drawn level in a plot and is
+well clear, unless you add the word to her bearing or her line. Between two contacts of a plot
+there's no way to add it, so take the plot from one of them.
 
 **Any number of vessels** (src/scenario.stet):
 
-- Every pair has one answer, which is the ruling for its facts.
+- Every pair gets one ruling, which is the one for its facts.
 - If you give the same facts when asked, neither the order of entry nor the other vessels change a
   pair's roles, reasons or duties. In a plot of three or more, the first vessel has to be the same.
 
 **From your replies to the page** (src/ask.stet, src/interview.stet, src/report.stet,
 src/session.stet and src/main.stet):
 
-- One function says which choice typed text picks, on a terminal and in a pipe. That it's handed just
-  what you typed is only tested.
+- A terminal and a pipe match text to a menu's choices in the same way. That the text is just what
+  you typed is only tested.
 - Each fact that a ruling uses is your reply to a question about that vessel or pair, or was recalled
-  at your choice, or was worked out from those two vessels' lines of a plot. What's carried from pair
-  to pair stays with the vessel that it was said of.
-- A bearing that's taken with "overtaking" after it makes that vessel the overtaker, and no later
-  reply undoes that. The word is never taken for both vessels of a pair. The word on a contact's line
-  holds likewise, for just her pair with the first vessel.
-- No contact is taken whose range from an earlier vessel works out as 0.00.
-- In the menus that describe a scenario, the choice that's reported is stored as what its label says.
-- After the lines that head it, a report has every pair exactly once: those at risk in full, then any
-  others in full, then the list, each in the order of entry. A pair is listed exactly when it's in a
-  plot of three or more, with no risk, no overtaker and no duty not to impede.
+  at your choice, or was worked out from those two vessels' lines of a plot. What you said of one
+  vessel is never used for another.
+- "Overtaking" after a bearing makes that vessel the overtaker. No later reply undoes that, and the
+  word is never accepted for both vessels of a pair.
+- An overtaker that a contact's line names stays the overtaker too, for just that contact and the
+  first vessel. That "overtaking" and "overtaken" are read the right way round there is only tested.
+- No contact is accepted whose range from an earlier vessel works out as 0.00.
+- While you describe a scenario, each menu choice means what its label says.
+- A report has every pair exactly once: those at risk in full, then any others in full, then the
+  list. That each group is in the order of entry is only tested.
+- A pair is listed exactly when it's in a plot of three or more, with no risk, no overtaker and no
+  duty not to impede.
 - For a pair in full, the report has the right names and rule numbers under "Gives way", "Stands on"
   and "Not impede", with a row for each duty. Only a plot has the "Range", "CPA" and "Risk" rows,
-  which show the figures that the ruling used. A pair ends with the "Assumes" row exactly when
-  overtaking wasn't said, asked about or shown by a plot. That's proved of the rows before they're
-  wrapped.
+  which show the figures that the ruling used.
+- A pair in full ends with the "Assumes" row exactly when overtaking wasn't said, asked about or
+  shown by a plot.
 - A listed pair's line has the figures of its "Range" and "CPA" rows, and a star exactly when it would
   have the "Assumes" row. The list has its heading only if it has a pair, and its last line about the
   star only if a pair has one.
@@ -195,17 +204,20 @@ src/session.stet and src/main.stet):
 - If a line is refused and the input isn't a terminal, the exit code is 1. That every bad line is
   refused, that its number is right and that no later line is used are only tested.
 
-**Only tested:** reading keys and lines, and picking a choice by its start, its abbreviation or the
-arrows; where the questions show; the menus between scenarios; reading and writing a bearing, a
-length or a line of a plot; telling whether two names are the same; wrapping the rows; the lines
-that head a report; and the other exit codes. The sentence that explains each rule isn't proved, and
-only some are tested. One test enters generated fleets of three in every order, through the whole
-program. One script runs 200 vessels, and another types into the program on a pseudo-terminal.
+**Only tested:**
 
-A third script checks the figures of some 46,000 plotted pairs against a model that works to 60
-digits, both in full and as they're listed, and that just the expected number of questions is asked.
-The program works in floats. So that exact halves round up, it takes a figure for a half if it falls
-short by less than 1e-14 of the most that it could have been.
+- Reading what you type: keys and lines, a bearing, a length or a line of a plot, and a choice that's
+  picked by its start, its abbreviation or the arrows.
+- Telling whether two names are the same, and recalling a vessel's latest description.
+- Where the questions show, the menus between scenarios, and the other exit codes.
+- Writing a bearing, wrapping the rows, and the lines that head a report. The sentence that explains
+  each rule isn't proved, and only some are tested.
+
+One test enters generated fleets of three in every order, through the whole program. One script runs
+200 vessels, and another types into the program on a pseudo-terminal. A third checks some 46,000
+plotted pairs against a model that works to 60 digits: their figures, their order in the report, and
+the number of questions. The program itself works in floats, so a figure that's a hair short of a
+half (by under 1e-14 of the most that it could be) is rounded up too.
 
 A bearing's range, and that a length is above 0, are checked at run time as they're read. The proofs
 are about runs that finish, so they don't show that the program never crashes.
