@@ -53,3 +53,70 @@ Worst first.
   scenario?" it does, if there's only one.
 - A session's time grows with the square of its scenarios. Piped, with new names in each, 1,000 took
   0.4 s, 4,000 took 6 s and 8,000 took 26 s. That's far more than a class would enter.
+
+## 2027-01-07, at 58c9ddb: one bug, in how a report shows
+
+A second review, which looked where the one above didn't. START is as above.
+
+### Bug
+1. **With `| tee`, the report on the terminal is scrambled.** On a terminal of 80 columns (I used
+   tmux), run `tmp/main | tee log` to keep a lesson's answers, since the program saves nothing. Type
+   `open, A, power, B, power, no, 40, 320`.
+   - **Right:** the report shows in its rows and columns, as it does without `| tee`. README.md
+     offers redirecting standard output on a terminal, and the report is the program's whole answer.
+   - **Seen:** each line starts in the column where the last one ended, so rows wrap in the middle
+     of words and names:
+
+     ```
+     Scenario 1: open water
+                             A: power-driven
+                                              B: power-driven
+
+                                                             A and B
+                                                                      Bearings    B b
+     ears 040° from A
+                                   A bears 320° from B
+                                                        Gives way   A
+                                                                                   Ru
+     le 15: two power-driven vessels are crossing, and the other is
+     ```
+   - It happened in 9 runs of 10, and also with `2>&1 | tee log`, with `| cat`, and on showing an
+     earlier scenario. The file `log` is right, and no ruling is wrong. With `TERM=dumb` the rows are
+     straight, but "What next?" came before the report.
+
+### For the owner to decide
+Both follow step 2 of the plot's ticket, by which a vessel that's closing from astern is overtaking
+"with no question", so I don't count them as bugs. **But the first is a worse answer than the bug.**
+
+1. **In a plot, the overtaken vessel is told to give way, though neither has turned.**
+   `START, B, power, 115 1.2 355 13, no` rightly has B overtaking. Let both hold course and speed for
+   42½ minutes, and the plot is `START, B, power, 060 0.33 355 13, no`. They're 0.33 nm apart and at
+   risk, and B has yet to cross A's bow.
+   - By Rule 13(d) and SPEC.md, B still keeps clear. The program says that A, the slower, "is
+     overtaking" and gives way, and that B keeps her course. It says so for the last five minutes
+     before the CPA.
+   - Nothing is asked, and there's no "Assumes" row, though rule 1 of NOTES.md has a pair that's only
+     taken not to be overtaking say so. Two minutes earlier the plot asks, and so do the same
+     bearings outside a plot (`060, 245`).
+   - README.md says that an overtaker can be missed after a large turn, or when well clear. This is
+     neither, so a student has no cue to add `overtaking`, which gives the right answer. Between two
+     contacts the word can't be added.
+   - Should a plot ask, or print an "Assumes" row, when the vessel astern is the slower?
+2. **A crossing swaps its roles in the same way.** With `START, B, nuc, 097 0.88 270 12, no`, A gives
+   way under Rule 18(a)(i). A minute later on the same tracks, at `114 0.74 270 12`, B is
+   "overtaking" on a course at right angles to A's, and gives way though she's not under command.
+   This is case 4 above, but here they're at risk, so A is let off a duty that she had.
+
+### What else I tried, and found right
+- Four encounters plotted again and again along steady tracks, which is how I found the two cases.
+- 2,000 random plots on true collision courses, judged by the geometry and a real wind, and not by
+  NOTES.md. All were at risk, one vessel gave way unless they were head-on, and every overtaker was
+  the faster. In six, one yacht was nearly running, and the "windward" vessel was on the other's
+  windward side but slightly downwind of her. Rule 12(b) supports that.
+- Duties that meet: two fishing vessels or two confined yachts in a channel, and a yacht that's
+  crossing one.
+- Lengths and bearings that overflow, or have huge exponents or units. Names such as `470`, `49er`,
+  `007` beside `7`, `B (A)` beside `A`, invisible characters, and 200 letters.
+- A plot of 2,000 vessels, or two million pairs, which took 2 s.
+- On a terminal: Ctrl-Z and `fg`, closing the window partway, Page Up and Page Down, erasing a typed
+  choice, Esc at a question that isn't a menu, and a report that's taller than the window.
