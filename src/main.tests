@@ -1201,3 +1201,46 @@ test "a line of the list isn't wrapped" with scenarios {
       .contains("\n  A and {name}: range 4.00 nm, CPA 1.37 nm in 13.3 min *\n")
   })
 }
+
+fn is_asked_which_came_up(answers: Str) -> Bool {
+  answer(answers).stderr.contains("Which came up from astern,")
+}
+
+// The two plots are 42 minutes apart, and neither vessel has turned.
+test "a vessel that's being overtaken isn't taken for the overtaker later on" with scenarios {
+  with_console(() => {
+    expect judged("{plot_start};B;power;115 1.2 355 13;no").contains("Gives way B Rule 13(a):")
+
+    later = "{plot_start};B;power;060 0.33 355 13;no"
+    expect is_asked_which_came_up(later)
+
+    (named, verdict) = each(
+      ("B", "B Rule 13(d):"),
+      ("A", "A Rule 13(a):"),
+      ("neither", "neither Stands on neither Rule 8(d):"),
+    )
+    rows = judged("{later};{named}")
+    expect rows.contains("CPA 0.31 nm in 4.6 min Risk yes Gives way {verdict}")
+    expect not rows.contains("Assumes")
+  })
+}
+
+test "a vessel that only crosses astern, well clear, is assumed not to overtake" with scenarios {
+  with_console(() => {
+    crossing = "{plot_start};B;nuc;115 4 295 6"
+    rows = judged("{crossing};no")
+    expect rows.contains("CPA 3.99 nm in 1.9 min Risk no {by_rule_7}") and rows.contains("Assumes")
+    expect outline("{crossing};yes;{collision_contact};no")
+      .contains("\n  A and B: range 4.00 nm, CPA 3.99 nm in 1.9 min *\n")
+  })
+}
+
+test "a track that's exactly 67.5° from the other's course isn't from astern" with scenarios {
+  with_console(() => {
+    (bearing, inside, edge) = each(("120", "292.6", "292.5"), ("240", "067.4", "067.5"))
+    contact = "plot;open;1;A;power;000 0;B;sail;{bearing} 2"
+    expect judged("{contact} {inside} 10;no")
+      .contains("CPA 0.26 nm in 11.9 min Risk yes Gives way B Rule 13(a):")
+    expect is_asked_which_came_up("{contact} {edge} 10;no")
+  })
+}
