@@ -140,3 +140,47 @@ test "a vessel that came up from astern is asked about for as long as she's clos
 
   expect steps_abeam > 0  // Some did draw out of the stern sector.
 }
+
+// Returns how fast a vessel is going east and north.
+fn velocity(own: Track) -> (F64, F64) {
+  (speed, course) = (F64(own.speed.units), (F64(own.course.units) / 10.0).to_radians())
+  (speed * course.sin(), speed * course.cos())
+}
+
+// Whether one vessel was in the other's stern sector long ago, had both held course and speed.
+fn was_astern_long_ago(own: Track, other: Track) -> Bool {
+  (ours, theirs) = (velocity(own), velocity(other))
+  112.5 < sighted(theirs.0 - ours.0, theirs.1 - ours.1, other.course.units / 10) < 247.5
+}
+
+// This runs the tracks backward, and doesn't use the rule's 67.5°.
+test "a plot names an overtaker unasked just if her steady track leads back astern" {
+  own = Track { course: each(0, 235), speed: each(0, 12) }
+  speed: track.Speed = each(0, 6, 12, 13, 30)
+  for place in 0..3600 by 50 {
+    for course in 0..3600 by 50 {
+      contact = Track {
+        bearing: Degrees.units(place),
+        range: 2,
+        course: Degrees.units(course),
+        speed,
+      }
+
+      pair = encounter.plotted(
+        :open,
+        1,
+        Vessel { name: "A", status: :power, track: own },
+        Vessel { name: "B", status: :power, track: contact },
+      )
+
+      is_closing = plot.cpa(own, contact) is not none
+      roles: List<(Who, Track, Track)> = [(:first, own, contact), (:second, contact, own)]
+      for (who, behind, ahead) in roles {
+        is_named = decide(pair) is :ruled(ruling) and ruling.verdict == :gives_way(who, :overtaking)
+        expect not is_named or behind.speed > ahead.speed
+        expect is_named
+          == (is_closing and pair.is_following(who) and was_astern_long_ago(behind, ahead))
+      }
+    }
+  }
+}
