@@ -24,6 +24,8 @@
 10. No closest point of approach (CPA) cancels an overtaker's duty, or a duty not to impede.
 11. Every pair of a plot is in its report exactly once, and a pair at risk is always in full.
 12. The shorter report of a busy plot changes no figure, and no question that I'm asked.
+13. Without my word, a plot names an overtaker only if her steady track comes from the other's stern
+    sector.
 
 ## Other rules that a user would notice
 - The rules are the international collision regulations (COLREGs, 1972), for vessels under way and in
@@ -58,8 +60,9 @@
   plot shows no risk of collision.
 - In a plot, the first of these that fits decides for a pair:
   1. A vessel that a contact's line makes the overtaker gives way.
-  2. If they're closing, a vessel in the other's stern sector and heading her way is overtaking. She
-     gives way under Rule 13(a), at any CPA, with no question.
+  2. If they're closing, a vessel in the other's stern sector and heading her way is overtaking if
+     she has come from that sector, as README.md defines it. She gives way under Rule 13(a), at any
+     CPA, with no question.
   3. If there's risk, or their range is less than the safe distance, and their bearings alone would
      have overtaking asked about, I'm asked which came up from astern. One that I name gives way.
   4. Without risk, neither gives way or stands on, under Rule 7, and the wind isn't asked about.

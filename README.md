@@ -94,8 +94,17 @@ prints
 
 There's risk of collision if a pair is closing and its CPA is less than the safe distance. Without
 risk, only an overtaker gives way. With risk, the bearings decide, and where no steering rule fits,
-each vessel acts in good time under Rule 8(d). A vessel that's closing from astern is overtaking,
-at any CPA, with no question and no "Assumes" row.
+each vessel acts in good time under Rule 8(d).
+
+A vessel that's closing in the other's stern sector is overtaking, at any CPA, with no question and
+no "Assumes" row, only if she has *come from astern*. That is, the direction of her motion relative
+to the other, rounded to 0.1°, is less than 67.5° from the other's course. Otherwise you're asked
+which came up from astern if there's risk or they're within the safe distance. If not,
+they're *well clear*: neither gives way, and the pair has the "Assumes" row or its star.
+
+**One plot can't always tell who came up from astern.** That rule takes both vessels to have held
+their courses and speeds all along. If either has turned or changed speed, it can miss the overtaker
+or name the wrong one, so add `overtaking` or `overtaken` when you know.
 
 A plot of three or more vessels prints the pairs at risk first, in full, and ends with a list of
 those without risk.
@@ -142,14 +151,15 @@ read and how the report is laid out, as "Only tested" says below.
   that's within 6° of the other's bow can still count as crossing after she has crossed it.
 
 **In a plot** (src/guarantees/risk.stet and src/guarantees/figures.stet). The rulings are proved for
-any bearings, range and CPA. That those are the right ones for the lines that you typed is only
-tested. A CPA less than 3 seconds ahead counts as "not closing", and so as no risk.
+any bearings, range, CPA and relative motion. That those are the right ones for the lines that you
+typed is only tested. A CPA less than 3 seconds ahead counts as "not closing", and so as no risk.
 
 - A pair at risk never gets a Rule 7 answer. Unless one is overtaking, it gets the answer for its
   bearings, with Rule 8(d) in place of Rule 7.
 - Without risk, only an overtaker gives way, and the wind isn't asked about.
-- A vessel that's closing from astern gives way at any CPA, unless you say that the other is
-  overtaking. No CPA cancels the duty of an overtaker that you name, or a duty not to impede.
+- A vessel that's closing in the stern sector, and has come from astern, gives way at any CPA, unless
+  you say that the other is overtaking. No other vessel is called the overtaker without your word.
+- No CPA cancels the duty of an overtaker that you name, or a duty not to impede.
 - A pair has the same bearings, range, CPA and ruling whichever of two contacts comes first. So does
   a plot of two vessels, whichever of them it's taken from.
 
@@ -161,12 +171,13 @@ tested. A CPA less than 3 seconds ahead counts as "not closing", and so as no ri
 - Outside a plot, you have to say who is overtaking if one vessel is more than 22.5° abaft the
   other's beam and heading her way, or if their headings are less than 90° apart. That this catches
   every overtaker, while both hold their courses, is only tested.
-- A plot asks the same, but only if the pair is at risk or within the safe distance, and neither is
-  closing from astern.
+- A plot asks the same, but only if the pair is at risk or within the safe distance, and it
+  doesn't already show an overtaker.
 
-So an overtaker can be missed if she has made a large turn, or has drawn level in a plot and is
-well clear, unless you add the word to her bearing or her line. Between two contacts of a plot
-there's no way to add it, so take the plot from one of them.
+So an overtaker can be missed if she has made a large turn. In a plot she can also be missed if she's
+well clear, or if either vessel has changed course or speed. Adding the word to her bearing or her
+line prevents that. Between two contacts of a plot there's no way to add it, so take the plot from
+one of them.
 
 **Any number of vessels** (src/scenario.stet):
 

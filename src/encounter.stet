@@ -26,7 +26,13 @@ pub type Overtaker = neither | vessel(Who)
 pub type Question = length(Who) | passage(Who) | overtaker | tack(Who) | windward
 
 // What a plot says of a pair, besides their bearings. They have no `cpa` unless they're closing.
-pub data Approach { range: Miles, cpa: Cpa?, safe_distance: Distance }
+pub data Approach {
+  range: Miles,
+  cpa: Cpa?,
+  safe_distance: Distance,
+  first_moves: Bearing,  // Which way the first moves relative to the second, from the second's bow.
+  second_moves: Bearing,  // Which way the second moves relative to the first, from the first's bow.
+}
 
 pub fn Approach.has_risk(self) -> Bool { @cpa is some(cpa) and cpa.distance < @safe_distance }
 
@@ -63,7 +69,13 @@ pub fn plotted(
     second,
     from_first: plot.relative_bearing(own, other),
     from_second: plot.relative_bearing(other, own),
-    approach: Approach { range: plot.range(own, other), cpa: plot.cpa(own, other), safe_distance },
+    approach: Approach {
+      range: plot.range(own, other),
+      cpa: plot.cpa(own, other),
+      safe_distance,
+      first_moves: plot.relative_course(other, own),
+      second_moves: plot.relative_course(own, other),
+    },
     overtaker,
   }
 }
@@ -83,10 +95,13 @@ pub fn Encounter.is_following(self, who: Who) -> Bool {
     and not bearing.is_abaft_beam(@bearing_from(who))
 }
 
-// Returns the vessel that a plot shows to be coming up from astern (Rule 13(b)).
+// Returns the vessel that a plot shows to be coming up from astern (Rule 13(b)). Closing in the
+// stern sector isn't enough, since she may have got there by being passed or by crossing.
 pub fn Encounter.closing_follower(self) -> Who? {
-  if @approach is not some(Approach { cpa: some(_), .. }) { return none }
-  if @is_following(:first) { :first } else if @is_following(:second) { :second } else { none }
+  some(Approach { cpa: some(_), first_moves, second_moves, .. }) = @approach else return none
+  if @is_following(:first) and bearing.leads_from_astern(first_moves) { return :first }
+  if @is_following(:second) and bearing.leads_from_astern(second_moves) { return :second }
+  none
 }
 
 // Whether the two headings are less than 90° apart. On the same heading, the bearings would differ

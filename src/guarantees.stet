@@ -42,7 +42,11 @@ pub spec fn is_swapped(a: Encounter, b: Encounter) -> Bool {
     and is_same_vessel(b.second, a.first)
     and b.from_first == a.from_second
     and b.from_second == a.from_first
-    and b.approach == a.approach
+    and b.approach == a.approach.map(own => Approach {
+      ..own,
+      first_moves: own.second_moves,
+      second_moves: own.first_moves,
+    })
     and match a.overtaker {
       some(:vessel(who)) => b.overtaker == some(:vessel(opposite(who)))
       else => b.overtaker == a.overtaker

@@ -106,10 +106,12 @@ test "an overtaking vessel on starboard tack keeps clear of port tack" {
     == :gives_way(:first, :overtaking)
 }
 
-// The safe distance is 1 mile. They're closing if they have a CPA.
-fn plotted(pair: Encounter, range: Miles, cpa: Miles?) -> Encounter {
+// The safe distance is 1 mile. They're closing if they have a CPA. The first moves astern past the
+// second.
+fn plotted(pair: Encounter, range: Miles, cpa: Miles?, second_moves: Bearing = 0) -> Encounter {
   closest = cpa.map(distance => Cpa { distance, time: 10 })
-  Encounter { ..pair, approach: Approach { range, cpa: closest, safe_distance: 1 } }
+  approach = Approach { range, cpa: closest, safe_distance: 1, first_moves: 180, second_moves }
+  Encounter { ..pair, approach }
 }
 
 test "without risk neither gives way, whatever the statuses, and the wind isn't asked about" {
@@ -129,6 +131,13 @@ test "a vessel that's closing from astern is overtaking, at any CPA, unless the 
   pair = plotted(meeting(each(Status.all), 150, each(Status.all), 330), 3, each(0, 1.5))
   expect verdict(pair) == :gives_way(:second, :overtaking)
   expect told(pair, :vessel(:first)) == :gives_way(:first, :not_past_and_clear)
+}
+
+test "a vessel that's closing in the stern sector, but didn't come from it, is like any other" {
+  pair = meeting(:power, 150, :power, 330)
+  moves: Bearing = each(67.5, 270, 292.5)
+  expect verdict(plotted(pair, 3, 0.5, moves)) fails :overtaker
+  expect verdict(plotted(pair, 3, 1.5, moves)) == :neither(:no_risk)
 }
 
 test "in a plot, overtaking is asked about only with risk, or within the safe distance" {

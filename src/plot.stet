@@ -11,9 +11,18 @@ pub type Minutes = Decimal(1)
 pub data Cpa { distance: Miles, time: Minutes }
 
 pub fn relative_bearing(observer: Track, seen: Track) -> Bearing {
-  sight = separation(observer, seen)
-  true_bearing = sight.tenths + round_half_up(sight.swing.to_degrees() * 10.0, scale: 900.0)
-  Degrees.units((true_bearing - observer.course.units).floor_mod(3600))
+  from_bow(observer, separation(observer, seen))
+}
+
+// Which way the one that's seen moves relative to the observer, clockwise from the observer's bow.
+// It means nothing if neither moves relative to the other, but then they aren't closing.
+pub fn relative_course(observer: Track, seen: Track) -> Bearing {
+  from_bow(observer, relative_motion(observer, seen))
+}
+
+fn from_bow(observer: Track, line: Difference) -> Bearing {
+  from_north = line.tenths + round_half_up(line.swing.to_degrees() * 10.0, scale: 900.0)
+  Degrees.units((from_north - observer.course.units).floor_mod(3600))
 }
 
 pub fn range(first: Track, second: Track) -> Miles {

@@ -78,6 +78,12 @@ test "the figures are those of a plain model, in miles east and north" (
   expect is_rounded(1800, (east.atan2(north).to_degrees() * 10.0 - seen + 1800.0).floor_mod(3600.0))
 
   squared = eastward * eastward + northward * northward
+  if squared > 0.0 {
+    moves = F64(relative_course(first, second).units + first.course.units)
+    off = eastward.atan2(northward).to_degrees() * 10.0 - moves
+    expect is_rounded(1800, (off + 1800.0).floor_mod(3600.0))
+  }
+
   hours = if squared == 0.0 { 0.0 } else { -(east * eastward + north * northward) / squared }
   if cpa(first, second) is some(found) {
     passing = (east + eastward * hours).hypot(north + northward * hours)

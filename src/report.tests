@@ -124,7 +124,7 @@ fn plotted_page(cpa: Cpa?) -> Text {
     second: Vessel { name: "Brig", status: :sail },
     from_first: 150,
     from_second: 330,
-    approach: Approach { range: 3, cpa, safe_distance: 1 },
+    approach: Approach { range: 3, cpa, safe_distance: 1, first_moves: 180, second_moves: 0 },
   }))
 }
 

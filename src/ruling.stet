@@ -2,7 +2,7 @@
 part guarantees, guarantees/questions, guarantees/risk, guarantees/steering
 
 import ./bearing { Bearing }
-import ./encounter { Encounter, Overtaker, Question, Waters, Who }
+import ./encounter { Approach, Encounter, Overtaker, Question, Waters, Who }
 import ./keep_clear { Verdict }
 import ./not_impede { Duty, Rule }
 import ./plot

@@ -53,8 +53,11 @@ def distance(east, north):
     return rounded((east * east + north * north).sqrt())
 
 
-def relative_bearing(observer, seen):
-    east, north = offset(observer, seen)
+def motion(a, b):
+    return minus(east_north(b.speed, 2 * b.course), east_north(a.speed, 2 * a.course))
+
+
+def from_bow(observer, east, north):
     below = math.floor(math.degrees(math.atan2(east, north)) * 10)
     half_east, half_north = east_north(1, 2 * below + 1)
     reaches_half = east * half_north - north * half_east > -HAIR
@@ -64,7 +67,7 @@ def relative_bearing(observer, seen):
 # Returns the CPA and its time, or None if they aren't closing.
 def cpa(a, b):
     east, north = offset(a, b)
-    rate = minus(east_north(b.speed, 2 * b.course), east_north(a.speed, 2 * a.course))
+    rate = motion(a, b)
     if rate == (0, 0):
         return None
     when = -(east * rate[0] + north * rate[1]) / (rate[0] ** 2 + rate[1] ** 2)
@@ -86,17 +89,21 @@ def degrees(units):
 
 # Works out what a pair's rows have to say, and whether overtaking is shown or asked about.
 def model(title, a, b):
-    ours, theirs = relative_bearing(a, b), relative_bearing(b, a)
+    ours, theirs = from_bow(a, *offset(a, b)), from_bow(b, *offset(b, a))
     apart, closest = distance(*offset(a, b)), cpa(a, b)
     risk = closest is not None and closest[0] < SAFE_DISTANCE
-    has_follower = any(
-        1125 < ahead < 2475 and not 900 < behind < 2700
-        for ahead, behind in [(ours, theirs), (theirs, ours)]
-    )
+    followed = [
+        (leader, follower)
+        for leader, follower, ahead, behind in [(a, b, ours, theirs), (b, a, theirs, ours)]
+        if 1125 < ahead < 2475 and not 900 < behind < 2700
+    ]
     head_alike = not 900 <= (a.course - b.course) % 3600 <= 2700
-    is_overtaking = closest is not None and has_follower
+    is_overtaking = closest is not None and any(
+        not 675 <= from_bow(leader, *motion(leader, follower)) <= 2925
+        for leader, follower in followed
+    )
     is_asked = (
-        not is_overtaking and (risk or apart < SAFE_DISTANCE) and (has_follower or head_alike)
+        not is_overtaking and (risk or apart < SAFE_DISTANCE) and (bool(followed) or head_alike)
     )
     passing = f"{miles(closest[0])} nm in {tenths(closest[1])} min" if closest else "not closing"
     rows = degrees(ours), degrees(theirs), miles(apart), passing, "yes" if risk else "no"

@@ -40,6 +40,8 @@ pub proof fn either_may_be_first(a: Track, b_from_a: Track, b: Track, a_from_b: 
 
   claim relative_bearing(a, b_from_a) == relative_bearing(a_from_b, b)
   claim relative_bearing(b_from_a, a) == relative_bearing(b, a_from_b)
+  claim relative_course(a, b_from_a) == relative_course(a_from_b, b)
+  claim relative_course(b_from_a, a) == relative_course(b, a_from_b)
   claim range(a, b_from_a) == range(b, a_from_b)
   claim cpa(a, b_from_a) == cpa(b, a_from_b)
 

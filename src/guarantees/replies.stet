@@ -77,6 +77,8 @@ spec fn were_plotted(pair: Encounter, safe_distance: Distance, named: Overtaker?
     and approach.range == plot.range(first, second)
     and approach.cpa == plot.cpa(first, second)
     and approach.safe_distance == safe_distance
+    and approach.first_moves == plot.relative_course(second, first)
+    and approach.second_moves == plot.relative_course(first, second)
     and named is not some(:neither)
     and (named is some(:vessel(:second)))
       == (first.range == 0 and second.overtaking is some(:overtaking))

@@ -1,5 +1,5 @@
-// Rules 3, 9 and 10 of NOTES.md, proved for any figures that a plot could give a pair. That no CPA
-// cancels a duty not to impede, or that of an overtaker who's named, is in guarantees.stet.
+// Rules 3, 9, 10 and 13 of NOTES.md, proved for any figures that a plot could give a pair. That no
+// CPA cancels a duty not to impede, or that of an overtaker who's named, is in guarantees.stet.
 part of ruling
 
 pub spec fn is_at_risk(pair: Encounter) -> Bool {
@@ -12,8 +12,19 @@ pub spec fn is_without_risk(pair: Encounter) -> Bool {
   pair.approach is not none and not is_at_risk(pair)
 }
 
+// Followed backward, her motion relative to the other leads more than 22.5° abaft that one's beam.
+spec fn has_track_from_astern(pair: Encounter, who: Who) -> Bool {
+  approach = pair.approach else return false
+  moves = if who is :first { approach.first_moves } else { approach.second_moves }
+  1125 < (moves.units + 1800) % 3600 < 2475
+}
+
+// She's closing in the other's stern sector, and has come from there.
 pub spec fn closes_from_astern(pair: Encounter, who: Who) -> Bool {
-  pair.approach is some(approach) and approach.cpa is not none and comes_from_astern(pair, who)
+  pair.approach is some(approach)
+    and approach.cpa is not none
+    and comes_from_astern(pair, who)
+    and has_track_from_astern(pair, who)
 }
 
 pub spec fn has_overtaker(pair: Encounter) -> Bool {
@@ -50,6 +61,16 @@ pub proof fn no_cpa_lets_off_an_overtaker(pair: Encounter, who: Who) {
 
   claim decide(pair) is not :needs(:overtaker)
   claim if decide(pair) is :ruled(ruling) { ruling.verdict == :gives_way(who, :overtaking) }
+}
+
+// Without the user's word, only a steady track from the stern sector makes a vessel the overtaker.
+pub proof fn an_unnamed_overtaker_came_from_astern(pair: Encounter, who: Who) {
+  require pair.overtaker != some(:vessel(who))
+
+  claim if decide(pair) is :ruled(ruling)
+      and ruling.verdict is :gives_way(named, :overtaking | :not_past_and_clear) {
+    named != who or has_track_from_astern(pair, who)
+  }
 }
 
 // With risk and no overtaker, the answer is the one for the bearings alone, with Rule 8(d) in place
