@@ -1244,3 +1244,31 @@ test "a track that's exactly 67.5° from the other's course isn't from astern" w
     expect is_asked_which_came_up("{contact} {edge} 10;no")
   })
 }
+
+// The two plots are a minute apart, and neither vessel has turned.
+test "a ship still gives way to one that's not under command and crosses astern" with scenarios {
+  with_console(() => {
+    by_status = "Risk yes Gives way A Rule 18(a)(i):"
+    expect judged("{plot_start};B;nuc;097 0.88 270 12;no").contains(by_status)
+    expect judged("{plot_start};B;nuc;114 0.74 270 12;no;neither")
+      .contains("CPA 0.69 nm in 0.9 min {by_status}")
+    expect judged("{plot_start};B;nuc;114 0.74 270 14;no;neither").contains(by_status)
+  })
+}
+
+test "at risk with one astern and no overtaker, the other rules decide" with scenarios {
+  with_console(() => {
+    neither = "neither Stands on neither"
+    (first, second, wind, verdict) = each(
+      ("power", "power", "", "{neither} Rule 8(d):"),
+      ("fishing", "fishing", "", "{neither} Rule 2:"),
+      ("sail", "sail", ";starboard;port", "B Rule 12(a)(i):"),
+      ("sail", "sail", ";port;port;A", "A Rule 12(a)(ii):"),
+    )
+    expect judged("plot;open;1;A;{first};000 12;B;{second};114 0.74 270 12;no;neither{wind}")
+      .contains("Risk yes Gives way {verdict}")
+    expect judged("plot;open;1;A;power;000 0;B;sail;120 2 292.5 10;no;neither")
+      .contains("CPA 0.26 nm in 11.9 min Risk yes Gives way A Rule 18(a)(iv):")
+    expect judged("open;A;{first};B;{second};no;114;024;no").contains(by_rule_7)
+  })
+}
