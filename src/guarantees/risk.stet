@@ -73,6 +73,25 @@ pub proof fn an_unnamed_overtaker_came_from_astern(pair: Encounter, who: Who) {
   }
 }
 
+// No bearings let a vessel at risk off a duty that comes from her status or the wind.
+pub proof fn at_risk_status_decides_at_any_bearings(pair: Encounter, who: Who) {
+  require is_at_risk(pair), not has_overtaker(pair)
+
+  spec own = own_vessel(pair, who).status
+  spec other = own_vessel(pair, opposite(who)).status
+  claim if decide(pair) is :ruled(ruling) and keeps_out_of_way(own, other) {
+    ruling.verdict == :gives_way(who, :lower_status)
+  }
+
+  claim if decide(pair) is :ruled(ruling) and own is :sail and other is :sail {
+    ruling.verdict is :gives_way(_, :port_tack | :to_windward)
+  }
+
+  claim if decide(pair) is :ruled(ruling) and are_hampered_alike(pair) {
+    ruling.verdict == :neither(:unranked)
+  }
+}
+
 // With risk and no overtaker, the answer is the one for the bearings alone, with Rule 8(d) in place
 // of Rule 7. Nothing else is answered by Rule 8(d).
 pub proof fn risk_is_decided_by_the_bearings(pair: Encounter) {
