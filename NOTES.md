@@ -26,6 +26,7 @@
 12. The shorter report of a busy plot changes no figure, and no question that I'm asked.
 13. Without my word, a plot names an overtaker only if her steady track comes from the other's stern
     sector.
+14. In a plot, a pair at risk with no overtaker and different ranks is always decided by Rule 18.
 
 ## Other rules that a user would notice
 - The rules are the international collision regulations (COLREGs, 1972), for vessels under way and in
@@ -50,8 +51,9 @@
 - A vessel that's overtaking gives way under Rule 13(a) while she's in the other's stern sector and
   heading her way, and otherwise under Rule 13(d).
 - If both bearings of a pair say "overtaking", the second is refused.
-- Neither vessel gives way, whatever the statuses, when a follower isn't gaining, or when each has
-  the other abaft the beam and neither is overtaking. Duties not to impede are still reported.
+- Outside a plot, neither vessel gives way, whatever the statuses, when a follower isn't gaining, or
+  when each has the other abaft the beam and neither is overtaking. Duties not to impede are still
+  reported.
 - Power-driven vessels are head-on when each sees the other within 6° of her bow. If only one does,
   they are crossing. Green to green or red to red, beyond 6°, they are passing and neither gives way.
 - Nor are power-driven vessels crossing if they're side by side on parallel or diverging courses.
@@ -66,8 +68,9 @@
   3. If there's risk, or their range is less than the safe distance, and their bearings alone would
      have overtaking asked about, I'm asked which came up from astern. One that I name gives way.
   4. Without risk, neither gives way or stands on, under Rule 7, and the wind isn't asked about.
-  5. With risk, the rules above decide from the bearings. Where they'd answer by Rule 7, neither
-     gives way or stands on, under Rule 8(d).
+  5. With risk, Rules 18, 12 and 2 decide at any bearings, even with one vessel astern of the other.
+     Power-driven vessels that are neither head-on nor crossing, as when one is astern, get Rule
+     8(d): neither gives way or stands on.
 - A plot's pair has the "Assumes" row, or a star if it's listed, unless 1 or 2 decided, or 3 asked.
 - A plot of three or more vessels reports the pairs at risk in full, then any others with an
   overtaker or a duty not to impede in full, and then lists the rest, one to a line. Each of the
@@ -81,7 +84,8 @@
   are 0.01 to 99.99 miles, with two at most. A sign, an exponent, a unit or a further decimal, even
   a zero, is refused. So is a contact whose range from an earlier one rounds to 0.00.
 - A stopped vessel's course is her heading.
-- On one tack, the windward vessel is taken from the bearings if they show her.
+- On one tack, the windward vessel is taken from the bearings if they show her. They don't if either
+  has the other within 6° of her bow or in her stern sector, or if both are on the same side.
 - The waters are the same for all of a scenario's vessels.
 - Under Rule 10(j), any vessel following the lane counts as power-driven unless she's sailing.
 - Two vessels constrained by their draft each avoid impeding the other.

@@ -93,8 +93,9 @@ prints
       Assumes     neither is still overtaking the other (Rule 13(d))
 
 There's risk of collision if a pair is closing and its CPA is less than the safe distance. Without
-risk, only an overtaker gives way. With risk, the bearings decide, and where no steering rule fits,
-each vessel acts in good time under Rule 8(d).
+risk, only an overtaker gives way. With risk and no overtaker, status and the wind decide at any
+bearings, even with one vessel astern of the other. Power-driven vessels that are neither head-on nor
+crossing each act in good time, under Rule 8(d).
 
 A vessel that's closing in the other's stern sector is overtaking, at any CPA, with no question and
 no "Assumes" row, only if she has *come from astern*. That is, the direction of her motion relative
@@ -154,8 +155,10 @@ read and how the report is laid out, as "Only tested" says below.
 any bearings, range, CPA and relative motion. That those are the right ones for the lines that you
 typed is only tested. A CPA less than 3 seconds ahead counts as "not closing", and so as no risk.
 
-- A pair at risk never gets a Rule 7 answer. Unless one is overtaking, it gets the answer for its
-  bearings, with Rule 8(d) in place of Rule 7.
+- A pair at risk never gets a Rule 7 answer. Unless one is overtaking, Rule 18 decides between
+  different ranks, Rule 12 between sailing vessels and Rule 2 between hampered ones of one rank, at
+  any bearings. Power-driven vessels get the answer for their bearings, with Rule 8(d) in place of
+  Rule 7.
 - Without risk, only an overtaker gives way, and the wind isn't asked about.
 - A vessel that's closing in the stern sector, and has come from astern, gives way at any CPA, unless
   you say that the other is overtaking. No other vessel is called the overtaker without your word.

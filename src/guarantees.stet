@@ -22,13 +22,19 @@ pub proof fn an_overtaker_keeps_clear(pair: Encounter, who: Who) {
 }
 
 // The harm behind rule 1: a vessel astern of another and heading her way is never told to stand on,
-// unless she's just been passed. There's no answer until the user or a plot says if she's gaining.
+// unless she's just been passed, or a plot has her at risk on a track from elsewhere and the user
+// says that she isn't overtaking. There's no answer until the user or a plot says if she's gaining.
 pub proof fn a_follower_never_stands_on(pair: Encounter) {
   require 112.5 < pair.from_second < 247.5, pair.from_first <= 90 or pair.from_first >= 270
 
+  spec is_crossing_astern = is_at_risk(pair)
+    and not has_track_from_astern(pair, :first)
+    and pair.overtaker is some(:neither)
   claim if decide(pair) is :ruled(ruling) {
     (pair.overtaker is not none or pair.approach is not none)
-      and (not must_give_way(ruling, :second) or pair.overtaker == some(:vessel(:second)))
+      and (not must_give_way(ruling, :second)
+        or pair.overtaker == some(:vessel(:second))
+        or is_crossing_astern)
   }
 }
 

@@ -31,7 +31,10 @@ pub fn verdict(pair: Encounter) -> Verdict fails Question {
     return :gives_way(who, if pair.is_following(who) { :overtaking } else { :not_past_and_clear })
   }
 
-  approach = pair.approach else return by_bearings(pair)
+  approach = pair.approach else {
+    return if is_opening(pair) { :neither(:not_closing) } else { by_bearings(pair) }
+  }
+
   if not approach.has_risk() { return :neither(:no_risk) }
 
   // The plot shows a risk, even where the bearings alone wouldn't.
@@ -45,8 +48,6 @@ pub fn verdict(pair: Encounter) -> Verdict fails Question {
 
 // Decides between vessels of which neither is overtaking.
 fn by_bearings(pair: Encounter) -> Verdict fails Question {
-  if is_opening(pair) { return :neither(:not_closing) }
-
   first = pair.first.status
   second = pair.second.status
   if first.rank < second.rank { return :gives_way(:first, :lower_status) }
@@ -80,7 +81,8 @@ fn is_overtaking_in_doubt(pair: Encounter) -> Bool {
     and (pair.is_following(:first) or pair.is_following(:second) or pair.has_similar_headings())
 }
 
-// Whether the range can't be closing, given that neither vessel is overtaking.
+// Whether the range can't be closing, given that a vessel astern isn't gaining. A plot doesn't need
+// this, since it shows whether they're closing.
 fn is_opening(pair: Encounter) -> Bool {
   pair.is_following(:first)
     or pair.is_following(:second)

@@ -1,5 +1,5 @@
-// Rules 3, 9, 10 and 13 of NOTES.md, proved for any figures that a plot could give a pair. That no
-// CPA cancels a duty not to impede, or that of an overtaker who's named, is in guarantees.stet.
+// Rules 3, 9, 10, 13 and 14 of NOTES.md, proved for any figures that a plot could give a pair. That
+// no CPA cancels a duty not to impede, or that of an overtaker who's named, is in guarantees.stet.
 part of ruling
 
 pub spec fn is_at_risk(pair: Encounter) -> Bool {
@@ -93,14 +93,19 @@ pub proof fn at_risk_status_decides_at_any_bearings(pair: Encounter, who: Who) {
 }
 
 // With risk and no overtaker, the answer is the one for the bearings alone, with Rule 8(d) in place
-// of Rule 7. Nothing else is answered by Rule 8(d).
+// of Rule 7. Where the bearings alone aren't closing, that's only so between power-driven vessels,
+// and the claims above cover the others. Nothing else is answered by Rule 8(d).
 pub proof fn risk_is_decided_by_the_bearings(pair: Encounter) {
   spec unplotted = Encounter { ..pair, approach: none, overtaker: :neither }
   claim if decide(pair) is :ruled(ruling) {
     if is_at_risk(pair) and not has_overtaker(pair) {
       decide(unplotted) is :ruled(plain)
-        and ruling.verdict
-          == if is_by_rule_7(plain.verdict) { :neither(:too_close) } else { plain.verdict }
+        and if plain.verdict is :neither(:not_closing) {
+          (ruling.verdict == :neither(:too_close)) == approach_under_power(pair)
+        } else {
+          ruling.verdict
+            == if is_by_rule_7(plain.verdict) { :neither(:too_close) } else { plain.verdict }
+        }
     } else {
       ruling.verdict != :neither(:too_close)
     }

@@ -31,12 +31,13 @@ pub spec fn comes_from_astern(pair: Encounter, who: Who) -> Bool {
   heads_toward(pair, who) and is_astern(sees(pair, opposite(who)))
 }
 
-// Neither is overtaking or astern of the other, and at least one is heading the other's way. In a
-// plot, there's also risk of collision.
+// Neither is overtaking. A plot shows risk of collision, or without a plot, neither is astern of
+// the other and at least one is heading the other's way.
 spec fn are_approaching(pair: Encounter) -> Bool {
-  pair.overtaker is none | some(:neither)
-    and (pair.approach is none or is_at_risk(pair))
-    and not is_astern(pair.from_first)
+  if has_overtaker(pair) { return false }
+  if pair.approach is not none { return is_at_risk(pair) }
+
+  not is_astern(pair.from_first)
     and not is_astern(pair.from_second)
     and (heads_toward(pair, :first) or heads_toward(pair, :second))
 }
@@ -139,7 +140,7 @@ pub proof fn crossing_is_by_rule_15(pair: Encounter, who: Who) {
     (ruling.verdict == :gives_way(who, :crossing))
       == (approach_under_power(pair)
         and not diverges_to_starboard(pair, who)
-        and ((is_on_side(own, :starboard) and not is_on_side(other, :starboard))
+        and ((is_on_side(own, :starboard) and (is_on_side(other, :port) or is_ahead(other)))
           or (is_ahead(own) and is_on_side(other, :port))))
   }
 }
