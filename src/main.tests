@@ -1272,3 +1272,29 @@ test "at risk with one astern and no overtaker, the other rules decide" with sce
     expect judged("open;A;{first};B;{second};no;114;024;no").contains(by_rule_7)
   })
 }
+
+const by_rule_14 = "Gives way neither Stands on neither Rule 14:"
+
+test "a plot of ships on nearly reciprocal courses is head-on" with scenarios {
+  with_console(() => {
+    expect judged("{plot_start};B;power;{each("355 4 182", "005 4 178")} 12;no").contains(
+      "CPA 0.42 nm in 9.9 min Risk yes {by_rule_14} they are meeting head-on, or nearly so."
+    )
+  })
+}
+
+test "one ship ahead of the other is head-on, up to 6° from reciprocal" with scenarios {
+  with_console(() => {
+    (bearings, verdict) = each(
+      ("355;353", by_rule_14),
+      ("353;355", by_rule_14),
+      ("354;348", by_rule_14),
+      ("6;12", by_rule_14),
+      ("6;354", by_rule_14),
+      ("354;347.9", "Gives way A Rule 15:"),
+      ("1;353", "Gives way A Rule 15:"),
+      ("353.9;353", by_rule_7),
+    )
+    expect judged("open;A;power;B;{each("power", "cbd")};no;{bearings}").contains(verdict)
+  })
+}
