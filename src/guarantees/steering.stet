@@ -16,6 +16,8 @@ spec fn other_heading(pair: Encounter, who: Who) -> Int {
   (sees(pair, who).units + 5400 - sees(pair, opposite(who)).units) % 3600
 }
 
+spec fn are_reciprocal(pair: Encounter) -> Bool { 1740 <= other_heading(pair, :first) <= 1860 }
+
 spec fn is_ahead(seen: Bearing) -> Bool { seen <= 6 or seen >= 354 }
 spec fn is_astern(seen: Bearing) -> Bool { 112.5 < seen < 247.5 }
 
@@ -249,4 +251,11 @@ pub proof fn crossing_vessels_converge(pair: Encounter, who: Who) {
   claim if decide(pair) is :ruled(ruling) and ruling.verdict == :gives_way(who, :crossing) {
     other_heading(pair, who) > 1800
   }
+}
+
+// Nor is she told so of one that's heading within 6° of straight back along her course.
+pub proof fn reciprocal_headings_never_cross(pair: Encounter) {
+  require are_reciprocal(pair)
+
+  claim if decide(pair) is :ruled(ruling) { ruling.verdict is not :gives_way(_, :crossing) }
 }
