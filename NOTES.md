@@ -27,6 +27,7 @@
 13. Without my word, a plot names an overtaker only if her steady track comes from the other's stern
     sector.
 14. In a plot, a pair at risk with no overtaker and different ranks is always decided by Rule 18.
+15. Vessels on headings within 6° of reciprocal are never called crossing.
 
 ## Other rules that a user would notice
 - The rules are the international collision regulations (COLREGs, 1972), for vessels under way and in
@@ -55,7 +56,9 @@
   when each has the other abaft the beam and neither is overtaking. Duties not to impede are still
   reported.
 - Power-driven vessels are head-on when each sees the other within 6° of her bow. If only one does,
-  they are crossing. Green to green or red to red, beyond 6°, they are passing and neither gives way.
+  they are head-on if their headings are within 6° of reciprocal, and otherwise crossing. Exactly 6°
+  counts as within. Green to green or red to red, both beyond 6°, they are passing and neither gives
+  way.
 - Nor are power-driven vessels crossing if they're side by side on parallel or diverging courses.
   Neither gives way, under Rule 7. Converging by as little as 0.1° is crossing.
 - Status and the sailing rules decide even between vessels that are passing or diverging, unless a

@@ -150,6 +150,7 @@ read and how the report is laid out, as "Only tested" says below.
     under command or restricted. Under Rule 15, it's never the one that has the other to port.
 - Vessels side by side on parallel or diverging courses are never told that they're crossing. One
   that's within 6° of the other's bow can still count as crossing after she has crossed it.
+- Vessels on headings within 6° of reciprocal are never told that they're crossing.
 
 **In a plot** (src/guarantees/risk.stet and src/guarantees/figures.stet). The rulings are proved for
 any bearings, range, CPA and relative motion. That those are the right ones for the lines that you

@@ -110,6 +110,12 @@ pub fn Encounter.has_similar_headings(self) -> Bool {
   90 < max(@from_first, @from_second) - min(@from_first, @from_second) < 270
 }
 
+// Whether the headings are within 6° of reciprocal, at which the bearings would be the same.
+pub fn Encounter.has_reciprocal_headings(self) -> Bool {
+  apart = max(@from_first, @from_second) - min(@from_first, @from_second)
+  apart <= 6 or apart >= 354
+}
+
 // Whether one has the other to starboard and is seen to port, but their courses are parallel or
 // drawing apart. The two angles from the bow then add up to 180° or more.
 pub fn Encounter.is_diverging(self) -> Bool {

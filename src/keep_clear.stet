@@ -55,8 +55,11 @@ fn by_bearings(pair: Encounter) -> Verdict fails Question {
 
   match first {
     :power | :constrained if pair.is_diverging() => :neither(:diverging)
-    :power | :constrained =>
-      between_power_vessels(bearing.sector(pair.from_first), bearing.sector(pair.from_second))
+    :power | :constrained => between_power_vessels(
+      bearing.sector(pair.from_first),
+      bearing.sector(pair.from_second),
+      pair.has_reciprocal_headings(),
+    )
     :sail => between_sailing_vessels(pair)
     :fishing | :restricted | :not_under_command => :neither(:unranked)
   }
@@ -112,17 +115,19 @@ table windward_by_bearings(tack: Tack, from_first: Sector, from_second: Sector) 
   _          | _          | _          => none
 }
 
-// Each column is where that vessel sees the other. A vessel that sees a red sidelight ahead has a
-// vessel crossing from her starboard side. Green to green, both have the other to starboard, but
-// their courses don't cross, so Rule 15 doesn't apply.
-table between_power_vessels(from_first: Sector, from_second: Sector) -> Verdict {
-  :ahead          | :ahead          => :neither(:head_on)
-  :starboard      | :port or :ahead => :gives_way(:first, :crossing)
-  :ahead          | :port           => :gives_way(:first, :crossing)
-  :port or :ahead | :starboard      => :gives_way(:second, :crossing)
-  :port           | :ahead          => :gives_way(:second, :crossing)
-  :starboard      | :starboard      => :neither(:passing_clear)
-  :port           | :port           => :neither(:passing_clear)
-  :astern         | _               => :neither(:not_closing)
-  _               | :astern         => :neither(:not_closing)
+// Each sector is where that vessel sees the other. A vessel that sees a red sidelight ahead has a
+// vessel crossing from her starboard side, unless their headings are nearly reciprocal. Green to
+// green, both have the other to starboard, but their courses don't cross, so Rule 15 doesn't apply.
+table between_power_vessels(from_first: Sector, from_second: Sector, reciprocal: Bool) -> Verdict {
+  :ahead          | :ahead          | _    => :neither(:head_on)
+  :ahead          | _               | true => :neither(:head_on)
+  _               | :ahead          | true => :neither(:head_on)
+  :starboard      | :port or :ahead | _    => :gives_way(:first, :crossing)
+  :ahead          | :port           | _    => :gives_way(:first, :crossing)
+  :port or :ahead | :starboard      | _    => :gives_way(:second, :crossing)
+  :port           | :ahead          | _    => :gives_way(:second, :crossing)
+  :starboard      | :starboard      | _    => :neither(:passing_clear)
+  :port           | :port           | _    => :neither(:passing_clear)
+  :astern         | _               | _    => :neither(:not_closing)
+  _               | :astern         | _    => :neither(:not_closing)
 }

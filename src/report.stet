@@ -265,7 +265,8 @@ fn situation_text(situation: Situation) -> Text {
       "Rule 7: their courses are parallel or drawing apart, so they aren't crossing. Keep "
         + "watching: a steady compass bearing, or close range, means risk of collision."
     :head_on =>
-      "Rule 14: they are meeting head-on. Each alters course to starboard, to pass port to port."
+      "Rule 14: they are meeting head-on, or nearly so. Each alters course to starboard, to pass "
+        + "port to port."
     :unranked =>
       "Rule 2: both are hampered, and Rule 18 puts neither first. Each does what she can to avoid "
         + "collision, as good seamanship requires."

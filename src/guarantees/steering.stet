@@ -1,5 +1,6 @@
-// Rule 5 of NOTES.md: each verdict is given exactly where its rule applies, and vessels that are
-// running into each other get one. The figures are the regulations' and NOTES.md's, in degrees.
+// Rules 5 and 15 of NOTES.md: each verdict is given exactly where its rule applies, and vessels
+// that are running into each other get one. The figures are the regulations' and NOTES.md's, in
+// degrees.
 part of ruling
 
 pub spec fn own_vessel(pair: Encounter, who: Who) -> Vessel {
@@ -117,11 +118,16 @@ spec fn approach_under_power(pair: Encounter) -> Bool {
     and pair.second.status is :power | :constrained
 }
 
-// Rule 14: power-driven vessels are head-on when each has the other ahead.
+// Each has the other ahead, or one does and their headings are nearly reciprocal.
+spec fn are_head_on(pair: Encounter) -> Bool {
+  (is_ahead(pair.from_first) and is_ahead(pair.from_second))
+    or ((is_ahead(pair.from_first) or is_ahead(pair.from_second)) and are_reciprocal(pair))
+}
+
+// Rule 14 is for just such vessels, if they're power-driven.
 pub proof fn head_on_is_by_rule_14(pair: Encounter) {
   claim if decide(pair) is :ruled(ruling) {
-    (ruling.verdict == :neither(:head_on))
-      == (approach_under_power(pair) and is_ahead(pair.from_first) and is_ahead(pair.from_second))
+    (ruling.verdict == :neither(:head_on)) == (approach_under_power(pair) and are_head_on(pair))
   }
 }
 
@@ -141,6 +147,7 @@ pub proof fn crossing_is_by_rule_15(pair: Encounter, who: Who) {
   claim if decide(pair) is :ruled(ruling) {
     (ruling.verdict == :gives_way(who, :crossing))
       == (approach_under_power(pair)
+        and not are_head_on(pair)
         and not diverges_to_starboard(pair, who)
         and ((is_on_side(own, :starboard) and (is_on_side(other, :port) or is_ahead(other)))
           or (is_ahead(own) and is_on_side(other, :port))))
@@ -229,7 +236,8 @@ pub proof fn closing_vessels_are_not_left_alone(pair: Encounter, first: Motion, 
       :passing_clear => not is_steady(first, second)
       :diverging | :too_close =>
         not (is_steady(first, second) and fit_headings(pair, first, second))
-      :head_on => is_ahead(pair.from_first) and is_ahead(pair.from_second)
+      :head_on => (is_ahead(pair.from_first) and is_ahead(pair.from_second))
+        or (are_head_on(pair) and not is_steady(first, second))
       :unranked => are_hampered_alike(pair)
       :no_risk => is_without_risk(pair)
     }
