@@ -1298,3 +1298,12 @@ test "one ship ahead of the other is head-on, up to 6° from reciprocal" with sc
     expect judged("open;A;power;B;{each("power", "cbd")};no;{bearings}").contains(verdict)
   })
 }
+
+test "seconds from a collision there's risk, and just after passing there's none" with scenarios {
+  with_console(() => {
+    contact = "plot;open;1;A;power;000 15;B;power"
+    expect judged("{contact};000 0.02 180 15;no")
+      .contains("CPA 0.00 nm in 0.0 min Risk yes {by_rule_14}")
+    expect judged("{contact};180 0.02 180 15;no").contains("CPA not closing Risk no {by_rule_7}")
+  })
+}
