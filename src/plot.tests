@@ -93,3 +93,33 @@ test "the figures are those of a plain model, in miles east and north" (
     expect hours * 600.0 < 0.501
   }
 }
+
+// This moves the contact along her track, and doesn't work out a CPA. Each step is a hundredth of
+// the range, so she's at her nearest within a hundred.
+test "at any range and speed, a fall of 0.01 miles is closing, and a rise isn't" {
+  (own, speed): (Track, track.Speed) = (Track { course: 0, speed: each(0, 15, 99.9) }, each(7, 99))
+  hundredths = each(1, 2, 3, 5, 16, 400)
+  for place in 0..3600 by 150 {
+    for course in 0..3600 by 150 {
+      contact = Track {
+        bearing: Degrees.units(place),
+        range: Miles.units(hundredths),
+        course: Degrees.units(course),
+        speed,
+      }
+
+      (east, north) = east_north(F64(hundredths), contact.bearing)
+      (eastward, northward) = east_north(F64(speed.units), contact.course)
+      gaining = northward - F64(own.speed.units)
+      step = F64(hundredths) / 100.0 / eastward.hypot(gaining)
+      ranges = List.filled_by(
+        101,
+        at => (east + eastward * step * F64(at)).hypot(north + gaining * step * F64(at)),
+      )
+
+      is_closing = cpa(own, contact) is not none
+      if ranges.any(later => later < ranges[0] - 0.99) { expect is_closing }
+      if ranges[1] > ranges[0] * 1.0001 { expect not is_closing }
+    }
+  }
+}
