@@ -82,7 +82,9 @@
 - Where the stand-on vessel has a duty not to impede, the Rule 8(f) note says that the other must
   still keep clear "if there is risk of collision". Under Rule 13 it says so without that condition.
 - A plot's bearings are rounded to 0.1°, its distances to 0.01 mile and its times to 0.1 minute,
-  halves up, and it's judged by the rounded figures. So a CPA under 0.05 minutes ahead isn't closing.
+  halves up, and it's judged by the rounded figures.
+- A plot's pair is closing if its CPA is still ahead, and either its time is at least 0.1 minute or
+  it's less than the range, as they're rounded. So a closing pair's time may show as 0.0.
 - In a plot, directions are 0 to 360 and speeds 0 to 99.9 knots, with one decimal at most. Distances
   are 0.01 to 99.99 miles, with two at most. A sign, an exponent, a unit or a further decimal, even
   a zero, is refused. So is a contact whose range from an earlier one rounds to 0.00.

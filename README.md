@@ -154,7 +154,8 @@ read and how the report is laid out, as "Only tested" says below.
 
 **In a plot** (src/guarantees/risk.stet and src/guarantees/figures.stet). The rulings are proved for
 any bearings, range, CPA and relative motion. That those are the right ones for the lines that you
-typed is only tested. A CPA less than 3 seconds ahead counts as "not closing", and so as no risk.
+typed is only tested. So is whether a pair is closing. A CPA that's less than 3 seconds ahead, and
+that rounds to the same figure as the range, counts as "not closing", and so as no risk.
 
 - A pair at risk never gets a Rule 7 answer. Unless one is overtaking, Rule 18 decides between
   different ranks, Rule 12 between sailing vessels and Rule 2 between hampered ones of one rank, at

@@ -25,15 +25,16 @@ fn from_bow(observer: Track, line: Difference) -> Bearing {
   Degrees.units((from_north - observer.course.units).floor_mod(3600))
 }
 
-pub fn range(first: Track, second: Track) -> Miles {
-  hundredths = separation(first, second).length
-  Miles.units(round_half_up(hundredths, scale: hundredths))
+pub fn range(first: Track, second: Track) -> Miles { range_along(separation(first, second)) }
+
+fn range_along(sight: Difference) -> Miles {
+  Miles.units(round_half_up(sight.length, scale: sight.length))
 }
 
 // Returns none if they aren't closing.
 pub fn cpa(first: Track, second: Track) -> Cpa? {
-  // They're closing only if it's more than 0.0 minutes ahead.
-  claim if result is some(found) { found.time > 0 }
+  // They're closing only if the figures show it: it's some time off, or nearer than they are now.
+  claim if result is some(found) { found.time > 0 or found.distance < range(first, second) }
 
   closest_approach(separation(first, second), relative_motion(first, second))
 }
@@ -44,11 +45,12 @@ fn closest_approach(sight: Difference, motion: Difference) -> Cpa? {
   // A hundredth of a mile takes 60 tenths of a minute, at a tenth of a knot.
   time_to_cover_range = 60.0 * sight.length / motion.length
   angle = radians(motion.tenths - sight.tenths) + (motion.swing - sight.swing)
-  time = round_half_up(-angle.cos() * time_to_cover_range, scale: time_to_cover_range)
-  if time <= 0 { return none }
+  ahead = -angle.cos() * time_to_cover_range
+  if ahead <= 0.0 { return none }
 
-  distance = round_half_up(angle.sin().abs() * sight.length, scale: sight.length)
-  Cpa { distance: Miles.units(distance), time: Minutes.units(time) }
+  time = Minutes.units(round_half_up(ahead, scale: time_to_cover_range))
+  distance = Miles.units(round_half_up(angle.sin().abs() * sight.length, scale: sight.length))
+  if time > 0 or distance < range_along(sight) { Cpa { distance, time } } else { none }
 }
 
 // A position in hundredths of a mile, or a velocity in tenths of a knot.

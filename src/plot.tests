@@ -29,9 +29,12 @@ test "vessels that keep their distance, are opening or are at their closest aren
   expect worked("000 12", "090 0.5 000 16") == "90 270 0.5"
 }
 
-test "closing is judged by the rounded time" {
+test "closing is judged by the rounded time, or else by the rounded CPA and range" {
   expect worked("000 12", "000 0.01 000 0") == "0 180 0.01 0 0.1"
-  expect worked("000 12.1", "000 0.01 000 0") == "0 180 0.01"
+  expect worked("000 12.1", "000 0.01 000 0") == "0 180 0.01 0 0"
+  expect worked("000 12", "029.9 0.01 000 0") == "29.9 209.9 0.01 0 0"
+  expect worked("000 12", "030 0.01 000 0") == "30 210 0.01"
+  expect worked("000 10", "030 0.01 000 0") == "30 210 0.01 0.01 0.1"
 }
 
 test "exact halves round up, however the plot is turned" {
@@ -85,12 +88,14 @@ test "the figures are those of a plain model, in miles east and north" (
   }
 
   hours = if squared == 0.0 { 0.0 } else { -(east * eastward + north * northward) / squared }
+  passing = (east + eastward * hours).hypot(north + northward * hours)
   if cpa(first, second) is some(found) {
-    passing = (east + eastward * hours).hypot(north + northward * hours)
+    expect hours > 0.0
     expect is_rounded(found.time.units, hours * 600.0)
     expect is_rounded(found.distance.units, passing * 100.0)
   } else {
     expect hours * 600.0 < 0.501
+    expect hours <= 0.0 or is_rounded(range(first, second).units, passing * 100.0)
   }
 }
 

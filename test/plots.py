@@ -71,8 +71,9 @@ def cpa(a, b):
     if rate == (0, 0):
         return None
     when = -(east * rate[0] + north * rate[1]) / (rate[0] ** 2 + rate[1] ** 2)
-    time = rounded(when * 60)
-    return (distance(east + rate[0] * when, north + rate[1] * when), time) if time > 0 else None
+    time, passing = rounded(when * 60), distance(east + rate[0] * when, north + rate[1] * when)
+    is_closing = time > 0 or (when > 0 and passing < distance(east, north))
+    return (passing, time) if is_closing else None
 
 
 def tenths(units):
