@@ -48,6 +48,21 @@ ACCEPTED = (
     "new,open,Petrel,A,Tern,A,no,000,040,port,port,Tern,"
 )
 
+# One scenario is described, and then shown again.
+LESSON = [
+    (["Where are the vessels?", "4. plot"], "open"),
+    (["Name of vessel 1"], "A"),
+    (["What is the status of A?", "6. constrained by draft"], "power"),
+    (["Name of vessel 2"], "B"),
+    (["What is the status of B?", "6. constrained by draft"], "power"),
+    (["Is there another vessel?", "2. no"], "no"),
+    (["Relative bearing of B from A"], "40"),
+    (["Relative bearing of A from B"], "320"),
+    (["(Rule 13(d))", "What next?", "3. quit"], "show"),
+    (["Which scenario?", "1. A, B"], "1"),
+    (["(Rule 13(d))", "What next?", "3. quit"], "quit"),
+]
+
 
 def wait_for(terminal, texts):
     shown = b""
@@ -55,34 +70,46 @@ def wait_for(terminal, texts):
     while True:
         words = " ".join(ESCAPE_SEQUENCE.sub(" ", shown.decode(errors="replace")).split())
         if all(text in words for text in texts):
-            return
+            return shown
         if not select.select([terminal], [], [], max(deadline - time.monotonic(), 0))[0]:
             sys.exit(f"expected {texts}, but the terminal shows {words!r}")
         shown += os.read(terminal, 4096)
 
 
-def converse(term, redirections):
+# Returns what the terminal was sent, up to the last question.
+def converse(term, redirections, dialogue=DIALOGUE):
     print(f"TERM={term} {redirections}", flush=True)
     child, terminal = pty.fork()
     if child == 0:
         os.environ["TERM"] = term
         os.execvp("sh", ["sh", "-c", f'exec "$PROGRAM" {redirections}'])
 
+    shown = b""
     try:
-        for texts, reply in DIALOGUE:
-            wait_for(terminal, texts)
+        for texts, reply in dialogue:
+            shown += wait_for(terminal, texts)
             os.write(terminal, f"{reply}\r".encode())
     except BaseException:
-        os.kill(child, signal.SIGKILL)
+        os.killpg(child, signal.SIGKILL)
         raise
 
     assert os.waitpid(child, 0)[1] == 0
     os.close(terminal)
+    return shown.decode()
 
 
-piped = subprocess.run(
-    [os.environ["PROGRAM"]], input=ACCEPTED.replace(",", "\n"), capture_output=True, text=True
-).stdout
+def reports_for(replies):
+    return subprocess.run(
+        [os.environ["PROGRAM"]], input=replies.replace(",", "\n"), capture_output=True, text=True
+    ).stdout
+
+
+def saved(name):
+    with open(name, newline="") as file:
+        return file.read()
+
+
+piped = reports_for(ACCEPTED)
 assert piped.count("Gives way   Tern\n") == 2
 
 # A dumb terminal gets plain lines in place of menus.
@@ -90,5 +117,12 @@ for term in ["xterm", "dumb"]:
     for errors in ["", "2> errors"]:
         converse(term, errors)
         converse(term, f"> report {errors}")
-        with open("report") as report:
-            assert report.read() == piped, "the report isn't alone on standard output"
+        assert saved("report") == piped, "the report isn't alone on standard output"
+
+# `tee` and the program race for the terminal, so each is tried ten times.
+GREETING = "Who keeps clear? For vessels in sight of one another, under the COLREGs.\n"
+report = reports_for("open,A,power,B,power,no,40,320,")
+for errors, greeting in [("", ""), ("2>&1", GREETING)] * 10:
+    shown = converse("xterm", f"{errors} | tee log", LESSON)
+    assert shown.count(report.strip().replace("\n", "\r\n")) == 2, f"it's scrambled: {shown!r}"
+    assert saved("log") == greeting + report + report
