@@ -8,9 +8,12 @@ import select
 import signal
 import subprocess
 import sys
+import termios
 import time
 
 ESCAPE_SEQUENCE = re.compile(r"\x1b\[[0-?]*[ -/]*[@-~]")
+GREETING = "Who keeps clear? For vessels in sight of one another, under the COLREGs.\n"
+ESC, UP = "\x1b", "\x1b[A"
 
 # What the terminal has to show at each step, and the reply that's then typed.
 DIALOGUE = [
@@ -63,6 +66,13 @@ LESSON = [
     (["(Rule 13(d))", "What next?", "3. quit"], "quit"),
 ]
 
+# Up wraps around to "plot", and Esc drops it.
+KEYS = [
+    (["Where are the vessels?", "4. plot"], UP),
+    (["In which waters?", "3. traffic lane"], ESC),
+    (["What next?", "2. quit"], "quit"),
+]
+
 
 def wait_for(terminal, texts):
     shown = b""
@@ -88,7 +98,12 @@ def converse(term, redirections, dialogue=DIALOGUE):
     try:
         for texts, reply in dialogue:
             shown += wait_for(terminal, texts)
-            os.write(terminal, f"{reply}\r".encode())
+
+            # A pipe's reader may write to the terminal at any moment, however late.
+            starts_new_lines = termios.tcgetattr(terminal)[1] & termios.OPOST
+            assert starts_new_lines or "|" not in redirections, f"the terminal is raw at {texts}"
+
+            os.write(terminal, (reply if reply == ESC else f"{reply}\r").encode())
     except BaseException:
         os.killpg(child, signal.SIGKILL)
         raise
@@ -119,8 +134,16 @@ for term in ["xterm", "dumb"]:
         converse(term, f"> report {errors}")
         assert saved("report") == piped, "the report isn't alone on standard output"
 
+# No question, of any kind, draws over what a pipe's reader prints.
+for pipeline in ["| tee log", "2>&1 | tee log", "2> errors | cat | tee log"]:
+    assert ESC not in converse("xterm", pipeline)
+    assert saved("log").removeprefix(GREETING) == piped
+
+# Without a pipe, the arrows and Esc work.
+for redirections in ["", "> report", ">> report 2>&1", "> /dev/null"]:
+    converse("xterm", redirections, KEYS)
+
 # `tee` and the program race for the terminal, so each is tried ten times.
-GREETING = "Who keeps clear? For vessels in sight of one another, under the COLREGs.\n"
 report = reports_for("open,A,power,B,power,no,40,320,")
 for errors, greeting in [("", ""), ("2>&1", GREETING)] * 10:
     shown = converse("xterm", f"{errors} | tee log", LESSON)
