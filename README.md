@@ -24,7 +24,11 @@ the answer could turn on them.
 - After a scenario, you can start another or show an earlier one. To reuse a vessel, give her name
   again (Up brings it back), and choose "as before".
 
-On a terminal, the questions still show if standard output or standard error is redirected.
+On a terminal, the questions still show if standard output or standard error is redirected. To save a
+lesson and see it too, run `tmp/keepclear | tee log`. When the output goes to a pipe, the questions
+are plain lines, without the arrows or Esc, and Enter alone takes no choice. The report reaches the
+screen by way of the other program, so "What next?" can show ahead of it, or partway through a long
+one. The saved report isn't affected.
 
 Answers can also be piped in, one to a line. The questions go to standard error.
 

@@ -1,6 +1,7 @@
-// Asks the user one question at a time. A terminal gets menus and a line editor, and anything else
-// gets plain lines. Questions go to standard error, so that standard output holds only the reports.
-// If that's redirected and the answers are typed, they go straight to the terminal.
+// Asks the user one question at a time. A terminal gets menus and a line editor, unless the output
+// goes to a pipe, and anything else gets plain lines. Questions go to standard error, so that
+// standard output holds only the reports. If standard error is redirected and the answers are
+// typed, the questions go straight to the terminal.
 import io
 import screen_io
 import system
@@ -83,7 +84,7 @@ fn rows(choices: [Text]) -> List<Text> {
 // Runs a prompt, or returns none if there's no terminal to draw it on. Piped input is ruled out
 // first, or else its end would send the next question to the terminal.
 fn on_terminal<T: Owned, E>(run: fn(terminal.PromptIo) -> T fails E) -> T? {
-  if not Terminal.is_terminal(:input) { return none }
+  if not Terminal.is_terminal(:input) or may_be_piped() { return none }
 
   {
     if Terminal.is_terminal(:error) { return terminal.prompt(run) }
@@ -91,6 +92,16 @@ fn on_terminal<T: Owned, E>(run: fn(terminal.PromptIo) -> T fails E) -> T? {
   } catch terminal.NoTerminal(_) {
     none
   }
+}
+
+// Whether standard output may go to another program, such as `tee`. That could print a report on
+// the terminal at any moment, and a prompt's raw mode would scramble it. Plain lines are always
+// safe, so an output that can't be looked at counts as a pipe.
+fn may_be_piped() -> Bool {
+  if Terminal.is_terminal(:output) { return false }
+
+  output = io.stat("/dev/stdout") catch _ { return true }
+  output?.kind is not some(:file | :char_device)
 }
 
 // Prints where whoever is answering will see it.

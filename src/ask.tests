@@ -60,11 +60,13 @@ fn Trial.typed(self) -> Text {
 }
 
 test "typed text picks on a terminal just what it picks in a pipe" (trial: Trial) with scenarios {
-  scenarios.run(menu_of_arguments, autostart: false, () => {
+  // With this file, the output doesn't count as a pipe, so the terminal gets a menu.
+  scenarios.run(menu_of_arguments, autostart: false, files: [("/dev/stdout", "")], () => {
     arguments = shlex.join(trial.choices())
     console = start_command(arguments, has_piped_output: true, has_terminal: true)
     console.type_text("{trial.typed()}\r\u{3}")
     expect console.wait_for_exit(1s) is not none
+    expect console.terminal_output().contains("\u{1b}[")
     expect console.stdout() == run_command(arguments, input: "{trial.typed()}\n").stdout
   })
 }

@@ -5,7 +5,10 @@ import server/scenarios { CommandResult, HostProcess, becomes_true, run_command,
 import ./encounter { Waters }
 import ./vessel { Passage, Status, Tack }
 
-fn with_console(scene: fn()) { scenarios.run(main, autostart: false, scene) }
+// The machine has a /dev/stdout that isn't a pipe, so `has_piped_output` stands for `> file`.
+fn with_console(scene: fn()) {
+  scenarios.run(main, autostart: false, files: [("/dev/stdout", "")], scene)
+}
 
 // Pipes in the answers, which are written here with ";" between them.
 fn answer(answers: Str) -> CommandResult {
@@ -1305,5 +1308,16 @@ test "seconds from a collision there's risk, and just after passing there's none
     expect judged("{contact};000 0.02 180 15;no")
       .contains("CPA 0.00 nm in 0.0 min Risk yes {by_rule_14}")
     expect judged("{contact};180 0.02 180 15;no").contains("CPA not closing Risk no {by_rule_7}")
+  })
+}
+
+test "a terminal gets plain questions if the output may be a pipe" with scenarios {
+  with_console(() => {
+    scenarios.remove_file("/dev/stdout")
+    console = start_command("", has_piped_output: true, has_terminal: true)
+    console.type_text("opne;open;A;power;B;power;no;400;40;320;quit;".replace(";", "\r"))
+    expect console.wait_for_exit(5s) == 0
+    expect console.stdout() == answer("open;A;power;B;power;no;40;320").stdout
+    expect not console.terminal_output().contains("\u{1b}")
   })
 }
