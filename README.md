@@ -26,9 +26,10 @@ the answer could turn on them.
 
 On a terminal, the questions still show if standard output or standard error is redirected. To save a
 lesson and see it too, run `tmp/keepclear | tee log`. When the output goes to a pipe, the questions
-are plain lines, without the arrows or Esc, and Enter alone takes no choice. The report reaches the
-screen by way of the other program, so "What next?" can show ahead of it, or partway through a long
-one. The saved report isn't affected.
+are plain lines, without the arrows or Esc, and Enter alone takes no choice. "What next?" waits a
+fifth of a second for the other program to show the report. If that takes longer, or the program
+holds its output back, the question can still get ahead of the report, or land partway through it.
+The saved report isn't affected.
 
 Answers can also be piped in, one to a line. The questions go to standard error.
 

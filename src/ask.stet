@@ -5,6 +5,7 @@
 import io
 import screen_io
 import system
+import tasks
 import terminal
 import unicode
 import extra/prompt
@@ -102,6 +103,12 @@ fn may_be_piped() -> Bool {
 
   output = io.stat("/dev/stdout") catch _ { return true }
   output?.kind is not some(:file | :char_device)
+}
+
+// Gives a pipe's reader time to show a report, or the next question would land in the middle of it.
+// There's no way to know when it has.
+pub fn wait_for_report() {
+  if Terminal.is_terminal(:input) and may_be_piped() { _ = tasks.sleep(200ms) }
 }
 
 // Prints where whoever is answering will see it.

@@ -1321,3 +1321,19 @@ test "a terminal gets plain questions if the output may be a pipe" with scenario
     expect not console.terminal_output().contains("\u{1b}")
   })
 }
+
+test "the next question waits a moment for a piped report, and for no other" with scenarios {
+  with_console(() => {
+    is_piped = each(true, false)
+    if is_piped { scenarios.remove_file("/dev/stdout") }
+
+    // A menu takes a moment of its own to appear, so both get plain questions.
+    console = start_command("TERM=dumb", has_piped_output: true, has_terminal: true)
+    console.type_text("open;A;power;B;power;no;40;320;".replace(";", "\r"))
+    scenarios.wait(100ms)
+    expect console.stdout().contains("Gives way")
+    expect screen(console).contains("What next?") != is_piped
+    reply(console, "What next?", "quit\r")
+    expect console.wait_for_exit(1s) == 0
+  })
+}

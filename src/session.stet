@@ -97,4 +97,5 @@ fn review(history: [Scenario]) {
 
 fn show(history: [Scenario], index: Size) {
   io.write_stdout("\n{report.text(history[index], index + 1)}\n")
+  ask.wait_for_report()
 }
