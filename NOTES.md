@@ -1,10 +1,7 @@
 # Notes
 
 ## Open questions about the spec
-- Should a busy plot's pair that has no risk, but has an overtaker or a duty not to impede, be
-  shortened too? The ticket "Shorten a busy plot's report" lists every pair without risk, under
-  "neither gives way or stands on". That would let off the overtaker and drop the duty, against rules
-  1, 5 and 10 below. So such a pair stays in full, after the pairs at risk and before the list.
+None.
 
 ## Rules that must always hold
 1. An overtaking vessel keeps clear of the one she overtakes, whatever their statuses. A vessel that
