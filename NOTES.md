@@ -54,8 +54,8 @@ None.
   reported.
 - Power-driven vessels are head-on when each sees the other within 6° of her bow. If only one does,
   they are head-on if their headings are within 6° of reciprocal, and otherwise crossing. Exactly 6°
-  counts as within. Green to green or red to red, both beyond 6°, they are passing and neither gives
-  way.
+  counts as within. Green to green or red to red, both beyond 6°, they are passing and neither
+  gives way.
 - Nor are power-driven vessels crossing if they're side by side on parallel or diverging courses.
   Neither gives way, under Rule 7. Converging by as little as 0.1° is crossing.
 - Status and the sailing rules decide even between vessels that are passing or diverging, unless a

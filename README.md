@@ -24,12 +24,13 @@ the answer could turn on them.
 - After a scenario, you can start another or show an earlier one. To reuse a vessel, give her name
   again (Up brings it back), and choose "as before".
 
-On a terminal, the questions still show if standard output or standard error is redirected. To save a
-lesson and see it too, run `tmp/keepclear | tee log`. When the output goes to a pipe, the questions
-are plain lines, without the arrows or Esc, and Enter alone takes no choice. "What next?" waits a
-fifth of a second for the other program to show the report. If that takes longer, or the program
-holds its output back, the question can still get ahead of the report, or land partway through it.
-The saved report isn't affected.
+On a terminal, the questions still show if standard output or standard error is redirected.
+
+To save a lesson and see it too, run `tmp/keepclear | tee log`. When the output goes to a pipe, the
+questions are plain lines. There are no arrows or Esc, Enter alone doesn't take a suggested choice,
+and Ctrl-D ends the input. "What next?" waits a fifth of a second for the other program to show the
+report. If that program is slower, the question can still get ahead of the report, or land partway
+through it. The saved report isn't affected.
 
 Answers can also be piped in, one to a line. The questions go to standard error.
 
@@ -99,14 +100,14 @@ prints
 
 There's risk of collision if a pair is closing and its CPA is less than the safe distance. Without
 risk, only an overtaker gives way. With risk and no overtaker, status and the wind decide at any
-bearings, even with one vessel astern of the other. Power-driven vessels that are neither head-on nor
-crossing each act in good time, under Rule 8(d).
+bearings, even with one vessel astern of the other. Power-driven vessels that are neither head-on
+nor crossing each act in good time, under Rule 8(d).
 
 A vessel that's closing in the other's stern sector is overtaking, at any CPA, with no question and
 no "Assumes" row, only if she has *come from astern*. That is, the direction of her motion relative
 to the other, rounded to 0.1°, is less than 67.5° from the other's course. Otherwise you're asked
-which came up from astern if there's risk or they're within the safe distance. If not,
-they're *well clear*: neither gives way, and the pair has the "Assumes" row or its star.
+which came up from astern if there's risk or they're within the safe distance. If not, they're *well
+clear*: neither gives way, and the pair has the "Assumes" row or its star.
 
 **One plot can't always tell who came up from astern.** That rule takes both vessels to have held
 their courses and speeds all along. If either has turned or changed speed, it can miss the overtaker
@@ -167,8 +168,9 @@ that rounds to the same figure as the range, counts as "not closing", and so as 
   any bearings. Power-driven vessels get the answer for their bearings, with Rule 8(d) in place of
   Rule 7.
 - Without risk, only an overtaker gives way, and the wind isn't asked about.
-- A vessel that's closing in the stern sector, and has come from astern, gives way at any CPA, unless
-  you say that the other is overtaking. No other vessel is called the overtaker without your word.
+- A vessel that's closing in the stern sector, and has come from astern, gives way at any CPA,
+  unless you say that the other is overtaking. No other vessel is called the overtaker without your
+  word.
 - No CPA cancels the duty of an overtaker that you name, or a duty not to impede.
 - A pair has the same bearings, range, CPA and ruling whichever of two contacts comes first. So does
   a plot of two vessels, whichever of them it's taken from.
@@ -181,13 +183,13 @@ that rounds to the same figure as the range, counts as "not closing", and so as 
 - Outside a plot, you have to say who is overtaking if one vessel is more than 22.5° abaft the
   other's beam and heading her way, or if their headings are less than 90° apart. That this catches
   every overtaker, while both hold their courses, is only tested.
-- A plot asks the same, but only if the pair is at risk or within the safe distance, and it
-  doesn't already show an overtaker.
+- A plot asks the same, but only if the pair is at risk or within the safe distance, and it doesn't
+  already show an overtaker.
 
-So an overtaker can be missed if she has made a large turn. In a plot she can also be missed if she's
-well clear, or if either vessel has changed course or speed. Adding the word to her bearing or her
-line prevents that. Between two contacts of a plot there's no way to add it, so take the plot from
-one of them.
+So an overtaker can be missed if she has made a large turn. In a plot she can also be missed if
+she's well clear, or if either vessel has changed course or speed. Adding the word to her bearing or
+her line prevents that. Between two contacts of a plot there's no way to add it, so take the plot
+from one of them.
 
 **Any number of vessels** (src/scenario.stet):
 
@@ -230,7 +232,8 @@ src/session.stet and src/main.stet):
 - Reading what you type: keys and lines, a bearing, a length or a line of a plot, and a choice that's
   picked by its start, its abbreviation or the arrows.
 - Telling whether two names are the same, and recalling a vessel's latest description.
-- Where the questions show, the menus between scenarios, and the other exit codes.
+- Where the questions show, that a piped report shows straight on a terminal, the menus between
+  scenarios, and the other exit codes.
 - Writing a bearing, wrapping the rows, and the lines that head a report. The sentence that explains
   each rule isn't proved, and only some are tested.
 

@@ -26,12 +26,14 @@ pub type Overtaker = neither | vessel(Who)
 pub type Question = length(Who) | passage(Who) | overtaker | tack(Who) | windward
 
 // What a plot says of a pair, besides their bearings. They have no `cpa` unless they're closing.
+// `first_moves` is the direction of the first vessel's motion relative to the second, from the
+// second's bow, and `second_moves` is the other way round.
 pub data Approach {
   range: Miles,
   cpa: Cpa?,
   safe_distance: Distance,
-  first_moves: Bearing,  // Which way the first moves relative to the second, from the second's bow.
-  second_moves: Bearing,  // Which way the second moves relative to the first, from the first's bow.
+  first_moves: Bearing,
+  second_moves: Bearing,
 }
 
 pub fn Approach.has_risk(self) -> Bool { @cpa is some(cpa) and cpa.distance < @safe_distance }

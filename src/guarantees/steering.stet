@@ -261,7 +261,7 @@ pub proof fn crossing_vessels_converge(pair: Encounter, who: Who) {
   }
 }
 
-// Nor is she told so of one that's heading within 6° of straight back along her course.
+// Vessels on headings within 6° of reciprocal are never called crossing.
 pub proof fn reciprocal_headings_never_cross(pair: Encounter) {
   require are_reciprocal(pair)
 
