@@ -4,27 +4,27 @@
 None.
 
 ## Rules that must always hold
-1. An overtaking vessel keeps clear of the one she overtakes, whatever their statuses. A vessel that
-   I say is overtaking gives way at any bearings, and a pair that's only taken not to be overtaking
-   says so.
-2. No answer makes both vessels of a pair give way.
-3. Entering two vessels in the other order swaps their roles, and changes nothing else. Among three
-   or more, the order of entry changes no pair's answer. In a plot, no pair's figures or answer
-   depend on the order of the contacts or, with two vessels, on which is first.
-4. A duty not to impede never changes who keeps clear, and keeping clear never cancels one.
-5. Each answer is the one that the regulations give, and names the rule that it rests on.
-6. I'm asked only questions that matter, and nothing that matters is guessed for me.
-7. The same typed text picks the same choice on a terminal and in a pipe.
-8. Once a piped line is refused, no later line is used, and the exit code isn't 0.
-9. In a plot, a pair at risk never gets a Rule 7 answer, and without risk only an overtaker
-   gives way.
-10. No closest point of approach (CPA) cancels an overtaker's duty, or a duty not to impede.
-11. Every pair of a plot is in its report exactly once, and a pair at risk is always in full.
-12. The shorter report of a busy plot changes no figure, and no question that I'm asked.
-13. Without my word, a plot names an overtaker only if her steady track comes from the other's stern
-    sector.
-14. In a plot, a pair at risk with no overtaker and different ranks is always decided by Rule 18.
-15. Vessels on headings within 6° of reciprocal are never called crossing.
+The code cites these by name, so that "Rule" and a number always means one of the regulations.
+
+1. **Overtaking.** An overtaking vessel keeps clear of the one she overtakes, whatever their statuses
+   and their closest point of approach (CPA). One that I say is overtaking gives way at any bearings.
+   Without my word, a plot names an overtaker only if her steady track comes from the other's stern
+   sector. A pair that's only taken not to be overtaking says so.
+2. **Never both.** No answer makes both vessels of a pair give way.
+3. **Order of entry.** Entering two vessels in the other order swaps their roles, and changes nothing
+   else. Among three or more, the order of entry changes no pair's answer. In a plot, no pair's
+   figures or answer depend on the order of the contacts or, with two vessels, on which is first.
+4. **Not impeding.** A duty not to impede never changes who keeps clear, and neither keeping clear
+   nor any CPA cancels one.
+5. **By the regulations.** Each answer is the one that the regulations give, and names the rule that
+   it rests on. Vessels on headings within 6° of reciprocal are never called crossing.
+6. **Risk.** In a plot, a pair at risk never gets a Rule 7 answer. If it has different ranks and no
+   overtaker, Rule 18 always decides. Without risk, only an overtaker gives way.
+7. **Every pair.** Every pair of a plot is in its report exactly once, and a pair at risk is always
+   in full.
+8. **Questions.** I'm asked only questions that matter, and nothing that matters is guessed for me.
+9. **Same choice.** The same typed text picks the same choice on a terminal and in a pipe.
+10. **Refused lines.** Once a piped line is refused, no later line is used, and the exit code isn't 0.
 
 ## Other rules that a user would notice
 - The rules are the international collision regulations (COLREGs, 1972), for vessels under way and in
@@ -41,14 +41,11 @@ None.
   maneuver.
 - The order of entry may change the follow-ups and the facts that head the report, but never an
   answer. Two duties under one rule are listed in the order of entry.
-- A tack has to be given whenever it's asked for.
 - Exactly 22.5° abaft the beam (112.5° or 247.5°) isn't in the overtaking sector.
-- Outside a plot, overtaking is asked about when one vessel is in the other's stern sector and
-  heading her way, or when their headings are less than 90° apart (Rule 13(d)). Doubt counts as
-  overtaking. It isn't asked about if a bearing said "overtaking".
+- When overtaking is asked about, doubt counts as overtaking. It isn't asked about if a bearing said
+  "overtaking". If both of a pair's bearings say so, the second is refused.
 - A vessel that's overtaking gives way under Rule 13(a) while she's in the other's stern sector and
   heading her way, and otherwise under Rule 13(d).
-- If both bearings of a pair say "overtaking", the second is refused.
 - Outside a plot, neither vessel gives way, whatever the statuses, when a follower isn't gaining, or
   when each has the other abaft the beam and neither is overtaking. Duties not to impede are still
   reported.
@@ -71,11 +68,7 @@ None.
   5. With risk, Rules 18, 12 and 2 decide at any bearings, even with one vessel astern of the other.
      Power-driven vessels that are neither head-on nor crossing, as when one is astern, get Rule
      8(d): neither gives way or stands on.
-- A plot's pair has the "Assumes" row, or a star if it's listed, unless 1 or 2 decided, or 3 asked.
-- A plot of three or more vessels reports the pairs at risk in full, then any others with an
-  overtaker or a duty not to impede in full, and then lists the rest, one to a line. Each of the
-  three groups is in the order of entry. The list's lines aren't wrapped, and an empty list has no
-  heading.
+- In a plot's list of the pairs without risk, each has one line, which isn't wrapped.
 - Where the stand-on vessel has a duty not to impede, the Rule 8(f) note says that the other must
   still keep clear "if there is risk of collision". Under Rule 13 it says so without that condition.
 - A plot's bearings are rounded to 0.1°, its distances to 0.01 mile and its times to 0.1 minute,
@@ -84,14 +77,16 @@ None.
   it's less than the range, as they're rounded. So a closing pair's time may show as 0.0.
 - In a plot, directions are 0 to 360 and speeds 0 to 99.9 knots, with one decimal at most. Distances
   are 0.01 to 99.99 miles, with two at most. A sign, an exponent, a unit or a further decimal, even
-  a zero, is refused. So is a contact whose range from an earlier one rounds to 0.00.
+  a zero, is refused.
+- A relative bearing is exact to 0.1°, and a length to 0.01 m, in a plot too. Further zeros, a plus
+  sign and an exponent are taken, as in `45.10`, `19.990` and `3.2e2`. A finer value, such as
+  `45.11`, is refused, and not rounded.
 - A stopped vessel's course is her heading.
 - On one tack, the windward vessel is taken from the bearings if they show her. They don't if either
   has the other within 6° of her bow or in her stern sector, or if both are on the same side.
 - The waters are the same for all of a scenario's vessels.
 - Under Rule 10(j), any vessel following the lane counts as power-driven unless she's sailing.
 - Two vessels constrained by their draft each avoid impeding the other.
-- A bearing may have one decimal and a length two. More are refused, and not rounded.
 - Names in a scenario have to differ, by more than case or spacing, and none may be "neither". Each
   run of spaces in a name becomes one.
 - A list of names has no numbers beside it if a name is itself a number, such as "2". That name has
@@ -101,8 +96,10 @@ None.
 - "NUC", "RAM" or "CBD" picks that status for a recalled vessel too, and never "as before". A choice
   that repeats another after a colon leaves the abbreviation to that one.
 - A list of names suggests no choice, so Enter alone picks nothing there until an arrow is pressed.
-- In a pipe, an empty line doesn't stand for the suggested choice. So one that's left after the last
-  scenario is refused, at "What next?". Lines after "quit" aren't read.
+- In a pipe, an empty line picks a choice only if it's the menu's only one, as at "Which scenario?"
+  after one scenario. Any other menu refuses it, whatever it would suggest on a terminal. So one
+  that's left after the last scenario is refused, at "What next?".
+- Piped lines may end in CR LF. Those after "quit" aren't read.
 - Earlier scenarios and vessels last until the program ends, and nothing is saved. A recalled vessel
   has her latest status and length, but is asked again about the wind, the channel or lane, and her
   line in a plot.

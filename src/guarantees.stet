@@ -1,6 +1,6 @@
-// Rules 1 to 4 of NOTES.md, proved for every pair of vessels. The terms here and in guarantees/ are
-// written from SPEC.md and the regulations, and on purpose share no helper with the code they
-// judge.
+// The rules that NOTES.md calls "Overtaking", "Never both", "Order of entry" and "Not impeding",
+// proved for every pair of vessels. The terms here and in guarantees/ are written from SPEC.md and
+// the regulations, and on purpose share no helper with the code they judge.
 part of ruling
 
 pub spec fn opposite(who: Who) -> Who {
@@ -11,7 +11,7 @@ spec fn must_give_way(ruling: Ruling, who: Who) -> Bool {
   ruling.verdict is :gives_way(named, _) and named == who
 }
 
-// Rule 1: an overtaking vessel keeps clear, whatever the statuses.
+// "Overtaking": an overtaking vessel keeps clear, whatever the statuses.
 pub proof fn an_overtaker_keeps_clear(pair: Encounter, who: Who) {
   require pair.overtaker == some(:vessel(who))
 
@@ -21,9 +21,10 @@ pub proof fn an_overtaker_keeps_clear(pair: Encounter, who: Who) {
   }
 }
 
-// The harm behind rule 1: a vessel astern of another and heading her way is never told to stand on,
-// unless she's just been passed, or a plot has her at risk on a track from elsewhere and the user
-// says that she isn't overtaking. There's no answer until the user or a plot says if she's gaining.
+// The harm behind "Overtaking": a vessel astern of another and heading her way is never told to
+// stand on, unless she's just been passed, or a plot has her at risk on a track from elsewhere and
+// the user says that she isn't overtaking. There's no answer until the user or a plot says if she's
+// gaining.
 pub proof fn a_follower_never_stands_on(pair: Encounter) {
   require 112.5 < pair.from_second < 247.5, pair.from_first <= 90 or pair.from_first >= 270
 
@@ -60,8 +61,8 @@ pub spec fn is_swapped(a: Encounter, b: Encounter) -> Bool {
     and if a.windward is some(who) { b.windward == some(opposite(who)) } else { b.windward is none }
 }
 
-// Rule 2. A Verdict can name only one vessel, so what's left to rule out is that each would be told
-// to give way if she put the question from her own bridge.
+// "Never both". A Verdict can name only one vessel, so what's left to rule out is that each would
+// be told to give way if she put the question from her own bridge.
 pub proof fn both_never_give_way(a: Encounter, b: Encounter) {
   require is_swapped(a, b)
 
@@ -70,7 +71,7 @@ pub proof fn both_never_give_way(a: Encounter, b: Encounter) {
   }
 }
 
-// Rule 3: the order of entry swaps the roles, and changes nothing else.
+// "Order of entry": it swaps the roles, and changes nothing else.
 pub proof fn order_only_swaps_roles(a: Encounter, b: Encounter, who: Who, rule: Rule) {
   require is_swapped(a, b)
 
@@ -93,7 +94,7 @@ spec fn steers_alike(a: Vessel, b: Vessel) -> Bool {
       or (a.status is :power | :constrained and b.status is :power | :constrained))
 }
 
-// Rule 4: nothing that a duty not to impede comes from can change who keeps clear. That's the
+// "Not impeding": nothing that such a duty comes from can change who keeps clear. That's the
 // waters, the lengths, how each vessel uses the channel or lane, and being constrained by draft.
 pub proof fn not_impeding_never_becomes_keeping_clear(a: Encounter, b: Encounter) {
   require steers_alike(a.first, b.first), steers_alike(a.second, b.second)
@@ -119,8 +120,8 @@ pub spec fn must_not_impede(waters: Waters, own: Vessel, other: Vessel, rule: Ru
   }
 }
 
-// Rule 4 again: a duty is reported exactly when its rule applies, so no bearing, overtaking or
-// verdict can cancel one.
+// "Not impeding" again: a duty is reported exactly when its rule applies, so no bearing, overtaking
+// or verdict can cancel one.
 pub proof fn keeping_clear_never_cancels_a_duty(pair: Encounter, rule: Rule) {
   claim if decide(pair) is :ruled(ruling) {
     ruling.duties.has(Duty { who: :first, rule })

@@ -34,7 +34,7 @@ pub fn text(scenario: Scenario, number: Int) -> Text {
 }
 
 // A line of the list can't say that a vessel gives way or mustn't impede, so a pair that has either
-// duty stays in full, even without risk (rule 10 of NOTES.md).
+// duty stays in full, even without risk ("Overtaking" and "Not impeding" in NOTES.md).
 fn section_of(answer: Answer, vessel_count: Size) -> Section {
   claim (result is :at_risk) == ruling.is_at_risk(answer.pair)
   claim (result is :listed) == (vessel_count >= 3 and is_all_clear(answer))

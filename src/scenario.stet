@@ -104,9 +104,9 @@ spec fn Scenario.agrees_with(self, at: Size, truth: Encounter) -> Bool {
   ruling.adds_facts(known, truth)
 }
 
-// Rule 3 of NOTES.md, for any number of vessels. Two scenarios may enter a pair in either order,
-// among any other vessels, and so ask different questions. If the replies in both are true of the
-// same two vessels, each has the same role, reason and duties in both.
+// "Order of entry" in NOTES.md, for any number of vessels. Two scenarios may enter a pair in either
+// order, among any other vessels, and so ask different questions. If the replies in both are true
+// of the same two vessels, each has the same role, reason and duties in both.
 pub proof fn order_changes_no_answer(
   one: Scenario,
   here: Size,

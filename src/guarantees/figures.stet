@@ -1,4 +1,4 @@
-// Rule 3 of NOTES.md, for a plot's figures. That the figures are right is only tested.
+// "Order of entry" in NOTES.md, for a plot's figures. That the figures are right is only tested.
 part of plot
 
 // Two vessels that aren't in one place have the same figures in either order. Each bearing already

@@ -1,4 +1,4 @@
-// Rule 6 of NOTES.md: only questions that matter are asked, and nothing that matters is guessed.
+// "Questions" in NOTES.md: only those that matter are asked, and nothing that matters is guessed.
 part of ruling
 
 spec fn is_answered(pair: Encounter, question: Question) -> Bool {

@@ -1,5 +1,6 @@
-// Rules 3, 9, 10, 13 and 14 of NOTES.md, proved for any figures that a plot could give a pair. That
-// no CPA cancels a duty not to impede, or that of an overtaker who's named, is in guarantees.stet.
+// "Risk", "Overtaking" and "Order of entry" in NOTES.md, proved for any figures that a plot could
+// give a pair. That no CPA cancels a duty not to impede, or that of an overtaker who's named, is in
+// guarantees.stet.
 part of ruling
 
 pub spec fn is_at_risk(pair: Encounter) -> Bool {

@@ -1,5 +1,4 @@
-// Rules 11 and 12 of NOTES.md: which pairs a report has in full, and what its list says of the
-// rest.
+// "Every pair" in NOTES.md: which pairs a report has in full, and what its list says of the rest.
 part of report
 
 // The answers in one section, among the first `count` of the scenario's.

@@ -1,6 +1,6 @@
-// Rules 5 and 15 of NOTES.md: each verdict is given exactly where its rule applies, and vessels
-// that are running into each other get one. The figures are the regulations' and NOTES.md's, in
-// degrees.
+// "By the regulations" in NOTES.md: each verdict is given exactly where its rule applies, and
+// vessels that are running into each other get one. The figures are the regulations' and
+// NOTES.md's, in degrees.
 part of ruling
 
 pub spec fn own_vessel(pair: Encounter, who: Who) -> Vessel {
