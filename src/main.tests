@@ -15,6 +15,52 @@ fn answer(answers: Str) -> CommandResult {
   run_command("", input: answers.replace(";", "\n") + "\n")
 }
 
+// Whether the run ended by refusing this line of its input.
+fn stopped_at(run: CommandResult, number: Int) -> Bool {
+  run.exit_code == 1
+    and run.stderr.lines().last() is some(message)
+    and message.starts_with("keepclear: line {number}: ")
+}
+
+const up = "\u{1b}[A"
+const down = "\u{1b}[B"
+const escape = "\u{1b}"
+const ctrl_c = "\u{3}"
+const ctrl_d = "\u{4}"
+
+// Starts the program on a terminal, with its reports going to a file.
+fn start_on_terminal(settings: Str = "") -> HostProcess {
+  start_command(settings, has_piped_output: true, has_terminal: true)
+}
+
+// Returns the keys that type these answers, with Enter after each.
+fn keys_for(answers: Str) -> Text { answers.replace(";", "\r") + "\r" }
+
+// Types all of the answers on a terminal. The last has to end the program, without an error.
+fn run_on_terminal(answers: Str, settings: Str = "") -> HostProcess {
+  console = start_on_terminal(settings)
+  console.type_text(keys_for(answers))
+  expect console.wait_for_exit(5s) == 0
+  console
+}
+
+// Types all of the answers on a terminal, leaves, and returns the reports.
+fn typed_on_terminal(answers: Str, leave_by: Str = ctrl_d) -> Text {
+  run_on_terminal("{answers};{leave_by}").stdout()
+}
+
+fn screen(console: HostProcess) -> Text {
+  var pane = tui.Pane.new(80, 24, 0)
+  _ = pane.push(console.terminal_output().bytes)
+  pane.frame(0).text()
+}
+
+// Waits for the screen to show the text, and then types the keys.
+fn reply(console: HostProcess, shown: Str, keys: Str) {
+  expect becomes_true(1s, () => screen(console).contains(shown))
+  console.type_text(keys)
+}
+
 const last_menu = "What next?\n  1. new scenario\n  2. show an earlier scenario\n  3. quit\n"
 
 // Returns the questions that a run asked after the vessels were listed, other than for bearings.
@@ -119,9 +165,7 @@ test "three vessels make three pairs, and nothing is asked twice" with scenarios
 test "on a terminal, a bad answer is asked for again" with scenarios {
   with_console(() => {
     answers = "9;;narrow;A;steam;1; a ;\u{1b}c;B;1;no;361;40;320;following;confined;0;-3;ten;20"
-    console = start_command("TERM=dumb", has_piped_output: true, has_terminal: true)
-    console.type_text("{answers};quit;".replace(";", "\r"))
-    expect console.wait_for_exit(5s) == 0
+    console = run_on_terminal("{answers};quit", settings: "TERM=dumb")
     expect console.stdout() == answer("narrow;A;1;B;1;no;40;320;following;confined;20").stdout
     expect console.terminal_output().contains("This scenario already has a vessel named a.")
   })
@@ -135,23 +179,9 @@ test "an unfinished scenario gets no answer" with scenarios {
   })
 }
 
-fn screen(console: HostProcess) -> Text {
-  var pane = tui.Pane.new(80, 24, 0)
-  _ = pane.push(console.terminal_output().bytes)
-  pane.frame(0).text()
-}
-
-// Waits for the screen to show the text, and then types the keys.
-fn reply(console: HostProcess, shown: Str, keys: Str) {
-  expect becomes_true(1s, () => screen(console).contains(shown))
-  console.type_text(keys)
-}
-
-const down = "\u{1b}[B"
-
 test "on a terminal, a choice is made by arrows, by its number or by its name" with scenarios {
   with_console(() => {
-    console = start_command("", has_piped_output: true, has_terminal: true)
+    console = start_on_terminal()
     reply(console, "traffic lane", "\r")
     reply(console, "Name of vessel 1", "Petrel\r")
     reply(console, "status of Petrel", "{down}\r")
@@ -170,7 +200,7 @@ test "on a terminal, a choice is made by arrows, by its number or by its name" w
 
 test "Ctrl-C and Ctrl-D leave from a menu or a line" with scenarios {
   with_console(() => {
-    key = each("\u{3}", "\u{4}")
+    key = each(ctrl_c, ctrl_d)
     console = start_command("", has_terminal: true)
     if each(false, true) {
       reply(console, "traffic lane", "\r")
@@ -204,10 +234,10 @@ test "the input may end between scenarios" with scenarios {
 
 test "Esc drops the scenario that's being described" with scenarios {
   with_console(() => {
-    console = start_command("", has_piped_output: true, has_terminal: true)
+    console = start_on_terminal()
     reply(console, "traffic lane", "\r")
     reply(console, "Name of vessel 1", "Petrel\r")
-    reply(console, "status of Petrel", "\u{1b}")
+    reply(console, "status of Petrel", escape)
     reply(console, "2. quit", "2\r")
     expect console.wait_for_exit(1s) == 0 and console.stdout() == ""
   })
@@ -251,8 +281,8 @@ test "on a terminal, Up brings back an earlier name" with scenarios {
   with_console(() => {
     console = start_command("", has_terminal: true)
     reply(console, "traffic lane", "1\rPetrel\r2\rHulk\r5\r2\r40\r320\r")
-    reply(console, "What next?", "1\r1\r\u{1b}[A\r")
-    reply(console, "7. as before: not under command", "\u{4}")
+    reply(console, "What next?", "1\r1\r{up}\r")
+    reply(console, "7. as before: not under command", ctrl_d)
     expect console.wait_for_exit(1s) == 0
   })
 }
@@ -270,10 +300,7 @@ test "typed answers choose the same on a terminal as in plain lines" with scenar
       "{launch_in_channel};new;open;Launch;2;Ship;as;no;40;320",
     )
 
-    console = start_command("", has_piped_output: true, has_terminal: true)
-    console.type_text("{answers};quit;".replace(";", "\r"))
-    expect console.wait_for_exit(5s) == 0
-    expect console.stdout() == answer(answers).stdout
+    expect typed_on_terminal(answers, leave_by: "quit") == answer(answers).stdout
   })
 }
 
@@ -302,11 +329,9 @@ test "a vessel's name or number chooses her, on a terminal and in plain lines" w
       ("{on_one_tack};2", second),
     )
 
-    console = start_command("", has_piped_output: true, has_terminal: true)
-    console.type_text("{answers};quit;".replace(";", "\r"))
-    expect console.wait_for_exit(5s) == 0
-    expect console.stdout().contains("Gives way   {meant}\n")
-    expect console.stdout() == answer(answers).stdout
+    report = typed_on_terminal(answers, leave_by: "quit")
+    expect report.contains("Gives way   {meant}\n")
+    expect report == answer(answers).stdout
   })
 }
 
@@ -403,26 +428,18 @@ test "among three vessels in any order, a pair gets the answer that it gets alon
 
 test "when a name is asked for on a terminal, Up offers one and Ctrl-D leaves" with scenarios {
   with_console(() => {
-    console = start_command("", has_piped_output: true, has_terminal: true)
+    console = start_on_terminal()
     reply(console, "traffic lane", "1\rPetrel\r1\rHulk\r1\r2\r80\r275\r")
     reply(console, "3. Hulk", "Tern\r")
     if each(false, true) {
-      reply(console, "Type a number from 1 to 3", "\u{4}")
+      reply(console, "Type a number from 1 to 3", ctrl_d)
       expect console.wait_for_exit(1s) == 0 and console.stdout() == ""
     } else {
-      reply(console, "Type a number from 1 to 3", "\u{1b}[A\r")
+      reply(console, "Type a number from 1 to 3", "{up}\r")
       reply(console, "What next?", "quit\r")
       expect console.wait_for_exit(1s) == 0 and console.stdout().contains("Gives way   Hulk\n")
     }
   })
-}
-
-// Types all of the answers on a terminal, leaves by Ctrl-D, and returns the reports.
-fn typed_on_terminal(answers: Str) -> Text {
-  console = start_command("", has_piped_output: true, has_terminal: true)
-  console.type_text("{answers};\u{4}".replace(";", "\r"))
-  expect console.wait_for_exit(5s) == 0
-  console.stdout()
 }
 
 test "a yes to overtaking never makes the yacht ahead give way" with scenarios {
@@ -465,7 +482,7 @@ test "vessels named 1 and 2 are chosen by their names" with scenarios {
     expect answer("{abeam};2").stdout.contains("Gives way   2\n              Rule 13(d):")
     expect answer("{abeam};1").stdout.contains("Gives way   1\n              Rule 13(d):")
     expect answer("{abeam};neither").stdout.contains("Gives way   1\n              Rule 15:")
-    expect typed_on_terminal("{abeam};\u{1b}[A") == answer("{abeam};2").stdout
+    expect typed_on_terminal("{abeam};{up}") == answer("{abeam};2").stdout
 
     yachts = "open;2;sail;4711;sail;no;000;040;port;port"
     expect answer("{yachts};2").stdout.contains("Gives way   2\n")
@@ -566,9 +583,9 @@ test "an overtaker keeps her duty not to impede" with scenarios {
 
 test "on a terminal, a second overtaker's bearing is asked for again" with scenarios {
   with_console(() => {
-    console = start_command("", has_piped_output: true, has_terminal: true)
+    console = start_on_terminal()
     reply(console, "traffic lane", "1\rA\r1\rB\r1\r2\r030 overtaking\r300 overtaking\r")
-    reply(console, "can't both be overtaking", "300\r\u{4}")
+    reply(console, "can't both be overtaking", "300\r{ctrl_d}")
     expect console.wait_for_exit(1s) == 0
     expect console.stdout() == answer("open;A;power;B;power;no;030 overtaking;300").stdout
   })
@@ -637,8 +654,6 @@ test "on a terminal, the start of two choices picks neither" with scenarios {
   })
 }
 
-const up = "\u{1b}[A"
-
 test "the arrows wrap around, go on from what was typed, and give way to typing" with scenarios {
   with_console(() => {
     (keys, status) = each(
@@ -655,11 +670,11 @@ test "the arrows wrap around, go on from what was typed, and give way to typing"
 
 test "Enter alone takes the suggested choice, and names nobody" with scenarios {
   with_console(() => {
-    console = start_command("", has_piped_output: true, has_terminal: true)
-    reply(console, "traffic lane", "{launch_in_channel};new;open;Launch;".replace(";", "\r"))
+    console = start_on_terminal()
+    reply(console, "traffic lane", keys_for("{launch_in_channel};new;open;Launch"))
     reply(console, "> 7. as before", "\rShip\r1\r2\r080\r275\r")
     reply(console, "3. Ship", "\r")
-    reply(console, "Type a number from 1 to 3", "{down}{down}\r\u{4}")
+    reply(console, "Type a number from 1 to 3", "{down}{down}\r{ctrl_d}")
     expect console.wait_for_exit(1s) == 0
     expect console.stdout()
       == answer("{launch_in_channel};new;open;Launch;as;Ship;1;2;080;275;2").stdout
@@ -668,9 +683,9 @@ test "Enter alone takes the suggested choice, and names nobody" with scenarios {
 
 test "Esc drops the scenario from a list of names too" with scenarios {
   with_console(() => {
-    console = start_command("", has_piped_output: true, has_terminal: true)
+    console = start_on_terminal()
     reply(console, "traffic lane", "1\rPetrel\r1\rHulk\r1\r2\r80\r275\r")
-    reply(console, "3. Hulk", "\u{1b}")
+    reply(console, "3. Hulk", escape)
     reply(console, "2. quit", "2\r")
     expect console.wait_for_exit(1s) == 0 and console.stdout() == ""
   })
@@ -679,10 +694,10 @@ test "Esc drops the scenario from a list of names too" with scenarios {
 test "a menu that's taller than the terminal keeps its question and its mark in view"
     with scenarios {
   with_console(() => {
-    console = start_command("", has_piped_output: true, has_terminal: true)
+    console = start_on_terminal()
     console.resize(80, 8)
     console.type_text(
-      ("open;A;1;B;1;no;40;320;new;".repeat(11) + "open;C;1;D;1;no;40;320;show;").replace(";", "\r")
+      keys_for("open;A;1;B;1;no;40;320;new;".repeat(11) + "open;C;1;D;1;no;40;320;show")
     )
     reply(console, "> 12. C, D", down)
     expect becomes_true(1s, () => screen(console).contains("Which scenario?\n> 1. A, B"))
@@ -696,13 +711,6 @@ test "a title that two scenarios share shows neither" with scenarios {
     expect answer(asked).stdout == answer(both).stdout
     expect typed_on_terminal(asked) == answer(both).stdout
   })
-}
-
-// Whether the run ended by refusing this line of its input.
-fn stopped_at(run: CommandResult, number: Int) -> Bool {
-  run.exit_code == 1
-    and run.stderr.lines().last() is some(message)
-    and message.starts_with("keepclear: line {number}: ")
 }
 
 test "a typo in a pipe stops the run, and says where and what was expected" with scenarios {
@@ -1314,11 +1322,9 @@ test "seconds from a collision there's risk, and just after passing there's none
 test "a terminal gets plain questions if the output may be a pipe" with scenarios {
   with_console(() => {
     scenarios.remove_file("/dev/stdout")
-    console = start_command("", has_piped_output: true, has_terminal: true)
-    console.type_text("opne;open;A;power;B;power;no;400;40;320;quit;".replace(";", "\r"))
-    expect console.wait_for_exit(5s) == 0
+    console = run_on_terminal("opne;open;A;power;B;power;no;400;40;320;quit")
     expect console.stdout() == answer("open;A;power;B;power;no;40;320").stdout
-    expect not console.terminal_output().contains("\u{1b}")
+    expect not console.terminal_output().contains(escape)
   })
 }
 
@@ -1328,8 +1334,8 @@ test "the next question waits a moment for a piped report, and for no other" wit
     if is_piped { scenarios.remove_file("/dev/stdout") }
 
     // A menu takes a moment of its own to appear, so both get plain questions.
-    console = start_command("TERM=dumb", has_piped_output: true, has_terminal: true)
-    console.type_text("open;A;power;B;power;no;40;320;".replace(";", "\r"))
+    console = start_on_terminal("TERM=dumb")
+    console.type_text(keys_for("open;A;power;B;power;no;40;320"))
     scenarios.wait(100ms)
     expect console.stdout().contains("Gives way")
     expect screen(console).contains("What next?") != is_piped
