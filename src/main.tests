@@ -72,12 +72,53 @@ fn follow_ups(run: CommandResult) -> Text {
     .join(" ")
 }
 
-fn summary(run: CommandResult) -> Text {
-  run.stdout.lines()
-    .filter(line => line.starts_with("  Gives way") or line.starts_with("  Not impede"))
-    .map(line => Text(line.trim()))
+// Returns the question about overtaking that a run asked, if it asked one.
+fn overtaking_question(run: CommandResult) -> Text? {
+  run.stderr.lines().first_where(line => line.contains("from astern")).map(line => Text(line))
+}
+
+const which_came_up = "Which came up from astern, or may have, and isn't yet past and clear?"
+
+// Pipes in answers that have to be just those that are needed, and returns the reports.
+fn report_for(answers: Str) -> Text {
+  run = answer(answers)
+  expect run.exit_code == 0 and run.stderr.ends_with(last_menu)
+  run.stdout
+}
+
+// Returns a report's rows for one pair, with single spaces in place of its layout. That's checked
+// here: each body is in its column, and a rule has a new line below the vessel that it's about.
+fn rows_of(report: Str, title: Str = "A and B") -> Text {
+  from_title = report.cut_text("\n\n{title}\n").1 else panic("the report lacks a pair")
+  rows = from_title.cut_text("\n\n").0
+  var is_below_subject = false
+  for line in rows.lines() {
+    (heading, body) = (line[..14].trim(), line[14..])
+    expect line[..14] == "  {heading}".pad_end(14) and not body.starts_with(" ")
+    if is_below_subject and heading.is_empty() { expect body.starts_with("Rule ") }
+    is_below_subject = heading is "Gives way" | "Stands on" | "Not impede"
+  }
+
+  rows.words().list().join(" ")
+}
+
+// Returns the rows that these answers give one pair.
+fn judged(answers: Str, title: Str = "A and B") -> Text { rows_of(report_for(answers), title) }
+
+// Returns what follows the vessels' lines in the report for these answers, with just the title of
+// each pair that's in full.
+fn outline(answers: Str) -> Text {
+  report_for(answers)
+    .trim_suffix("\n\n")
+    .split_text("\n\n")
+    .list()[1..]
+    .map(block => Text(if block.contains("\n  Bearings ") { block.cut('\n').0 } else { block }))
     .join("\n")
 }
+
+const by_rule_7 = "Gives way neither Stands on neither Rule 7:"
+const by_rule_14 = "Gives way neither Stands on neither Rule 14:"
+const assumes_row = "  Assumes     neither is still overtaking the other (Rule 13(d))\n"
 
 test "a ship gives way to a yacht that mustn't impede her" with scenarios {
   with_console(() => {
@@ -116,49 +157,54 @@ test "power-driven vessels crossing in open water need no follow-up" with scenar
   with_console(() => {
     run = answer("1;;1;;1;2;040;320")
     expect follow_ups(run) == ""
-    expect run.stdout.contains("Gives way   Vessel 1\n              Rule 15:")
+    expect rows_of(run.stdout, "Vessel 1 and Vessel 2").contains("Gives way Vessel 1 Rule 15:")
   })
 }
 
 test "each answer about overtaking names the right vessel" with scenarios {
   with_console(() => {
-    following = each("open;A;nuc;B;power;no;010;190", "open;B;power;A;nuc;no;190;010")
+    (following, title) = each(
+      ("open;A;nuc;B;power;no;010;190", "A and B"),
+      ("open;B;power;A;nuc;no;190;010", "B and A"),
+    )
     expect follow_ups(answer("{following};yes")) == "Is A coming up with B from astern?"
-    expect answer("{following};yes").stdout.contains("Gives way   A\n              Rule 13(a):")
-    expect answer("{following};no").stdout.contains("neither\n              Rule 7:")
-    expect answer("{following};just").stdout.contains("Gives way   B\n              Rule 13(d):")
+    expect judged("{following};yes", title).contains("Gives way A Rule 13(a):")
+    expect judged("{following};no", title).contains(by_rule_7)
+    expect judged("{following};just", title).contains("Gives way B Rule 13(d):")
 
     abeam = "open;A;power;B;power;no;080;275"
-    expect answer("{abeam};neither").stdout.contains("Gives way   A\n              Rule 15:")
-    expect answer("{abeam};a").stdout.contains("Gives way   A\n              Rule 13(d):")
-    expect answer("{abeam};b").stdout.contains("Gives way   B\n              Rule 13(d):")
+    expect judged("{abeam};neither").contains("Gives way A Rule 15:")
+    expect judged("{abeam};a").contains("Gives way A Rule 13(d):")
+    expect judged("{abeam};b").contains("Gives way B Rule 13(d):")
   })
 }
 
 test "sailing vessels are asked about the wind" with scenarios {
   with_console(() => {
     yachts = "open;A;sail;B;sail;no;000;040"
-    expect answer("{yachts};port;starboard").stdout.contains("A\n              Rule 12(a)(i):")
-    expect answer("{yachts};port;port;a").stdout.contains("A\n              Rule 12(a)(ii):")
-    expect answer("{yachts};port;port;b").stdout.contains("B\n              Rule 12(a)(ii):")
+    expect judged("{yachts};port;starboard").contains("Gives way A Rule 12(a)(i):")
+    expect judged("{yachts};port;port;a").contains("Gives way A Rule 12(a)(ii):")
+    expect judged("{yachts};port;port;b").contains("Gives way B Rule 12(a)(ii):")
   })
 }
 
 test "three vessels make three pairs, and nothing is asked twice" with scenarios {
   with_console(() => {
     vessels = "traffic;Ship;power;Launch;power;yes;Trawler;fishing;no"
-    run = answer("{vessels};40;320;no;yes;12;30;330;no;25 m;340;20")
-    expect follow_ups(run)
+    answers = "{vessels};40;320;no;yes;12;30;330;no;25 m;340;20"
+    expect follow_ups(answer(answers))
       == "Is Launch following the lane? Is Ship following the lane? Length of Launch, in meters? "
         + "Is Trawler following the lane? Length of Trawler, in meters?"
-    expect summary(run) == """
-      Gives way   Ship
-      Not impede  Launch is not to impede Ship
-      Gives way   Ship
-      Not impede  Trawler is not to impede Ship
-      Gives way   Launch
-      Not impede  no duty
-      """
+    expect outline(answers) == "Ship and Launch\nShip and Trawler\nLaunch and Trawler"
+
+    (title, giving_way, duty) = each(
+      ("Ship and Launch", "Ship", "Launch is not to impede Ship"),
+      ("Ship and Trawler", "Ship", "Trawler is not to impede Ship"),
+      ("Launch and Trawler", "Launch", "no duty"),
+    )
+    rows = judged(answers, title)
+    expect rows.count("Gives way") == 1 and rows.contains("Gives way {giving_way} Rule")
+    expect rows.count("Not impede") == 1 and rows.contains("Not impede {duty} ")
   })
 }
 
@@ -271,7 +317,8 @@ test "an abbreviation picks its status for a recalled vessel too" with scenarios
     once = "open;A;power;B;{typed};no;040;320"
     run = answer("{once};new;{once}")
     expect run.exit_code == 0
-    expect run.stdout.count("Gives way   A\n              Rule {rule}:") == 2
+    reports = run.stdout.split_text("Scenario").list()[1..]
+    expect reports.count(report => rows_of(report).contains("Gives way A Rule {rule}:")) == 2
     expect ["  Range", "  CPA", "  Risk"].all(heading => not run.stdout.contains(heading))
     expect typed_on_terminal("{once};new;{once}") == run.stdout
   })
@@ -330,7 +377,7 @@ test "a vessel's name or number chooses her, on a terminal and in plain lines" w
     )
 
     report = typed_on_terminal(answers, leave_by: "quit")
-    expect report.contains("Gives way   {meant}\n")
+    expect rows_of(report, "{first} and {second}").contains("Gives way {meant} Rule")
     expect report == answer(answers).stdout
   })
 }
@@ -437,7 +484,8 @@ test "when a name is asked for on a terminal, Up offers one and Ctrl-D leaves" w
     } else {
       reply(console, "Type a number from 1 to 3", "{up}\r")
       reply(console, "What next?", "quit\r")
-      expect console.wait_for_exit(1s) == 0 and console.stdout().contains("Gives way   Hulk\n")
+      expect console.wait_for_exit(1s) == 0
+      expect rows_of(console.stdout(), "Petrel and Hulk").contains("Gives way Hulk Rule")
     }
   })
 }
@@ -445,8 +493,8 @@ test "when a name is asked for on a terminal, Up offers one and Ctrl-D leaves" w
 test "a yes to overtaking never makes the yacht ahead give way" with scenarios {
   with_console(() => {
     astern = "open;Ship;power;Yacht;sail;no;010;190"
-    expect not typed_on_terminal("{astern};Y").contains("Gives way   Yacht")
-    expect typed_on_terminal("{astern};y").contains("Gives way   Ship\n              Rule 13(a):")
+    report = typed_on_terminal("{astern};{each("y", "Y")}")
+    expect rows_of(report, "Ship and Yacht").contains("Gives way Ship Rule 13(a):")
   })
 }
 
@@ -479,14 +527,14 @@ test "vessels named 1 and 2 are chosen by their names" with scenarios {
     abeam = "open;1;power;2;power;no;080;275"
     expect answer("{abeam};3").stderr
       .contains("clear?\n  neither\n  1\n  2\n> 3\nkeepclear: line 9: Type a choice")
-    expect answer("{abeam};2").stdout.contains("Gives way   2\n              Rule 13(d):")
-    expect answer("{abeam};1").stdout.contains("Gives way   1\n              Rule 13(d):")
-    expect answer("{abeam};neither").stdout.contains("Gives way   1\n              Rule 15:")
+    expect judged("{abeam};2", "1 and 2").contains("Gives way 2 Rule 13(d):")
+    expect judged("{abeam};1", "1 and 2").contains("Gives way 1 Rule 13(d):")
+    expect judged("{abeam};neither", "1 and 2").contains("Gives way 1 Rule 15:")
     expect typed_on_terminal("{abeam};{up}") == answer("{abeam};2").stdout
 
     yachts = "open;2;sail;4711;sail;no;000;040;port;port"
-    expect answer("{yachts};2").stdout.contains("Gives way   2\n")
-    expect answer("{yachts};4711").stdout.contains("Gives way   4711\n")
+    expect judged("{yachts};2", "2 and 4711").contains("Gives way 2 Rule")
+    expect judged("{yachts};4711", "2 and 4711").contains("Gives way 4711 Rule")
   })
 }
 
@@ -520,9 +568,9 @@ test "any two names are refused as alike, or else told apart from question to re
 
     for place, name in [first, second] {
       report = answer("{vessels};no;080;275;{name}").stdout
-      listed = report.lines()[2 + place].trim().trim_suffix(": power-driven")
-      expect as_read_aloud(listed) == as_read_aloud(name)
-      expect report.contains("Gives way   {listed}\n              Rule 13(d):")
+      listed = report.lines()[2..4].map(line => Text(line.trim().trim_suffix(": power-driven")))
+      expect as_read_aloud(listed[place]) == as_read_aloud(name)
+      expect rows_of(report, listed.join(" and ")).contains("Gives way {listed[place]} Rule 13(d):")
     }
   })
 }
@@ -530,37 +578,34 @@ test "any two names are refused as alike, or else told apart from question to re
 test "ships on parallel or diverging courses aren't crossing" with scenarios {
   with_console(() => {
     bearings = each("090;270", "070;250", "090;250", "250;090")
-    report = answer("open;A;power;B;power;no;{bearings};neither").stdout
-    expect report.contains("Gives way   neither\n  Stands on   neither\n              Rule 7:")
+    expect judged("open;A;power;B;power;no;{bearings};neither").contains(by_rule_7)
   })
 }
 
 test "an overtaker that cuts across the bow still gives way" with scenarios {
   with_console(() => {
-    run = answer(
-      each(
-        "open;A;power;B;power;no;030 overtaking;300",
-        "open;B;power;A;power;no;300;030 overtaking",
-      )
+    (answers, title) = each(
+      ("open;A;power;B;power;no;030 overtaking;300", "A and B"),
+      ("open;B;power;A;power;no;300;030 overtaking", "B and A"),
     )
-    expect run.stdout.contains("Gives way   B\n              Rule 13(d):")
-    expect run.stdout.contains("Stands on   A\n") and not run.stdout.contains("Assumes")
+    run = answer(answers)
+    rows = rows_of(run.stdout, title)
+    expect rows.contains("Gives way B Rule 13(d):")
+    expect rows.contains("Stands on A Rule") and not run.stdout.contains("Assumes")
     expect run.stderr.lines()
       .any(line => line.starts_with("Relative") and line.contains("overtaking"))
   })
 }
 
-const assumes_row = "  Assumes     neither is still overtaking the other (Rule 13(d))\n"
-
 test "a plain crossing asks nothing more, and says what it assumes" with scenarios {
   with_console(() => {
     crossing = answer("open;A;power;B;power;no;030;300")
     expect follow_ups(crossing) == ""
-    expect crossing.stdout.contains("Gives way   A\n              Rule 15:")
+    expect rows_of(crossing.stdout).contains("Gives way A Rule 15:")
     expect crossing.stdout.ends_with("{assumes_row}\n")
 
     asked = answer("open;A;power;B;power;no;090;250;neither").stdout
-    expect asked.contains("Gives way   neither\n") and not asked.contains("Assumes")
+    expect rows_of(asked).contains(by_rule_7) and not asked.contains("Assumes")
   })
 }
 
@@ -568,16 +613,16 @@ test "a vessel astern that's said to be overtaking isn't asked about" with scena
   with_console(() => {
     run = answer("open;A;power;B;nuc;no;170 overtaking;010")
     expect follow_ups(run) == ""
-    expect run.stdout.contains("Gives way   B\n              Rule 13(a):")
+    expect rows_of(run.stdout).contains("Gives way B Rule 13(a):")
   })
 }
 
 test "an overtaker keeps her duty not to impede" with scenarios {
   with_console(() => {
-    report =
-      answer("narrow;Tanker;power;Petrel;sail;no;G30 Overtaking;red 60;following;confined").stdout
-    expect report.contains("Gives way   Petrel\n              Rule 13(d):")
-    expect report.contains("Petrel is not to impede Tanker\n              Rule 9(b):")
+    answers = "narrow;Tanker;power;Petrel;sail;no;G30 Overtaking;red 60;following;confined"
+    rows = judged(answers, "Tanker and Petrel")
+    expect rows.contains("Gives way Petrel Rule 13(d):")
+    expect rows.contains("Petrel is not to impede Tanker Rule 9(b):")
   })
 }
 
@@ -604,15 +649,13 @@ fn Meeting.enter(self, after_brig: Str, after_alba: Str) -> CommandResult {
   )
 }
 
-fn is_asked_about_overtaking(run: CommandResult) -> Bool { run.stderr.contains("from astern") }
-
 test "a vessel that's said to be overtaking gives way, at any bearings" (meeting: Meeting)
     with scenarios {
   with_console(() => {
     runs = [("Brig", meeting.enter(" overtaking", "")), ("Alba", meeting.enter("", " OVERTAKING"))]
     for (name, run) in runs {
-      expect run.stdout.contains("Gives way   {name}\n              Rule 13(")
-      expect not is_asked_about_overtaking(run) and not run.stdout.contains("Assumes")
+      expect rows_of(run.stdout, "Alba and Brig").contains("Gives way {name} Rule 13(")
+      expect overtaking_question(run) is none and not run.stdout.contains("Assumes")
     }
   })
 }
@@ -622,7 +665,7 @@ test "overtaking is asked about, or else the answer says that it's ruled out" (m
   with_console(() => {
     run = meeting.enter("", "")
     expect run.stdout.contains("Gives way")
-    expect run.stdout.ends_with("{assumes_row}\n") != is_asked_about_overtaking(run)
+    expect run.stdout.ends_with("{assumes_row}\n") == (overtaking_question(run) is none)
   })
 }
 
@@ -861,21 +904,6 @@ test "a plot's report gives its figures, and can be shown again" with scenarios 
   })
 }
 
-// Returns a report's rows for one pair, with single spaces in place of its layout.
-fn rows_of(report: Str, title: Str) -> Text {
-  from_title = report.cut_text("\n\n{title}\n").1 else panic("the report lacks a pair")
-  from_title.cut_text("\n\n").0.words().list().join(" ")
-}
-
-// Pipes in a plot of A and B, which has to need just these answers, and returns their rows.
-fn judged(answers: Str) -> Text {
-  run = answer(answers)
-  expect run.exit_code == 0 and run.stderr.ends_with(last_menu)
-  rows_of(run.stdout, "A and B")
-}
-
-const by_rule_7 = "Gives way neither Stands on neither Rule 7:"
-
 test "every pair of a plot is worked out, two contacts included" with scenarios {
   with_console(() => {
     run = answer("{plot_start};B;power;045 4 270 12;yes;C;power;315 4 090 12;no")
@@ -883,7 +911,7 @@ test "every pair of a plot is worked out, two contacts included" with scenarios 
 
     meeting = "CPA 0.00 nm in 14.1 min Risk yes Gives way"
     crossing = "Range 4.00 nm {meeting}"
-    expect rows_of(run.stdout, "A and B")
+    expect rows_of(run.stdout)
       .starts_with("Bearings B bears 045° from A A bears 315° from B {crossing} A Rule 15:")
     expect rows_of(run.stdout, "A and C").contains("{crossing} C Rule 15:")
     expect rows_of(run.stdout, "B and C").contains(
@@ -937,7 +965,7 @@ test "vessels that would pass too close, green to green, are answered by Rule 8(
 test "within the safe distance, overtaking is asked about unless a line says it" with scenarios {
   with_console(() => {
     abeam = "{plot_start};B;power;090 0.5 000"
-    expect answer("{abeam} 16;no").stderr.contains("Which came up from astern,")
+    expect overtaking_question(answer("{abeam} 16;no")) == which_came_up
 
     (rest, verdict) = each(
       ("16;no;B", "Gives way B Rule 13(d):"),
@@ -954,7 +982,7 @@ test "within the safe distance, overtaking is asked about unless a line says it"
 test "a plot asks which came up from astern, even of a vessel that's still there" with scenarios {
   with_console(() => {
     astern = "{plot_start};B;power;180 0.5 000 12;no"
-    expect answer(astern).stderr.contains("Which came up from astern,")
+    expect overtaking_question(answer(astern)) == which_came_up
     expect judged("{astern};B").contains("Gives way B Rule 13(a):")
     expect judged("{astern};A").contains("Gives way A Rule 13(d):")
   })
@@ -1069,18 +1097,6 @@ test "an overtaker's note has no condition in a plot that shows no risk" with sc
 
 const list_heading = "No risk of collision: neither gives way or stands on (Rule 7)"
 const footnote = "  * Assumes neither is still overtaking the other (Rule 13(d))"
-
-// Pipes in a plot, which has to need just these answers. Returns what follows the vessels' lines,
-// with just the title of each pair that's in full.
-fn outline(answers: Str) -> Text {
-  run = answer(answers)
-  expect run.exit_code == 0 and run.stderr.ends_with(last_menu)
-  run.stdout.trim_suffix("\n\n")
-    .split_text("\n\n")
-    .list()[1..]
-    .map(block => Text(if block.contains("\n  Bearings ") { block.cut('\n').0 } else { block }))
-    .join("\n")
-}
 
 const wide_contact = "B;power;025 4 270 12"
 const collision_contact = "C;power;045 4 270 12"
@@ -1213,17 +1229,13 @@ test "a line of the list isn't wrapped" with scenarios {
   })
 }
 
-fn is_asked_which_came_up(answers: Str) -> Bool {
-  answer(answers).stderr.contains("Which came up from astern,")
-}
-
 // The two plots are 42 minutes apart, and neither vessel has turned.
 test "a vessel that's being overtaken isn't taken for the overtaker later on" with scenarios {
   with_console(() => {
     expect judged("{plot_start};B;power;115 1.2 355 13;no").contains("Gives way B Rule 13(a):")
 
     later = "{plot_start};B;power;060 0.33 355 13;no"
-    expect is_asked_which_came_up(later)
+    expect overtaking_question(answer(later)) == which_came_up
 
     (named, verdict) = each(
       ("B", "B Rule 13(d):"),
@@ -1252,7 +1264,7 @@ test "a track that's exactly 67.5° from the other's course isn't from astern" w
     contact = "plot;open;1;A;power;000 0;B;sail;{bearing} 2"
     expect judged("{contact} {inside} 10;no")
       .contains("CPA 0.26 nm in 11.9 min Risk yes Gives way B Rule 13(a):")
-    expect is_asked_which_came_up("{contact} {edge} 10;no")
+    expect overtaking_question(answer("{contact} {edge} 10;no")) == which_came_up
   })
 }
 
@@ -1278,13 +1290,22 @@ test "at risk with one astern and no overtaker, the other rules decide" with sce
     )
     expect judged("plot;open;1;A;{first};000 12;B;{second};114 0.74 270 12;no;neither{wind}")
       .contains("Risk yes Gives way {verdict}")
-    expect judged("plot;open;1;A;power;000 0;B;sail;120 2 292.5 10;no;neither")
-      .contains("CPA 0.26 nm in 11.9 min Risk yes Gives way A Rule 18(a)(iv):")
-    expect judged("open;A;{first};B;{second};no;114;024;no").contains(by_rule_7)
   })
 }
 
-const by_rule_14 = "Gives way neither Stands on neither Rule 14:"
+test "a stopped ship gives way to a yacht at risk that's only crossing astern" with scenarios {
+  with_console(() => {
+    expect judged("plot;open;1;A;power;000 0;B;sail;120 2 292.5 10;no;neither")
+      .contains("CPA 0.26 nm in 11.9 min Risk yes Gives way A Rule 18(a)(iv):")
+  })
+}
+
+test "outside a plot, neither gives way if the one astern isn't gaining" with scenarios {
+  with_console(() => {
+    status = each("power", "fishing", "sail")
+    expect judged("open;A;{status};B;{status};no;114;024;no").contains(by_rule_7)
+  })
+}
 
 test "a plot of ships on nearly reciprocal courses is head-on" with scenarios {
   with_console(() => {
