@@ -6,12 +6,12 @@ import ./encounter { Waters }
 import ./vessel { Passage, Status, Tack }
 
 // The machine has a /dev/stdout that isn't a pipe, so `has_piped_output` stands for `> file`.
-fn with_console(scene: fn()) {
+pub fn with_console(scene: fn()) {
   scenarios.run(main, autostart: false, files: [("/dev/stdout", "")], scene)
 }
 
 // Pipes in the answers, which are written here with ";" between them.
-fn answer(answers: Str) -> CommandResult {
+pub fn answer(answers: Str) -> CommandResult {
   run_command("", input: answers.replace(";", "\n") + "\n")
 }
 
@@ -64,7 +64,7 @@ fn reply(console: HostProcess, shown: Str, keys: Str) {
 const last_menu = "What next?\n  1. new scenario\n  2. show an earlier scenario\n  3. quit\n"
 
 // Returns the questions that a run asked after the vessels were listed, other than for bearings.
-fn follow_ups(run: CommandResult) -> Text {
+pub fn follow_ups(run: CommandResult) -> Text {
   after_vessels = run.stderr.cut_text("Relative bearing").1 else panic("no bearing was asked for")
   after_vessels.trim_suffix(last_menu)
     .lines()[1..]
@@ -73,7 +73,7 @@ fn follow_ups(run: CommandResult) -> Text {
 }
 
 // Returns the question about overtaking that a run asked, if it asked one.
-fn overtaking_question(run: CommandResult) -> Text? {
+pub fn overtaking_question(run: CommandResult) -> Text? {
   run.stderr.lines().first_where(line => line.contains("from astern")).map(line => Text(line))
 }
 
@@ -88,7 +88,7 @@ fn report_for(answers: Str) -> Text {
 
 // Returns a report's rows for one pair, with single spaces in place of its layout. That's checked
 // here: each body is in its column, and a rule has a new line below the vessel that it's about.
-fn rows_of(report: Str, title: Str = "A and B") -> Text {
+pub fn rows_of(report: Str, title: Str = "A and B") -> Text {
   from_title = report.cut_text("\n\n{title}\n").1 else panic("the report lacks a pair")
   rows = from_title.cut_text("\n\n").0
   var is_below_subject = false
@@ -103,11 +103,11 @@ fn rows_of(report: Str, title: Str = "A and B") -> Text {
 }
 
 // Returns the rows that these answers give one pair.
-fn judged(answers: Str, title: Str = "A and B") -> Text { rows_of(report_for(answers), title) }
+pub fn judged(answers: Str, title: Str = "A and B") -> Text { rows_of(report_for(answers), title) }
 
 // Returns what follows the vessels' lines in the report for these answers, with just the title of
 // each pair that's in full.
-fn outline(answers: Str) -> Text {
+pub fn outline(answers: Str) -> Text {
   report_for(answers)
     .trim_suffix("\n\n")
     .split_text("\n\n")
@@ -116,97 +116,9 @@ fn outline(answers: Str) -> Text {
     .join("\n")
 }
 
-const by_rule_7 = "Gives way neither Stands on neither Rule 7:"
-const by_rule_14 = "Gives way neither Stands on neither Rule 14:"
-const assumes_row = "  Assumes     neither is still overtaking the other (Rule 13(d))\n"
-
-test "a ship gives way to a yacht that mustn't impede her" with scenarios {
-  with_console(() => {
-    run = answer("narrow;Tanker;power;Petrel;sail;no;red 40;green 50;crossing;confined")
-    expect run.exit_code == 0
-    expect run.stdout.trim() == """
-      Scenario 1: narrow channel
-        Tanker: power-driven, confined to the narrow channel
-        Petrel: sailing, crossing the narrow channel
-
-      Tanker and Petrel
-        Bearings    Petrel bears 320° from Tanker
-                    Tanker bears 050° from Petrel
-        Gives way   Tanker
-                    Rule 18(a)(iv): a power-driven vessel keeps out of the way of a
-                    sailing vessel.
-        Stands on   Petrel
-                    Rule 17: she keeps her course and speed, but may act if the other
-                    doesn't, and must if the other's action alone can't avoid
-                    collision.
-        Not impede  Petrel is not to impede Tanker
-                    Rule 9(b): a sailing vessel, or one of less than 20 m, shall not
-                    impede a vessel that can safely navigate only within the channel.
-        Not impede  Petrel is not to impede Tanker
-                    Rule 9(d): a vessel shall not cross the channel if that impedes
-                    one that can safely navigate only within it.
-        Note        Rule 8(f): standing on doesn't end the duty not to impede, so
-                    Petrel acts early to leave sea room. If there is risk of
-                    collision, Tanker must still keep clear.
-        Assumes     neither is still overtaking the other (Rule 13(d))
-      """
-  })
-}
-
-test "power-driven vessels crossing in open water need no follow-up" with scenarios {
-  with_console(() => {
-    run = answer("1;;1;;1;2;040;320")
-    expect follow_ups(run) == ""
-    expect rows_of(run.stdout, "Vessel 1 and Vessel 2").contains("Gives way Vessel 1 Rule 15:")
-  })
-}
-
-test "each answer about overtaking names the right vessel" with scenarios {
-  with_console(() => {
-    (following, title) = each(
-      ("open;A;nuc;B;power;no;010;190", "A and B"),
-      ("open;B;power;A;nuc;no;190;010", "B and A"),
-    )
-    expect follow_ups(answer("{following};yes")) == "Is A coming up with B from astern?"
-    expect judged("{following};yes", title).contains("Gives way A Rule 13(a):")
-    expect judged("{following};no", title).contains(by_rule_7)
-    expect judged("{following};just", title).contains("Gives way B Rule 13(d):")
-
-    abeam = "open;A;power;B;power;no;080;275"
-    expect judged("{abeam};neither").contains("Gives way A Rule 15:")
-    expect judged("{abeam};a").contains("Gives way A Rule 13(d):")
-    expect judged("{abeam};b").contains("Gives way B Rule 13(d):")
-  })
-}
-
-test "sailing vessels are asked about the wind" with scenarios {
-  with_console(() => {
-    yachts = "open;A;sail;B;sail;no;000;040"
-    expect judged("{yachts};port;starboard").contains("Gives way A Rule 12(a)(i):")
-    expect judged("{yachts};port;port;a").contains("Gives way A Rule 12(a)(ii):")
-    expect judged("{yachts};port;port;b").contains("Gives way B Rule 12(a)(ii):")
-  })
-}
-
-test "three vessels make three pairs, and nothing is asked twice" with scenarios {
-  with_console(() => {
-    vessels = "traffic;Ship;power;Launch;power;yes;Trawler;fishing;no"
-    answers = "{vessels};40;320;no;yes;12;30;330;no;25 m;340;20"
-    expect follow_ups(answer(answers))
-      == "Is Launch following the lane? Is Ship following the lane? Length of Launch, in meters? "
-        + "Is Trawler following the lane? Length of Trawler, in meters?"
-    expect outline(answers) == "Ship and Launch\nShip and Trawler\nLaunch and Trawler"
-
-    (title, giving_way, duty) = each(
-      ("Ship and Launch", "Ship", "Launch is not to impede Ship"),
-      ("Ship and Trawler", "Ship", "Trawler is not to impede Ship"),
-      ("Launch and Trawler", "Launch", "no duty"),
-    )
-    rows = judged(answers, title)
-    expect rows.count("Gives way") == 1 and rows.contains("Gives way {giving_way} Rule")
-    expect rows.count("Not impede") == 1 and rows.contains("Not impede {duty} ")
-  })
-}
+pub const by_rule_7 = "Gives way neither Stands on neither Rule 7:"
+pub const by_rule_14 = "Gives way neither Stands on neither Rule 14:"
+pub const assumes_row = "  Assumes     neither is still overtaking the other (Rule 13(d))\n"
 
 test "on a terminal, a bad answer is asked for again" with scenarios {
   with_console(() => {
@@ -575,57 +487,6 @@ test "any two names are refused as alike, or else told apart from question to re
   })
 }
 
-test "ships on parallel or diverging courses aren't crossing" with scenarios {
-  with_console(() => {
-    bearings = each("090;270", "070;250", "090;250", "250;090")
-    expect judged("open;A;power;B;power;no;{bearings};neither").contains(by_rule_7)
-  })
-}
-
-test "an overtaker that cuts across the bow still gives way" with scenarios {
-  with_console(() => {
-    (answers, title) = each(
-      ("open;A;power;B;power;no;030 overtaking;300", "A and B"),
-      ("open;B;power;A;power;no;300;030 overtaking", "B and A"),
-    )
-    run = answer(answers)
-    rows = rows_of(run.stdout, title)
-    expect rows.contains("Gives way B Rule 13(d):")
-    expect rows.contains("Stands on A Rule") and not run.stdout.contains("Assumes")
-    expect run.stderr.lines()
-      .any(line => line.starts_with("Relative") and line.contains("overtaking"))
-  })
-}
-
-test "a plain crossing asks nothing more, and says what it assumes" with scenarios {
-  with_console(() => {
-    crossing = answer("open;A;power;B;power;no;030;300")
-    expect follow_ups(crossing) == ""
-    expect rows_of(crossing.stdout).contains("Gives way A Rule 15:")
-    expect crossing.stdout.ends_with("{assumes_row}\n")
-
-    asked = answer("open;A;power;B;power;no;090;250;neither").stdout
-    expect rows_of(asked).contains(by_rule_7) and not asked.contains("Assumes")
-  })
-}
-
-test "a vessel astern that's said to be overtaking isn't asked about" with scenarios {
-  with_console(() => {
-    run = answer("open;A;power;B;nuc;no;170 overtaking;010")
-    expect follow_ups(run) == ""
-    expect rows_of(run.stdout).contains("Gives way B Rule 13(a):")
-  })
-}
-
-test "an overtaker keeps her duty not to impede" with scenarios {
-  with_console(() => {
-    answers = "narrow;Tanker;power;Petrel;sail;no;G30 Overtaking;red 60;following;confined"
-    rows = judged(answers, "Tanker and Petrel")
-    expect rows.contains("Gives way Petrel Rule 13(d):")
-    expect rows.contains("Petrel is not to impede Tanker Rule 9(b):")
-  })
-}
-
 test "on a terminal, a second overtaker's bearing is asked for again" with scenarios {
   with_console(() => {
     console = start_on_terminal()
@@ -633,39 +494,6 @@ test "on a terminal, a second overtaker's bearing is asked for again" with scena
     reply(console, "can't both be overtaking", "300\r{ctrl_d}")
     expect console.wait_for_exit(1s) == 0
     expect console.stdout() == answer("open;A;power;B;power;no;030 overtaking;300").stdout
-  })
-}
-
-// Any two vessels, at any bearings.
-data Meeting { waters: Waters, statuses: [Status; 2], sights: [u16; 2] }
-
-// Enters Alba and Brig, with these words after Brig's bearing and Alba's, and then replies "1" to
-// whatever else is asked.
-fn Meeting.enter(self, after_brig: Str, after_alba: Str) -> CommandResult {
-  angles = @sights.map(sight => Int(sight) * 75 % 3600).map(tenths => "{tenths / 10}.{tenths % 10}")
-  vessels = "Alba;{Int(@statuses[0]) + 1};Brig;{Int(@statuses[1]) + 1};no"
-  answer(
-    "{Int(@waters) + 1};{vessels};{angles[0]}{after_brig};{angles[1]}{after_alba};1;1;1;1;1;1;1"
-  )
-}
-
-test "a vessel that's said to be overtaking gives way, at any bearings" (meeting: Meeting)
-    with scenarios {
-  with_console(() => {
-    runs = [("Brig", meeting.enter(" overtaking", "")), ("Alba", meeting.enter("", " OVERTAKING"))]
-    for (name, run) in runs {
-      expect rows_of(run.stdout, "Alba and Brig").contains("Gives way {name} Rule 13(")
-      expect overtaking_question(run) is none and not run.stdout.contains("Assumes")
-    }
-  })
-}
-
-test "overtaking is asked about, or else the answer says that it's ruled out" (meeting: Meeting)
-    with scenarios {
-  with_console(() => {
-    run = meeting.enter("", "")
-    expect run.stdout.contains("Gives way")
-    expect run.stdout.ends_with("{assumes_row}\n") == (overtaking_question(run) is none)
   })
 }
 
@@ -1069,24 +897,6 @@ test "a recalled vessel needs her line again, and takes none into bearings" with
   })
 }
 
-test "the note puts no condition on an overtaker's duty to keep clear" with scenarios {
-  with_console(() => {
-    (bearings, rule, ending) = each(
-      ("010;190 overtaking", "13(a)", "Tanker must still keep clear."),
-      ("red 40;green 50 overtaking", "13(d)", "Tanker must still keep clear."),
-      (
-        "red 40;green 50",
-        "18(a)(iv)",
-        "If there is risk of collision, Tanker must still keep clear.",
-      ),
-    )
-    run = answer("narrow;Tanker;power;Petrel;sail;no;{bearings};following;confined")
-    rows = rows_of(run.stdout, "Tanker and Petrel")
-    expect rows.contains("Gives way Tanker Rule {rule}:")
-    expect rows.cut_text(" Assumes").0.ends_with("so Petrel acts early to leave sea room. {ending}")
-  })
-}
-
 test "an overtaker's note has no condition in a plot that shows no risk" with scenarios {
   with_console(() => {
     rows = judged("plot;open;1;A;power;000 5;B;cbd;150 3 000 8;no")
@@ -1300,34 +1110,11 @@ test "a stopped ship gives way to a yacht at risk that's only crossing astern" w
   })
 }
 
-test "outside a plot, neither gives way if the one astern isn't gaining" with scenarios {
-  with_console(() => {
-    status = each("power", "fishing", "sail")
-    expect judged("open;A;{status};B;{status};no;114;024;no").contains(by_rule_7)
-  })
-}
-
 test "a plot of ships on nearly reciprocal courses is head-on" with scenarios {
   with_console(() => {
     expect judged("{plot_start};B;power;{each("355 4 182", "005 4 178")} 12;no").contains(
       "CPA 0.42 nm in 9.9 min Risk yes {by_rule_14} they are meeting head-on, or nearly so."
     )
-  })
-}
-
-test "one ship ahead of the other is head-on, up to 6° from reciprocal" with scenarios {
-  with_console(() => {
-    (bearings, verdict) = each(
-      ("355;353", by_rule_14),
-      ("353;355", by_rule_14),
-      ("354;348", by_rule_14),
-      ("6;12", by_rule_14),
-      ("6;354", by_rule_14),
-      ("354;347.9", "Gives way A Rule 15:"),
-      ("1;353", "Gives way A Rule 15:"),
-      ("353.9;353", by_rule_7),
-    )
-    expect judged("open;A;power;B;{each("power", "cbd")};no;{bearings}").contains(verdict)
   })
 }
 
