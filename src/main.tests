@@ -1,5 +1,4 @@
 // These tests run the real main on a simulated machine.
-import unicode
 import extra/tui
 import server/scenarios { CommandResult, HostProcess, becomes_true, run_command, start_command }
 import ./encounter { Waters }
@@ -16,28 +15,28 @@ pub fn answer(answers: Str) -> CommandResult {
 }
 
 // Whether the run ended by refusing this line of its input.
-fn stopped_at(run: CommandResult, number: Int) -> Bool {
+pub fn stopped_at(run: CommandResult, number: Int) -> Bool {
   run.exit_code == 1
     and run.stderr.lines().last() is some(message)
     and message.starts_with("keepclear: line {number}: ")
 }
 
-const up = "\u{1b}[A"
-const down = "\u{1b}[B"
-const escape = "\u{1b}"
-const ctrl_c = "\u{3}"
-const ctrl_d = "\u{4}"
+pub const up = "\u{1b}[A"
+pub const down = "\u{1b}[B"
+pub const escape = "\u{1b}"
+pub const ctrl_c = "\u{3}"
+pub const ctrl_d = "\u{4}"
 
 // Starts the program on a terminal, with its reports going to a file.
-fn start_on_terminal(settings: Str = "") -> HostProcess {
+pub fn start_on_terminal(settings: Str = "") -> HostProcess {
   start_command(settings, has_piped_output: true, has_terminal: true)
 }
 
 // Returns the keys that type these answers, with Enter after each.
-fn keys_for(answers: Str) -> Text { answers.replace(";", "\r") + "\r" }
+pub fn keys_for(answers: Str) -> Text { answers.replace(";", "\r") + "\r" }
 
 // Types all of the answers on a terminal. The last has to end the program, without an error.
-fn run_on_terminal(answers: Str, settings: Str = "") -> HostProcess {
+pub fn run_on_terminal(answers: Str, settings: Str = "") -> HostProcess {
   console = start_on_terminal(settings)
   console.type_text(keys_for(answers))
   expect console.wait_for_exit(5s) == 0
@@ -45,18 +44,18 @@ fn run_on_terminal(answers: Str, settings: Str = "") -> HostProcess {
 }
 
 // Types all of the answers on a terminal, leaves, and returns the reports.
-fn typed_on_terminal(answers: Str, leave_by: Str = ctrl_d) -> Text {
+pub fn typed_on_terminal(answers: Str, leave_by: Str = ctrl_d) -> Text {
   run_on_terminal("{answers};{leave_by}").stdout()
 }
 
-fn screen(console: HostProcess) -> Text {
+pub fn screen(console: HostProcess) -> Text {
   var pane = tui.Pane.new(80, 24, 0)
   _ = pane.push(console.terminal_output().bytes)
   pane.frame(0).text()
 }
 
 // Waits for the screen to show the text, and then types the keys.
-fn reply(console: HostProcess, shown: Str, keys: Str) {
+pub fn reply(console: HostProcess, shown: Str, keys: Str) {
   expect becomes_true(1s, () => screen(console).contains(shown))
   console.type_text(keys)
 }
@@ -137,40 +136,6 @@ test "an unfinished scenario gets no answer" with scenarios {
   })
 }
 
-test "on a terminal, a choice is made by arrows, by its number or by its name" with scenarios {
-  with_console(() => {
-    console = start_on_terminal()
-    reply(console, "traffic lane", "\r")
-    reply(console, "Name of vessel 1", "Petrel\r")
-    reply(console, "status of Petrel", "{down}\r")
-    reply(console, "Name of vessel 2", "Hulk\r")
-    reply(console, "status of Hulk", "nuc\r")
-    reply(console, "another vessel", "\r")
-    reply(console, "Hulk from Petrel", "400\r")
-    reply(console, "Type 0 to 360", "190\r")
-    reply(console, "Petrel from Hulk", "10\r")
-    reply(console, "coming up with", "1\r")
-    reply(console, "What next?", "quit\r")
-    expect console.wait_for_exit(1s) == 0
-    expect console.stdout() == answer("open;Petrel;sail;Hulk;nuc;no;190;10;yes").stdout
-  })
-}
-
-test "Ctrl-C and Ctrl-D leave from a menu or a line" with scenarios {
-  with_console(() => {
-    key = each(ctrl_c, ctrl_d)
-    console = start_command("", has_terminal: true)
-    if each(false, true) {
-      reply(console, "traffic lane", "\r")
-      reply(console, "Name of vessel 1", key)
-    } else {
-      reply(console, "traffic lane", key)
-    }
-
-    expect console.wait_for_exit(1s) == 0
-  })
-}
-
 test "an earlier scenario is shown again just as it was" with scenarios {
   with_console(() => {
     first = "open;A;power;B;power;no;40;320"
@@ -190,19 +155,8 @@ test "the input may end between scenarios" with scenarios {
   })
 }
 
-test "Esc drops the scenario that's being described" with scenarios {
-  with_console(() => {
-    console = start_on_terminal()
-    reply(console, "traffic lane", "\r")
-    reply(console, "Name of vessel 1", "Petrel\r")
-    reply(console, "status of Petrel", escape)
-    reply(console, "2. quit", "2\r")
-    expect console.wait_for_exit(1s) == 0 and console.stdout() == ""
-  })
-}
-
 // Launch is asked for her length, 12.5 m, and is crossing the channel.
-const launch_in_channel = "narrow;Ship;power;Launch;power;no;40;320;crossing;confined;12.5"
+pub const launch_in_channel = "narrow;Ship;power;Launch;power;no;40;320;crossing;confined;12.5"
 
 test "a recalled vessel keeps her status and length, but not her passage" with scenarios {
   with_console(() => {
@@ -243,54 +197,6 @@ test "on a terminal, Up brings back an earlier name" with scenarios {
     reply(console, "What next?", "1\r1\r{up}\r")
     reply(console, "7. as before: not under command", ctrl_d)
     expect console.wait_for_exit(1s) == 0
-  })
-}
-
-// Each of these answers can also be found inside another choice.
-test "typed answers choose the same on a terminal as in plain lines" with scenarios {
-  with_console(() => {
-    answers = each(
-      "open;;sail;;sail;no;000;040;starboard;starboard;2",
-      "open;;sail;;sail;no;000;040;port;port;1",
-      "open;;power;;power;no;080;275;2",
-      "open;;power;;power;no;010;190;no",
-      "{launch_in_channel};new;open;Launch;1;Ship;not;no;40;320",
-      "{launch_in_channel};new;open;Launch;power;Ship;ram;no;40;320",
-      "{launch_in_channel};new;open;Launch;2;Ship;as;no;40;320",
-    )
-
-    expect typed_on_terminal(answers, leave_by: "quit") == answer(answers).stdout
-  })
-}
-
-// A terminal's menu once took "d" for "C did, or may have", and "Vessel 2" for "2. Vessel 1".
-test "a vessel's name or number chooses her, on a terminal and in plain lines" with scenarios {
-  with_console(() => {
-    (one, other) = each(
-      ("C", "D"),
-      ("No. 3", "No. 2"),
-      ("N", "E"),
-      ("Ark Royal", "Ark"),
-      ("Vessel 1", "Vessel 2"),
-    )
-    (first, second) = each((one, other), (other, one))
-    (abeam, on_one_tack) = (
-      "open;{first};power;{second};power;no;080;275",
-      "open;{first};sail;{second};sail;no;000;040;port;port",
-    )
-
-    (answers, meant) = each(
-      ("{abeam};{first}", first),
-      ("{abeam};{second}", second),
-      ("{abeam};3", second),
-      ("{on_one_tack};{first}", first),
-      ("{on_one_tack};{second}", second),
-      ("{on_one_tack};2", second),
-    )
-
-    report = typed_on_terminal(answers, leave_by: "quit")
-    expect rows_of(report, "{first} and {second}").contains("Gives way {meant} Rule")
-    expect report == answer(answers).stdout
   })
 }
 
@@ -385,108 +291,6 @@ test "among three vessels in any order, a pair gets the answer that it gets alon
   })
 }
 
-test "when a name is asked for on a terminal, Up offers one and Ctrl-D leaves" with scenarios {
-  with_console(() => {
-    console = start_on_terminal()
-    reply(console, "traffic lane", "1\rPetrel\r1\rHulk\r1\r2\r80\r275\r")
-    reply(console, "3. Hulk", "Tern\r")
-    if each(false, true) {
-      reply(console, "Type a number from 1 to 3", ctrl_d)
-      expect console.wait_for_exit(1s) == 0 and console.stdout() == ""
-    } else {
-      reply(console, "Type a number from 1 to 3", "{up}\r")
-      reply(console, "What next?", "quit\r")
-      expect console.wait_for_exit(1s) == 0
-      expect rows_of(console.stdout(), "Petrel and Hulk").contains("Gives way Hulk Rule")
-    }
-  })
-}
-
-test "a yes to overtaking never makes the yacht ahead give way" with scenarios {
-  with_console(() => {
-    astern = "open;Ship;power;Yacht;sail;no;010;190"
-    report = typed_on_terminal("{astern};{each("y", "Y")}")
-    expect rows_of(report, "Ship and Yacht").contains("Gives way Ship Rule 13(a):")
-  })
-}
-
-// The vessels here are named just as the reply is typed.
-test "the vessels' names never turn a reply to a follow-up into another" with scenarios {
-  with_console(() => {
-    (waters, status, bearings, replies) = each(
-      ("open", "power", "010;190", "yes no just"),
-      ("open", "sail", "040;320", "port starboard"),
-      ("traffic", "power", "040;320", "yes no"),
-      ("narrow", "power", "040;320", "confined following crossing"),
-    )
-
-    word = each(replies.words().list())
-    starts: List<Text> = [word[..1], word[..2], word]
-    start = each(starts)
-    typed = each(start, start[..1].upper_ascii() + start[1..], start.upper_ascii())
-
-    // "1" answers whatever else is asked. "c" starts two replies, so it answers nothing.
-    answers = "{waters};{typed} A;{status};{typed} B;{status};no;{bearings};{typed}"
-    rest = if start == "c" { "" } else { ";1;1;1;1" }
-    meant = answer("{answers}{rest}").stdout
-    expect meant.contains("Gives way") == (start != "c")
-    expect typed_on_terminal("{answers}{rest}") == meant
-  })
-}
-
-test "vessels named 1 and 2 are chosen by their names" with scenarios {
-  with_console(() => {
-    abeam = "open;1;power;2;power;no;080;275"
-    expect answer("{abeam};3").stderr
-      .contains("clear?\n  neither\n  1\n  2\n> 3\nkeepclear: line 9: Type a choice")
-    expect judged("{abeam};2", "1 and 2").contains("Gives way 2 Rule 13(d):")
-    expect judged("{abeam};1", "1 and 2").contains("Gives way 1 Rule 13(d):")
-    expect judged("{abeam};neither", "1 and 2").contains("Gives way 1 Rule 15:")
-    expect typed_on_terminal("{abeam};{up}") == answer("{abeam};2").stdout
-
-    yachts = "open;2;sail;4711;sail;no;000;040;port;port"
-    expect judged("{yachts};2", "2 and 4711").contains("Gives way 2 Rule")
-    expect judged("{yachts};4711", "2 and 4711").contains("Gives way 4711 Rule")
-  })
-}
-
-test "a name that the report couldn't tell from something else is refused" with scenarios {
-  with_console(() => {
-    name = each("neither", "Neither", "Sea  Fox")
-    answers = "open;Sea Fox;power;{name};Hulk;power;no;080;275;Hulk"
-    expect stopped_at(answer(answers), 4)
-    expect typed_on_terminal(answers)
-      == answer("open;Sea Fox;power;Hulk;power;no;080;275;Hulk").stdout
-  })
-}
-
-// Names that are like each other, like a choice's number, or like the console's own words.
-fn awkward_names() -> List<Text> {
-  gaps: List<Text> = [" ", "  ", "\u{a0}", " \u{3000}"]
-  others: List<Text> = ["neither", "NEITHER", "neither one", "2", "3", "02", "Sea", "Fox (Sea)"]
-  others + gaps.map(gap => "Sea{gap}Fox")
-}
-
-fn as_read_aloud(name: Str) -> Text { unicode.words(name).join(" ").lower_ascii() }
-
-test "any two names are refused as alike, or else told apart from question to report"
-    with scenarios {
-  with_console(() => {
-    (first, second) = (each(awkward_names()), each(awkward_names()))
-    vessels = "open;{first};power;{second};power"
-    are_clear = Set.of([as_read_aloud(first), as_read_aloud(second), Text("neither")]).size == 3
-    expect answer(vessels).stderr.contains("another vessel?") == are_clear
-    if not are_clear { return }
-
-    for place, name in [first, second] {
-      report = answer("{vessels};no;080;275;{name}").stdout
-      listed = report.lines()[2..4].map(line => Text(line.trim().trim_suffix(": power-driven")))
-      expect as_read_aloud(listed[place]) == as_read_aloud(name)
-      expect rows_of(report, listed.join(" and ")).contains("Gives way {listed[place]} Rule 13(d):")
-    }
-  })
-}
-
 test "on a terminal, a second overtaker's bearing is asked for again" with scenarios {
   with_console(() => {
     console = start_on_terminal()
@@ -497,81 +301,10 @@ test "on a terminal, a second overtaker's bearing is asked for again" with scena
   })
 }
 
-test "on a terminal, a status is picked by its start, in any case" with scenarios {
-  with_console(() => {
-    (typed, status) = each(
-      ("c", "constrained by draft (CBD)"),
-      ("co", "constrained by draft (CBD)"),
-      ("Sailing", "sailing"),
-      ("NUC", "not under command (NUC)"),
-    )
-
-    expect typed_on_terminal("open;A;{typed};B;power;no;040;320").contains("  A: {status}\n")
-  })
-}
-
 test "on a terminal, A recalls a vessel as before" with scenarios {
   with_console(() => {
     report = typed_on_terminal("{launch_in_channel};new;open;Launch;A;Ship;power;no;040;320")
     expect report.contains("Scenario 2: open water\n  Launch: power-driven, 12.5 m\n")
-  })
-}
-
-test "on a terminal, the start of two choices picks neither" with scenarios {
-  with_console(() => {
-    vessels = "narrow;Tanker;power;Petrel;sail;no;red 40;green 50;following"
-    expect typed_on_terminal("{vessels};c") == ""
-    expect typed_on_terminal("{vessels};c;cr").contains("Tanker: power-driven, crossing the")
-  })
-}
-
-test "the arrows wrap around, go on from what was typed, and give way to typing" with scenarios {
-  with_console(() => {
-    (keys, status) = each(
-      (up, "constrained by draft (CBD)"),
-      ("{up}{down}", "power-driven"),
-      ("fish{up}", "sailing"),
-      ("{down}{down}sail", "sailing"),
-      ("{down}x\u{7f}", "sailing"),
-    )
-
-    expect typed_on_terminal("open;A;{keys};B;power;no;040;320").contains("  A: {status}\n")
-  })
-}
-
-test "Enter alone takes the suggested choice, and names nobody" with scenarios {
-  with_console(() => {
-    console = start_on_terminal()
-    reply(console, "traffic lane", keys_for("{launch_in_channel};new;open;Launch"))
-    reply(console, "> 7. as before", "\rShip\r1\r2\r080\r275\r")
-    reply(console, "3. Ship", "\r")
-    reply(console, "Type a number from 1 to 3", "{down}{down}\r{ctrl_d}")
-    expect console.wait_for_exit(1s) == 0
-    expect console.stdout()
-      == answer("{launch_in_channel};new;open;Launch;as;Ship;1;2;080;275;2").stdout
-  })
-}
-
-test "Esc drops the scenario from a list of names too" with scenarios {
-  with_console(() => {
-    console = start_on_terminal()
-    reply(console, "traffic lane", "1\rPetrel\r1\rHulk\r1\r2\r80\r275\r")
-    reply(console, "3. Hulk", escape)
-    reply(console, "2. quit", "2\r")
-    expect console.wait_for_exit(1s) == 0 and console.stdout() == ""
-  })
-}
-
-test "a menu that's taller than the terminal keeps its question and its mark in view"
-    with scenarios {
-  with_console(() => {
-    console = start_on_terminal()
-    console.resize(80, 8)
-    console.type_text(
-      keys_for("open;A;1;B;1;no;40;320;new;".repeat(11) + "open;C;1;D;1;no;40;320;show")
-    )
-    reply(console, "> 12. C, D", down)
-    expect becomes_true(1s, () => screen(console).contains("Which scenario?\n> 1. A, B"))
   })
 }
 
@@ -1124,30 +857,5 @@ test "seconds from a collision there's risk, and just after passing there's none
     expect judged("{contact};000 0.02 180 15;no")
       .contains("CPA 0.00 nm in 0.0 min Risk yes {by_rule_14}")
     expect judged("{contact};180 0.02 180 15;no").contains("CPA not closing Risk no {by_rule_7}")
-  })
-}
-
-test "a terminal gets plain questions if the output may be a pipe" with scenarios {
-  with_console(() => {
-    scenarios.remove_file("/dev/stdout")
-    console = run_on_terminal("opne;open;A;power;B;power;no;400;40;320;quit")
-    expect console.stdout() == answer("open;A;power;B;power;no;40;320").stdout
-    expect not console.terminal_output().contains(escape)
-  })
-}
-
-test "the next question waits a moment for a piped report, and for no other" with scenarios {
-  with_console(() => {
-    is_piped = each(true, false)
-    if is_piped { scenarios.remove_file("/dev/stdout") }
-
-    // A menu takes a moment of its own to appear, so both get plain questions.
-    console = start_on_terminal("TERM=dumb")
-    console.type_text(keys_for("open;A;power;B;power;no;40;320"))
-    scenarios.wait(100ms)
-    expect console.stdout().contains("Gives way")
-    expect screen(console).contains("What next?") != is_piped
-    reply(console, "What next?", "quit\r")
-    expect console.wait_for_exit(1s) == 0
   })
 }
