@@ -119,86 +119,8 @@ pub const by_rule_7 = "Gives way neither Stands on neither Rule 7:"
 pub const by_rule_14 = "Gives way neither Stands on neither Rule 14:"
 pub const assumes_row = "  Assumes     neither is still overtaking the other (Rule 13(d))\n"
 
-test "on a terminal, a bad answer is asked for again" with scenarios {
-  with_console(() => {
-    answers = "9;;narrow;A;steam;1; a ;\u{1b}c;B;1;no;361;40;320;following;confined;0;-3;ten;20"
-    console = run_on_terminal("{answers};quit", settings: "TERM=dumb")
-    expect console.stdout() == answer("narrow;A;1;B;1;no;40;320;following;confined;20").stdout
-    expect console.terminal_output().contains("This scenario already has a vessel named a.")
-  })
-}
-
-test "an unfinished scenario gets no answer" with scenarios {
-  with_console(() => {
-    run = answer("open;A;power;B;power;no;040")
-    expect run.exit_code == 1 and run.stdout == ""
-    expect run.stderr.ends_with("keepclear: the input ended in the middle of a scenario\n")
-  })
-}
-
-test "an earlier scenario is shown again just as it was" with scenarios {
-  with_console(() => {
-    first = "open;A;power;B;power;no;40;320"
-    both = "{first};new;open;C;fishing;D;fishing;no;0;0"
-    run = answer("{both};show;1;quit")
-    expect run.exit_code == 0
-    expect run.stderr.contains("  1. A, B (open water)\n  2. C, D (open water)\n")
-    expect run.stdout == answer(both).stdout + answer(first).stdout
-    expect run.stdout.contains("Scenario 2: open water\n  C: fishing\n")
-  })
-}
-
-test "the input may end between scenarios" with scenarios {
-  with_console(() => {
-    expect run_command("", input: "").exit_code == 0
-    expect answer("open;A;power;B;power;no;40;320;{each("new", "show", "quit")}").exit_code == 0
-  })
-}
-
 // Launch is asked for her length, 12.5 m, and is crossing the channel.
 pub const launch_in_channel = "narrow;Ship;power;Launch;power;no;40;320;crossing;confined;12.5"
-
-test "a recalled vessel keeps her status and length, but not her passage" with scenarios {
-  with_console(() => {
-    run = answer("{launch_in_channel};new;traffic;Ship;as;launch;as before;no;40;320;no;yes")
-    expect run.exit_code == 0
-    expect run.stderr.contains("  7. as before: power-driven, 12.5 m\n")
-    expect run.stderr.count("Length of") == 1
-    expect run.stdout.contains("  launch: power-driven, 12.5 m, not following the traffic lane\n")
-  })
-}
-
-test "a vessel described afresh keeps nothing, and is then recalled that way" with scenarios {
-  with_console(() => {
-    afresh = "new;open;Launch;fishing;Ship;power;no;40;320"
-    run = answer("{launch_in_channel};{afresh};new;open;Launch;as;Ship;as;no;40;320")
-    expect run.stdout.contains("Scenario 2: open water\n  Launch: fishing\n")
-    expect run.stdout.contains("Scenario 3: open water\n  Launch: fishing\n")
-  })
-}
-
-test "an abbreviation picks its status for a recalled vessel too" with scenarios {
-  with_console(() => {
-    (typed, rule) = each(("nuc", "18(a)(i)"), ("RAM", "18(a)(ii)"), ("Cbd", "15"))
-    once = "open;A;power;B;{typed};no;040;320"
-    run = answer("{once};new;{once}")
-    expect run.exit_code == 0
-    reports = run.stdout.split_text("Scenario").list()[1..]
-    expect reports.count(report => rows_of(report).contains("Gives way A Rule {rule}:")) == 2
-    expect ["  Range", "  CPA", "  Risk"].all(heading => not run.stdout.contains(heading))
-    expect typed_on_terminal("{once};new;{once}") == run.stdout
-  })
-}
-
-test "on a terminal, Up brings back an earlier name" with scenarios {
-  with_console(() => {
-    console = start_command("", has_terminal: true)
-    reply(console, "traffic lane", "1\rPetrel\r2\rHulk\r5\r2\r40\r320\r")
-    reply(console, "What next?", "1\r1\r{up}\r")
-    reply(console, "7. as before: not under command", ctrl_d)
-    expect console.wait_for_exit(1s) == 0
-  })
-}
 
 // All that's true of three vessels, whether or not it's asked. `overtakes` and `is_to_windward` are
 // about the next vessel round.
@@ -291,148 +213,8 @@ test "among three vessels in any order, a pair gets the answer that it gets alon
   })
 }
 
-test "on a terminal, a second overtaker's bearing is asked for again" with scenarios {
-  with_console(() => {
-    console = start_on_terminal()
-    reply(console, "traffic lane", "1\rA\r1\rB\r1\r2\r030 overtaking\r300 overtaking\r")
-    reply(console, "can't both be overtaking", "300\r{ctrl_d}")
-    expect console.wait_for_exit(1s) == 0
-    expect console.stdout() == answer("open;A;power;B;power;no;030 overtaking;300").stdout
-  })
-}
-
-test "on a terminal, A recalls a vessel as before" with scenarios {
-  with_console(() => {
-    report = typed_on_terminal("{launch_in_channel};new;open;Launch;A;Ship;power;no;040;320")
-    expect report.contains("Scenario 2: open water\n  Launch: power-driven, 12.5 m\n")
-  })
-}
-
-test "a title that two scenarios share shows neither" with scenarios {
-  with_console(() => {
-    both = "open;A;power;B;power;no;40;320;new;open;A;nuc;B;power;no;40;320"
-    asked = "{both};show;A, B (open water)"
-    expect answer(asked).stdout == answer(both).stdout
-    expect typed_on_terminal(asked) == answer(both).stdout
-  })
-}
-
-test "a typo in a pipe stops the run, and says where and what was expected" with scenarios {
-  with_console(() => {
-    run = answer("opne;A;power;B;power;no;045;315")
-    expect stopped_at(run, 1) and run.stdout == ""
-    expect run.stderr.ends_with("""
-      Where are the vessels?
-        1. open water
-        2. narrow channel
-        3. traffic lane
-        4. plot
-      > opne
-      keepclear: line 1: Type a number from 1 to 4, or the start of just one choice.
-
-      """)
-  })
-}
-
-test "a report that was printed before a typo stands" with scenarios {
-  with_console(() => {
-    first = "open;A;power;B;power;no;045;315"
-    run = answer("{first};new;open;C;powre;power;D;power;no;045;315")
-    expect stopped_at(run, 12) and run.stdout == answer(first).stdout
-  })
-}
-
-test "a second overtaker in a pipe stops the run" with scenarios {
-  with_console(() => {
-    run = answer("open;A;power;B;power;no;030 overtaking;300 overtaking")
-    expect stopped_at(run, 8) and run.stdout == ""
-    expect run.stderr.contains("line 8: They can't both be overtaking")
-  })
-}
-
-// A session that meets every kind of question. Each good line comes before those that it refuses.
-const whole_session: List<Text> = [
-  "narrow|opne||5",
-  "Ship|neither",
-  "power|powre||7",
-  "Launch|SHIP|Neither",
-  "power|as before",
-  "no|maybe",
-  "040 overtaking|361|overtaking|",
-  "320|320 overtaking|red",
-  "crossing|c",
-  "confined|4",
-  "12.5|0|ten",
-  "new|",
-  "open|0",
-  "",
-  "sail|x",
-  "Tern|vessel 1",
-  "sail|x",
-  "no|x",
-  "000|x",
-  "040|x",
-  "port|x",
-  "port|x",
-  "Tern|Petrel|",
-  "new|x",
-  "traffic|x",
-  "Ship",
-  "as|x",
-  "Launch",
-  "as|x",
-  "no|x",
-  "010|x",
-  "190|x",
-  "no|x",
-  "yes|x",
-  "yes|x",
-  "new|x",
-  "plot|x",
-  "open|plot|4|",
-  "0.5|0|100|0.501|1 nm",
-  "Ship",
-  "as|x",
-  "000 12|000|000 12 overtaking|045 4 270 12|",
-  "Launch",
-  "as|x",
-  "090 0.2 000 16|000 12|090 0.2 000 16 over|",
-  "yes|x",
-  "Tern",
-  "as|x",
-  "270 9 180 5|090 0.2 180 5",
-  "no|x",
-  "Launch|Tern|",
-  "show|x",
-  "2|5|Ship",
-  "quit|x",
-]
-
-test "any bad line in a pipe is the last one used, and a terminal asks again" with scenarios {
-  set_time_limit(120s)
-  with_console(() => {
-    good = whole_session.map(line => Text(line.cut('|').0))
-    whole = answer(good.join(";"))
-    expect whole.exit_code == 0 and whole.stdout.count("Scenario") == 5
-
-    at = each(0..good.size)
-    bad = each(whole_session[at].split('|').list()[1..] + ["a\u{202e}b"])
-    before = good[..at].map(line => "{line};").join("")
-
-    // The right line follows the bad one, so a run that went on would finish.
-    answers = "{before}{bad};{good[at..].join(";")}"
-    run = answer(answers)
-    expect stopped_at(run, at + 1)
-    expect run.stdout == run_command("", input: before.replace(";", "\n")).stdout
-    expect run.stderr == answer("{before}{bad}").stderr
-
-    // On a terminal, Enter alone may take a suggested choice.
-    expect bad.is_empty() or typed_on_terminal(answers) == whole.stdout
-  })
-}
-
 // A plot in open water, whose first vessel heads north at 12 knots.
-const plot_start = "plot;open;1;A;power;000 12"
+pub const plot_start = "plot;open;1;A;power;000 12"
 
 test "a plot's report gives its figures, and can be shown again" with scenarios {
   with_console(() => {
@@ -579,54 +361,6 @@ test "in a plot, sailing vessels are asked about the wind only if there's risk" 
     yachts = "A;sail;000 10;B;sail;060 0.5 180 5;no"
     expect judged("plot;open;0.1;{yachts}").contains(by_rule_7)
     expect judged("plot;open;0.5;{yachts};port;starboard").contains("Gives way A Rule 12(a)(i):")
-  })
-}
-
-test "a bad line of a plot stops a pipe, and a terminal asks again" with scenarios {
-  with_console(() => {
-    bad = each("045 0 270 12", "045 4 270", "045 4 270 100", "red 45 4 270 12", "045 4.001 270 12")
-    answers = "{plot_start};B;power;{bad};045 4 270 12;no"
-    run = answer(answers)
-    expect stopped_at(run, 9) and run.stdout == ""
-    expect typed_on_terminal(answers) == answer("{plot_start};B;power;045 4 270 12;no").stdout
-  })
-}
-
-test "a contact that's 0.00 from an earlier one is refused" with scenarios {
-  with_console(() => {
-    two = "{plot_start};B;power;360 4 270 12;yes;C;power"
-    run = answer("{two};000 4 090 5")
-    expect stopped_at(run, 13) and run.stdout == ""
-    expect run.stderr.contains("line 13: That puts C 0.00 nm from B.")
-    expect typed_on_terminal("{two};000 4 090 5;315 4 090 12;no")
-      == answer("{two};315 4 090 12;no").stdout
-
-    // At 0.01 miles out, 28° apart is 0.0048 miles and 29° is 0.0050.
-    near = "{plot_start};B;power;000 0.01 270 12;yes;C;power"
-    expect stopped_at(answer("{near};028 0.01 090 5"), 13)
-    expect answer("{near};029 0.01 090 5").stderr.count("another vessel?") == 2
-  })
-}
-
-test "input that ends anywhere after \"plot\" is an unfinished scenario" with scenarios {
-  with_console(() => {
-    lines = "{plot_start};B;power;045 4 270 12".split(';').list()
-    run = answer(lines[..=each(0..lines.size)].join(";"))
-    expect run.exit_code == 1 and run.stdout == ""
-    expect run.stderr.ends_with("the input ended in the middle of a scenario\n")
-  })
-}
-
-test "a recalled vessel needs her line again, and takes none into bearings" with scenarios {
-  with_console(() => {
-    first = "{plot_start};B;nuc;045 4 270 12;no"
-    run = answer(
-      "{first};new;plot;open;1;B;as;090 0;A;as;270 2 270 7.5;no;new;open;A;as;B;as;no;40;320"
-    )
-    expect run.exit_code == 0
-    expect run.stdout.contains("  B: not under command (NUC), course 090°, 0.0 kn\n")
-    expect run.stdout.contains("  A: power-driven, course 270°, 7.5 kn\n")
-    expect run.stdout.contains("3: open water\n  A: power-driven\n  B: not under command (NUC)\n")
   })
 }
 
