@@ -78,7 +78,7 @@ pub fn overtaking_question(run: CommandResult) -> Text? {
 pub const which_came_up = "Which came up from astern, or may have, and isn't yet past and clear?"
 
 // Pipes in answers that have to be just those that are needed, and returns the reports.
-fn report_for(answers: Str) -> Text {
+pub fn report_for(answers: Str) -> Text {
   run = answer(answers)
   expect run.exit_code == 0 and run.stderr.ends_with(last_menu)
   run.stdout

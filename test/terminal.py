@@ -13,7 +13,7 @@ import time
 
 ESCAPE_SEQUENCE = re.compile(r"\x1b\[[0-?]*[ -/]*[@-~]")
 GREETING = "Who keeps clear? For vessels in sight of one another, under the COLREGs.\n"
-ESC, UP = "\x1b", "\x1b[A"
+ESC, UP, CTRL_D = "\x1b", "\x1b[A", "\x04"
 
 # What the terminal has to show at each step, and the reply that's then typed.
 DIALOGUE = [
@@ -73,6 +73,12 @@ KEYS = [
     (["What next?", "2. quit"], "quit"),
 ]
 
+# With plain questions, Ctrl-D ends the input. The program's exit code is shown after its message.
+UNFINISHED = LESSON[:2] + [
+    (["What is the status of A?", "6. constrained by draft"], CTRL_D),
+    (["the input ended in the middle of a scenario", "exited with 1"], ""),
+]
+
 
 def wait_for(terminal, texts):
     shown = b""
@@ -87,12 +93,12 @@ def wait_for(terminal, texts):
 
 
 # Returns what the terminal was sent, up to the last question.
-def converse(term, redirections, dialogue=DIALOGUE):
+def converse(term, redirections, dialogue=DIALOGUE, command='exec "$PROGRAM"'):
     print(f"TERM={term} {redirections}", flush=True)
     child, terminal = pty.fork()
     if child == 0:
         os.environ["TERM"] = term
-        os.execvp("sh", ["sh", "-c", f'exec "$PROGRAM" {redirections}'])
+        os.execvp("sh", ["sh", "-c", f"{command} {redirections}"])
 
     shown = b""
     try:
@@ -103,7 +109,7 @@ def converse(term, redirections, dialogue=DIALOGUE):
             starts_new_lines = termios.tcgetattr(terminal)[1] & termios.OPOST
             assert starts_new_lines or "|" not in redirections, f"the terminal is raw at {texts}"
 
-            os.write(terminal, (reply if reply == ESC else f"{reply}\r").encode())
+            os.write(terminal, (reply if reply in [ESC, CTRL_D] else f"{reply}\r").encode())
     except BaseException:
         os.killpg(child, signal.SIGKILL)
         raise
@@ -138,6 +144,10 @@ for term in ["xterm", "dumb"]:
 for pipeline in ["| tee log", "2>&1 | tee log", "2> errors | cat | tee log"]:
     assert ESC not in converse("xterm", pipeline)
     assert saved("log").removeprefix(GREETING) == piped
+
+# A pipeline hides the program's exit code, so the shell shows it, and then waits for Enter.
+converse("xterm", "| cat > log", UNFINISHED, '{ "$PROGRAM"; echo "exited with $?" >&2; read _; }')
+assert saved("log") == ""
 
 # Without a pipe, the arrows and Esc work.
 for redirections in ["", "> report", ">> report 2>&1", "> /dev/null"]:

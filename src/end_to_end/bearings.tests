@@ -66,6 +66,30 @@ test "one ship ahead of the other is head-on, up to 6° from reciprocal" with sc
   })
 }
 
+test "a ship constrained by her draft gives way to a yacht that mustn't impede her" with scenarios {
+  with_console(() => {
+    rows = judged("open;A;cbd;B;sail;no;320;040")
+    expect rows.contains(
+      "Gives way A Rule 18(a)(iv): though constrained by her draft, she is power-driven, and keeps "
+        + "out of the way of a sailing vessel. Stands on B Rule 17:"
+    )
+    expect rows.contains("Not impede B is not to impede A Rule 18(d):")
+    expect rows.contains("If there is risk of collision, A must still keep clear. Assumes")
+  })
+}
+
+test "a fishing vessel gives way to a restricted one, so far as possible" with scenarios {
+  with_console(() => {
+    answers = "open;A;fishing;B;ram;no;320;040"
+    expect follow_ups(answer(answers)) == ""
+    expect judged(answers).contains(
+      "Gives way A Rule 18(c)(ii): so far as possible, a vessel engaged in fishing keeps out of "
+        + "the way of a vessel restricted in her ability to maneuver."
+    )
+    expect judged(answers).contains("Not impede no duty")
+  })
+}
+
 test "sailing vessels are asked about the wind" with scenarios {
   with_console(() => {
     yachts = "open;A;sail;B;sail;no;000;040"

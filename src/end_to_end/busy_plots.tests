@@ -1,7 +1,7 @@
 // The report of a plot of three or more vessels: which pairs are in full, and which are listed.
 import server/scenarios
 import ../main {
-  answer, by_rule_7, collision_contact, judged, outline, plot_start, typed_on_terminal,
+  answer, by_rule_14, by_rule_7, collision_contact, judged, outline, plot_start, typed_on_terminal,
   with_console,
 }
 
@@ -91,6 +91,24 @@ test "a listed pair has a star only if overtaking wasn't asked about" with scena
         A and C: range 0.40 nm, not closing
         B and C: range 0.90 nm, not closing
       """
+  })
+}
+
+test "each pair of a busy plot has its own rule, and says for itself what's assumed"
+    with scenarios {
+  with_console(() => {
+    plotted = "{plot_start};B;power;003 3 180 12;yes;C;power;114 0.74 270 12;no;neither"
+    expect outline(plotted) == """
+      A and B
+      A and C
+      {list_heading}
+        B and C: range 3.34 nm, CPA 1.96 nm in 9.5 min *
+      {footnote}
+      """
+    expect judged(plotted).contains(by_rule_14) and judged(plotted).contains("Assumes")
+
+    asked = judged(plotted, "A and C")
+    expect asked.contains("Stands on neither Rule 8(d):") and not asked.contains("Assumes")
   })
 }
 

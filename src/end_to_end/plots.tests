@@ -121,6 +121,16 @@ test "a duty not to impede is reported, risk or no risk" with scenarios {
   })
 }
 
+test "in a lane, a plotted launch mustn't impede a ship only if she's under 20 m" with scenarios {
+  with_console(() => {
+    (length, duty) = each(("19.99", "Launch is not to impede Ship Rule 10(j):"), ("20", "no duty"))
+    vessels = "Ship;power;000 12;Launch;power;045 4 270 12;no"
+    rows = judged("plot;traffic;1;{vessels};no;yes;{length}", "Ship and Launch")
+    expect rows.contains("CPA 0.00 nm in 14.1 min Risk yes Gives way Ship Rule 15:")
+    expect rows.contains("Not impede {duty}")
+  })
+}
+
 // The two plots are a minute apart, and neither vessel has turned.
 test "a ship still gives way to one that's not under command and crosses astern" with scenarios {
   with_console(() => {

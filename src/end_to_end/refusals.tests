@@ -1,8 +1,8 @@
 // Answers that can't be used: a terminal asks again, and a pipe stops at that line.
 import server/scenarios { run_command }
 import ../main {
-  answer, ctrl_d, plot_start, reply, run_on_terminal, start_on_terminal, stopped_at,
-  typed_on_terminal, with_console,
+  answer, ctrl_d, judged, plot_start, reply, report_for, run_on_terminal, start_on_terminal,
+  stopped_at, typed_on_terminal, with_console,
 }
 
 test "on a terminal, a bad answer is asked for again" with scenarios {
@@ -54,6 +54,35 @@ test "a second overtaker in a pipe stops the run" with scenarios {
     run = answer("open;A;power;B;power;no;030 overtaking;300 overtaking")
     expect stopped_at(run, 8) and run.stdout == ""
     expect run.stderr.contains("line 8: They can't both be overtaking")
+  })
+}
+
+test "a relative bearing may have more zeros or an exponent, but no finer value" with scenarios {
+  with_console(() => {
+    expect judged("open;A;power;B;power;no;45.10;3.2e2")
+      .starts_with("Bearings B bears 045.1° from A A bears 320° from B")
+    expect stopped_at(answer("open;A;power;B;power;no;45.11;3.2e2"), 7)
+  })
+}
+
+test "in a plot, a length may have more zeros, but a contact's line may not" with scenarios {
+  with_console(() => {
+    launch = "plot;traffic;1;Ship;power;000 12;Launch;power"
+    plotted = "{launch};045 4 270 12;no;no;yes"
+    expect report_for("{plotted};19.990") == report_for("{plotted};19.99")
+    expect stopped_at(answer("{launch};45.10 4 270 12;no;no;yes;19.99"), 9)
+  })
+}
+
+test "an empty piped line picks a menu's only choice, and is refused among two" with scenarios {
+  with_console(() => {
+    first = "open;A;power;B;power;no;40;320"
+    shown = answer("{first};show;;quit")
+    expect shown.exit_code == 0 and shown.stdout == report_for(first).repeat(2)
+
+    both = "{first};new;open;C;power;D;power;no;40;320"
+    refused = answer("{both};show;;quit")
+    expect stopped_at(refused, 19) and refused.stdout == report_for(both)
   })
 }
 

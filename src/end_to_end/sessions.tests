@@ -1,8 +1,7 @@
-// Several scenarios in one sitting: showing one again, recalling a vessel, and the end of the
-// input.
+// A sitting of several scenarios: showing one again, recalling a vessel, and the end of the input.
 import server/scenarios { run_command, start_command }
 import ../main {
-  answer, ctrl_d, launch_in_channel, plot_start, reply, rows_of, typed_on_terminal, up,
+  answer, ctrl_d, launch_in_channel, plot_start, reply, report_for, rows_of, typed_on_terminal, up,
   with_console,
 }
 
@@ -93,6 +92,14 @@ test "the input may end between scenarios" with scenarios {
   with_console(() => {
     expect run_command("", input: "").exit_code == 0
     expect answer("open;A;power;B;power;no;40;320;{each("new", "show", "quit")}").exit_code == 0
+  })
+}
+
+test "piped lines may end in CR LF, and those after \"quit\" aren't read" with scenarios {
+  with_console(() => {
+    first = "open;A;power;B;power;no;40;320"
+    run = run_command("", input: "{first};quit;nonsense;".replace(";", each("\n", "\r\n")))
+    expect run.exit_code == 0 and run.stdout == report_for(first)
   })
 }
 
