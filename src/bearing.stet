@@ -19,7 +19,7 @@ pub fn sector(bearing: Bearing) -> Sector {
 pub fn is_abaft_beam(bearing: Bearing) -> Bool { 90 < bearing < 270 }
 
 // Whether a track in this direction comes from the stern sector.
-pub fn leads_from_astern(direction: Bearing) -> Bool { direction < 67.5 or direction > 292.5 }
+pub fn is_track_from_astern(direction: Bearing) -> Bool { direction < 67.5 or direction > 292.5 }
 
 // Reads a bearing from 0 to 360, or up to 180 from the bow on one side, as in "red 30" or "G45".
 pub fn parse(text: Str) -> Bearing? {

@@ -92,17 +92,23 @@ pub fn Encounter.bearing_from(self, who: Who) -> Bearing {
 }
 
 // Whether this vessel is in the other's stern sector, and heading toward her (Rule 13(b)).
-pub fn Encounter.is_following(self, who: Who) -> Bool {
+pub fn Encounter.is_following_in_stern_sector(self, who: Who) -> Bool {
   bearing.sector(@bearing_from(who.other())) is :astern
     and not bearing.is_abaft_beam(@bearing_from(who))
 }
 
-// Returns the vessel that a plot shows to be coming up from astern (Rule 13(b)). Closing in the
-// stern sector isn't enough, since she may have got there by being passed or by crossing.
-pub fn Encounter.closing_follower(self) -> Who? {
+// Returns the vessel that a plot shows to be overtaking (Rule 13(b)). Closing in the stern sector
+// isn't enough, since she may have got there by being passed or by crossing.
+pub fn Encounter.overtaker_by_plot(self) -> Who? {
   some(Approach { cpa: some(_), first_moves, second_moves, .. }) = @approach else return none
-  if @is_following(:first) and bearing.leads_from_astern(first_moves) { return :first }
-  if @is_following(:second) and bearing.leads_from_astern(second_moves) { return :second }
+  if @is_following_in_stern_sector(:first) and bearing.is_track_from_astern(first_moves) {
+    return :first
+  }
+
+  if @is_following_in_stern_sector(:second) and bearing.is_track_from_astern(second_moves) {
+    return :second
+  }
+
   none
 }
 

@@ -433,7 +433,7 @@ fn ask_overtaker(pair: Encounter) -> Overtaker {
   }
 
   if pair.approach is none
-      and Who.all.first_where(who => pair.is_following(who)) is some(follower) {
+      and Who.all.first_where(who => pair.is_following_in_stern_sector(who)) is some(follower) {
     behind = pair.vessel(follower).name
     ahead = pair.vessel(follower.other()).name
     return pick<Overtaker>("Is {behind} coming up with {ahead} from astern?", [

@@ -28,7 +28,10 @@ pub type Situation =
 pub fn verdict(pair: Encounter) -> Verdict fails Question {
   // Rule 13 applies "notwithstanding anything" in the others, so it comes first.
   if overtaker(pair) is some(who) {
-    return :gives_way(who, if pair.is_following(who) { :overtaking } else { :not_past_and_clear })
+    return :gives_way(
+      who,
+      if pair.is_following_in_stern_sector(who) { :overtaking } else { :not_past_and_clear },
+    )
   }
 
   approach = pair.approach else {
@@ -67,7 +70,7 @@ fn by_bearings(pair: Encounter) -> Verdict fails Question {
 
 fn overtaker(pair: Encounter) -> Who? fails Question {
   if pair.overtaker is some(:vessel(who)) { return who }
-  if pair.closing_follower() is some(who) { return who }
+  if pair.overtaker_by_plot() is some(who) { return who }
   if pair.overtaker is none and is_overtaking_in_doubt(pair) { fail Question.overtaker }
   none
 }
@@ -81,14 +84,16 @@ fn is_overtaking_in_doubt(pair: Encounter) -> Bool {
     and approach.range >= approach.safe_distance
 
   not is_well_clear
-    and (pair.is_following(:first) or pair.is_following(:second) or pair.has_similar_headings())
+    and (pair.is_following_in_stern_sector(:first)
+      or pair.is_following_in_stern_sector(:second)
+      or pair.has_similar_headings())
 }
 
 // Whether the range can't be closing, given that a vessel astern isn't gaining. A plot doesn't need
 // this, since it shows whether they're closing.
 fn is_opening(pair: Encounter) -> Bool {
-  pair.is_following(:first)
-    or pair.is_following(:second)
+  pair.is_following_in_stern_sector(:first)
+    or pair.is_following_in_stern_sector(:second)
     or (bearing.is_abaft_beam(pair.from_first) and bearing.is_abaft_beam(pair.from_second))
 }
 

@@ -175,7 +175,7 @@ fn cpa_text(cpa: Cpa) -> Text { "{cpa.distance.text()} nm in {cpa.time.text()} m
 
 // The overtaker is none only if it was neither asked for nor given with a bearing or a track.
 fn assumes_no_overtaking(pair: Encounter) -> Bool {
-  pair.overtaker is none and pair.closing_follower() is none
+  pair.overtaker is none and pair.overtaker_by_plot() is none
 }
 
 fn assumption_rows(pair: Encounter) -> List<Row> {

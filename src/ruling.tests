@@ -179,7 +179,9 @@ test "a plot names an overtaker unasked just if her steady track leads back aste
         is_named = decide(pair) is :ruled(ruling) and ruling.verdict == :gives_way(who, :overtaking)
         expect not is_named or behind.speed > ahead.speed
         expect is_named
-          == (is_closing and pair.is_following(who) and was_astern_long_ago(behind, ahead))
+          == (is_closing
+            and pair.is_following_in_stern_sector(who)
+            and was_astern_long_ago(behind, ahead))
       }
     }
   }

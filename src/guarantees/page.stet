@@ -132,8 +132,8 @@ spec fn is_rule_13(ground: Ground) -> Bool { ground is :overtaking | :not_past_a
 // Overtaking was neither said, nor asked about, nor shown by a plot.
 spec fn is_assumed(pair: Encounter) -> Bool {
   pair.overtaker is none
-    and not ruling.closes_from_astern(pair, :first)
-    and not ruling.closes_from_astern(pair, :second)
+    and not ruling.is_overtaking_by_plot(pair, :first)
+    and not ruling.is_overtaking_by_plot(pair, :second)
 }
 
 spec fn shows_assumption(row: Row) -> Bool {

@@ -19,18 +19,19 @@ pub proof fn no_question_comes_twice(pair: Encounter) {
   claim if decide(pair) is :needs(question) { not is_answered(pair, question) }
 }
 
-// One is coming from astern, or their headings are so alike that she may have done (Rule 13(d)). In
-// a plot they also have to be at risk or within the safe distance, with neither seen to overtake.
+// One follows in the other's stern sector, or their headings are so alike that she may have done
+// (Rule 13(d)). In a plot they also have to be at risk or within the safe distance, with neither
+// seen to overtake.
 spec fn may_be_overtaking(pair: Encounter) -> Bool {
-  by_bearings = comes_from_astern(pair, :first)
-    or comes_from_astern(pair, :second)
+  by_bearings = follows_in_stern_sector(pair, :first)
+    or follows_in_stern_sector(pair, :second)
     or not (900 <= other_heading(pair, :first) <= 2700)
 
   approach = pair.approach else return by_bearings
   by_bearings
     and (is_at_risk(pair) or approach.range < approach.safe_distance)
-    and not closes_from_astern(pair, :first)
-    and not closes_from_astern(pair, :second)
+    and not is_overtaking_by_plot(pair, :first)
+    and not is_overtaking_by_plot(pair, :second)
 }
 
 // There's no ruling on a vessel that may be overtaking until the user says, and no other is asked

@@ -108,5 +108,5 @@ spec fn is_same_meeting(a: Encounter, b: Encounter) -> Bool {
 }
 
 spec fn may_be_gaining(pair: Encounter, who: Who) -> Bool {
-  pair.approach is none and ruling.comes_from_astern(pair, who)
+  pair.approach is none and ruling.follows_in_stern_sector(pair, who)
 }

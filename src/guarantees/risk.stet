@@ -20,11 +20,11 @@ spec fn has_track_from_astern(pair: Encounter, who: Who) -> Bool {
   1125 < (moves.units + 1800) % 3600 < 2475
 }
 
-// She's closing in the other's stern sector, and has come from there.
-pub spec fn closes_from_astern(pair: Encounter, who: Who) -> Bool {
+// A plot shows her closing as she follows in the other's stern sector, on a track from astern.
+pub spec fn is_overtaking_by_plot(pair: Encounter, who: Who) -> Bool {
   pair.approach is some(approach)
     and approach.cpa is not none
-    and comes_from_astern(pair, who)
+    and follows_in_stern_sector(pair, who)
     and has_track_from_astern(pair, who)
 }
 
@@ -55,10 +55,10 @@ pub proof fn without_risk_only_an_overtaker_gives_way(pair: Encounter, who: Who)
   claim if is_without_risk(pair) { decide(pair) is not :needs(:tack(_) | :windward) }
 }
 
-// However far off she'll pass, a vessel that's closing from astern gives way, and isn't asked
-// about.
+// However far off she'll pass, a vessel that a plot shows to be overtaking gives way, and isn't
+// asked about.
 pub proof fn no_cpa_lets_off_an_overtaker(pair: Encounter, who: Who) {
-  require closes_from_astern(pair, who), pair.overtaker != some(:vessel(opposite(who)))
+  require is_overtaking_by_plot(pair, who), pair.overtaker != some(:vessel(opposite(who)))
 
   claim decide(pair) is not :needs(:overtaker)
   claim if decide(pair) is :ruled(ruling) { ruling.verdict == :gives_way(who, :overtaking) }

@@ -55,7 +55,7 @@ pub proof fn the_list_lets_nobody_off(answer: Answer, vessel_count: Size, who: W
 
   spec pair = answer.pair
   claim answer.ruling.verdict is :neither(situation) and situation_number(situation) == "7"
-  claim pair.overtaker != some(:vessel(who)) and not ruling.closes_from_astern(pair, who)
+  claim pair.overtaker != some(:vessel(who)) and not ruling.is_overtaking_by_plot(pair, who)
   claim not ruling.must_not_impede(
     pair.waters,
     ruling.own_vessel(pair, who),

@@ -30,7 +30,8 @@ spec fn heads_toward(pair: Encounter, who: Who) -> Bool {
   sees(pair, who) <= 90 or sees(pair, who) >= 270
 }
 
-pub spec fn comes_from_astern(pair: Encounter, who: Who) -> Bool {
+// She's in the other's stern sector now, and heading her way, wherever she came from.
+pub spec fn follows_in_stern_sector(pair: Encounter, who: Who) -> Bool {
   heads_toward(pair, who) and is_astern(sees(pair, opposite(who)))
 }
 
@@ -45,18 +46,23 @@ spec fn are_approaching(pair: Encounter) -> Bool {
     and (heads_toward(pair, :first) or heads_toward(pair, :second))
 }
 
-// The user names her, or else names nobody and a plot shows her closing from astern.
+// The user names her, or else names nobody and a plot shows her to be overtaking.
 spec fn is_overtaker(pair: Encounter, who: Who) -> Bool {
-  if pair.overtaker is some(:vessel(named)) { named == who } else { closes_from_astern(pair, who) }
+  if pair.overtaker is some(:vessel(named)) {
+    named == who
+  } else {
+    is_overtaking_by_plot(pair, who)
+  }
 }
 
 // Rule 13: only such a vessel is overtaking. It's 13(a) while she's still astern.
 pub proof fn overtaking_is_by_rule_13(pair: Encounter, who: Who) {
   spec overtakes = is_overtaker(pair, who)
   claim if decide(pair) is :ruled(ruling) {
-    (ruling.verdict == :gives_way(who, :overtaking)) == (overtakes and comes_from_astern(pair, who))
+    (ruling.verdict == :gives_way(who, :overtaking))
+        == (overtakes and follows_in_stern_sector(pair, who))
       and (ruling.verdict == :gives_way(who, :not_past_and_clear))
-        == (overtakes and not comes_from_astern(pair, who))
+        == (overtakes and not follows_in_stern_sector(pair, who))
   }
 }
 
