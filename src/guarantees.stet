@@ -1,6 +1,7 @@
 // The rules that NOTES.md calls "Overtaking", "Never both", "Order of entry" and "Not impeding",
-// proved for every pair of vessels. The terms here and in guarantees/ are written from SPEC.md and
-// the regulations, and on purpose share no helper with the code they judge.
+// proved for every pair of vessels. The terms in this module's parts are written from SPEC.md and
+// the regulations, and on purpose share no helper with the rules that they judge. In guarantees/,
+// page.stet, sections.stet and replies.stet do call the code, and each says what that leaves out.
 part of ruling
 
 pub spec fn opposite(who: Who) -> Who {
@@ -21,11 +22,11 @@ pub proof fn an_overtaker_keeps_clear(pair: Encounter, who: Who) {
   }
 }
 
-// The harm behind "Overtaking": a vessel astern of another and heading her way is never told to
-// stand on, unless she's just been passed, or a plot has her at risk on a track from elsewhere and
-// the user says that she isn't overtaking. There's no answer until the user or a plot says if she's
-// gaining.
-pub proof fn a_follower_never_stands_on(pair: Encounter) {
+// The harm behind "Overtaking": a vessel that follows in the other's stern sector is told to stand
+// on only if the user says that she's just been passed or, where a plot has her at risk on a track
+// from elsewhere, that neither is overtaking. There's no answer until the user or a plot says if
+// she's gaining.
+pub proof fn a_follower_stands_on_only_at_the_users_word(pair: Encounter) {
   require 112.5 < pair.from_second < 247.5, pair.from_first <= 90 or pair.from_first >= 270
 
   spec is_crossing_astern = is_at_risk(pair)

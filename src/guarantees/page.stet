@@ -1,5 +1,6 @@
 // What the rows of a report have to say: whose name and which rule's number stand under each
 // heading. The numbers are from the regulations. The explanations after them aren't claimed.
+// Nor is how a figure is written, since these terms use the code's own `bearing.format` and `text`.
 part of report
 
 spec fn name_of(pair: Encounter, who: Who) -> Text { ruling.own_vessel(pair, who).name }

@@ -1,4 +1,6 @@
-// The terms in which the interview's claims say that the user's replies reach the ruling.
+// The terms in which the interview's claims say that the user's replies reach the ruling. They
+// call plot.stet for a pair's figures, as the claims do the parsers for a typed line. So they say
+// that each fact comes from the right reply, and not that it's read or worked out correctly.
 part of interview
 
 // Whether this label is the one that the user chose in the latest menu.

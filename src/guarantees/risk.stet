@@ -93,10 +93,10 @@ pub proof fn at_risk_status_decides_at_any_bearings(pair: Encounter, who: Who) {
   }
 }
 
-// With risk and no overtaker, the answer is the one for the bearings alone, with Rule 8(d) in place
-// of Rule 7. Where the bearings alone aren't closing, that's only so between power-driven vessels,
-// and the claims above cover the others. Nothing else is answered by Rule 8(d).
-pub proof fn risk_is_decided_by_the_bearings(pair: Encounter) {
+// With risk and no overtaker, the answer is the one for the bearings alone, unless that's by Rule
+// 7. It's then by Rule 8(d) between power-driven vessels, and the claims above cover the others.
+// Nothing else is answered by Rule 8(d).
+pub proof fn risk_changes_only_a_rule_7_answer(pair: Encounter) {
   spec unplotted = Encounter { ..pair, approach: none, overtaker: :neither }
   claim if decide(pair) is :ruled(ruling) {
     if is_at_risk(pair) and not has_overtaker(pair) {

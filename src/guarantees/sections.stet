@@ -1,4 +1,6 @@
 // "Every pair" in NOTES.md: which pairs a report has in full, and what its list says of the rest.
+// These terms call the code's `section_of`, `answer_text` and `list_line`, so they say only that
+// the page is put together from those. What each of the three gives is in its own claims.
 part of report
 
 // The answers in one section, among the first `count` of the scenario's.
