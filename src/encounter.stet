@@ -2,7 +2,7 @@
 //
 // An optional fact is one that's asked for only if it matters. A rule that needs a missing one
 // fails with the Question for it, so the rules themselves decide what the user is asked.
-import ./bearing { Bearing }
+import ./bearing { Bearing, Degrees }
 import ./plot { Cpa }
 import ./track { Distance, Miles }
 import ./vessel { Vessel }
@@ -112,21 +112,22 @@ pub fn Encounter.overtaker_by_plot(self) -> Who? {
   none
 }
 
-// Whether the two headings are less than 90° apart. On the same heading, the bearings would differ
-// by exactly 180°.
-pub fn Encounter.has_similar_headings(self) -> Bool {
-  90 < max(@from_first, @from_second) - min(@from_first, @from_second) < 270
+// Returns how far the other's heading is to starboard of this vessel's, from -180° to 180°. On the
+// same heading, the bearings would differ by exactly 180°.
+fn Encounter.heading_difference(self, who: Who) -> Degrees {
+  turn = @bearing_from(who) - @bearing_from(who.other()) + 180
+  if turn > 180 { turn - 360 } else { turn }
 }
 
-// Whether the headings are within 6° of reciprocal, at which the bearings would be the same.
-pub fn Encounter.has_reciprocal_headings(self) -> Bool {
-  apart = max(@from_first, @from_second) - min(@from_first, @from_second)
-  apart <= 6 or apart >= 354
-}
+pub fn Encounter.has_similar_headings(self) -> Bool { @heading_difference(:first).abs() < 90 }
+
+// Whether the headings are within 6° of reciprocal.
+pub fn Encounter.has_reciprocal_headings(self) -> Bool { @heading_difference(:first).abs() >= 174 }
 
 // Whether one has the other to starboard and is seen to port, but their courses are parallel or
-// drawing apart. The two angles from the bow then add up to 180° or more.
+// drawing apart.
 pub fn Encounter.is_diverging(self) -> Bool {
-  (green, red) = (min(@from_first, @from_second), 360 - max(@from_first, @from_second))
-  green < 180 and red < 180 and green + red >= 180
+  Who.all.any(
+    who => @bearing_from(who) < 180 < @bearing_from(who.other()) and @heading_difference(who) >= 0
+  )
 }
