@@ -10,6 +10,7 @@ import terminal
 import unicode
 import extra/prompt
 import ./menu
+import ./matching
 
 // Why a question got no answer. At Ctrl-C or Ctrl-D, it fails with `screen_io.Interrupted` instead.
 pub type NoAnswer =
@@ -50,19 +51,26 @@ pub fn choose(question: Str, choices: [Text], suggested: Size? = 0) -> Size {
   // Wherever text is typed, it's `find_choice` that says what it picks.
   claim if succeeds {
     (last menu_reply returned some(:marked(marked)) and result == marked)
-      or (last find_choice(_, among) returned some(index) and among == choices and result == index)
+      or (last matching.find_choice(_, among) returned some(index)
+        and among == choices
+        and result == index)
   }
 
-  way = if can_number(choices) { "a number from 1 to {choices.size}" } else { "a choice in full" }
+  way = if matching.can_number(choices) {
+    "a number from 1 to {choices.size}"
+  } else {
+    "a choice in full"
+  }
+
   loop {
     reply = match menu_reply(question, choices, suggested) {
       some(:marked(index)) => return index
       some(:escaped) => fail NoAnswer.escaped
       some(:typed(text)) => printable(text)
-      none => plain_line("{question}\n  {rows(choices).join("\n  ")}")
+      none => plain_line("{question}\n  {matching.rows(choices).join("\n  ")}")
     }
 
-    if reply is some(typed) and find_choice(typed, choices) is some(index) { return index }
+    if reply is some(typed) and matching.find_choice(typed, choices) is some(index) { return index }
     refuse("Type {way}, or the start of just one choice.")
   }
 }
@@ -70,16 +78,13 @@ pub fn choose(question: Str, choices: [Text], suggested: Size? = 0) -> Size {
 // Returns none if there's no terminal.
 fn menu_reply(question: Str, choices: [Text], suggested: Size?) -> menu.Reply? {
   on_terminal(screen => with screen_io.ScreenIo = screen {
-    menu.show(question, rows(choices), suggested, text => find_choice(try printable(text), choices))
+    menu.show(
+      question,
+      matching.rows(choices),
+      suggested,
+      text => matching.find_choice(try printable(text), choices),
+    )
   })
-}
-
-// A number can't stand both for a vessel named "2" and for the second choice.
-fn can_number(choices: [Text]) -> Bool { choices.all(choice => choice.to_int() is none) }
-
-fn rows(choices: [Text]) -> List<Text> {
-  if not can_number(choices) { return copy choices }
-  List.filled_by(choices.size, index => "{index + 1}. {choices[index]}")
 }
 
 // Runs a prompt, or returns none if there's no terminal to draw it on. Piped input is ruled out
@@ -117,58 +122,6 @@ fn tell(text: Str) {
     terminal.take_over_output(() => Console.print(text)) catch _ { io.print_error(text) }
   } else {
     io.print_error(text)
-  }
-}
-
-// Finds a choice by its number, by its start, or by an abbreviation that it has in parentheses.
-fn find_choice(typed: Str, choices: [Text]) -> Size? {
-  claim if typed.to_int() is some(number) and not choices.has(typed) {
-    if 1 <= number <= choices.size and every choice in choices { choice.to_int() is none } {
-      result == number - 1
-    } else {
-      result is none
-    }
-  }
-
-  // A choice that's typed in full is taken, whatever else it could be read as, unless another reads
-  // the same.
-  claim if choices.find(typed) is some(index) {
-    result == index or (result is none and has_twin(choices, index))
-  }
-
-  // Words never pick one of two choices that read the same.
-  claim if typed.to_int() is none and result is some(index) { not has_twin(choices, index) }
-
-  if typed.to_int() is some(number) {
-    if not can_number(choices) { return choices.find(typed) }
-    return if 1 <= number <= choices.size { number - 1 } else { none }
-  }
-
-  key = unicode.name_key(typed)
-  labels = choices.map(choice => unicode.name_key(choice))
-  if labels.has(key) { return find_only(labels, label => label == key) }
-  find_only(
-    labels,
-    label => label.starts_with(key)
-      or (label.ends_with("({key})") and not repeats_one(label, labels)),
-  )
-}
-
-// Whether a label repeats another after a colon, as "as before: not under command (NUC)" does. The
-// abbreviation is then the other's.
-fn repeats_one(label: Str, labels: [Text]) -> Bool {
-  label.cut_text(": ").1 is some(rest) and labels.has(rest)
-}
-
-// Returns none if no label fits, or several do.
-fn find_only(labels: [Text], fits: fn(Str) -> Bool) -> Size? {
-  first = labels.find_where(label => fits(label))
-  if first == labels.find_last_where(label => fits(label)) { first } else { none }
-}
-
-spec fn has_twin(choices: [Text], index: Size) -> Bool {
-  any at, choice in choices {
-    at != index and unicode.name_key(choice) == unicode.name_key(choices[index])
   }
 }
 
