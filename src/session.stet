@@ -1,6 +1,7 @@
 // One sitting at the console: any number of scenarios, which are kept until it ends.
 import io
 import ./ask { NoAnswer }
+import ./console
 import ./interview
 import ./report
 import ./scenario { Scenario }
@@ -97,5 +98,5 @@ fn review(history: [Scenario]) {
 
 fn show(history: [Scenario], index: Size) {
   io.write_stdout("\n{report.text(history[index], index + 1)}\n")
-  ask.wait_for_report()
+  console.wait_for_report()
 }
