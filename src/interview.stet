@@ -7,38 +7,54 @@ import ./bearing { Bearing, Sighting }
 import ./encounter { Encounter, Overtaker, Question, Waters, Who }
 import ./plot
 import ./ruling
-import ./scenario { Answer, Scenario }
+import ./scenario { Answer, Scenario, Setup }
 import ./track { Distance, Track }
 import ./vessel { Length, Passage, Status, Tack, Vessel }
 
-// Vessels are given by their relative bearings in some waters, or by a radar plot.
-pub type Place = waters(Waters) | plot
+// The input ended with a scenario partly described.
+pub data Unfinished {}
 
-pub fn ask_place() -> Place {
+// The input may end at the first question, since no scenario has been begun.
+pub fn ask_setup() -> Setup {
   claim if succeeds {
-    if result is :waters(waters) { chose(waters.label) } else { chose("plot") }
+    if result.safe_distance is some(distance) {
+      last ask_waters_or_plot returned none
+        and last ask_waters returned waters
+        and result.waters == waters
+        and last ask_safe_distance returned distance
+    } else {
+      last ask_waters_or_plot returned some(waters) and result.waters == waters
+    }
   }
 
-  var choices = Waters.all.map(waters => (Text(waters.label), Place.waters(waters)))
-  choices.push(("plot", :plot))
+  if ask_waters_or_plot() is some(waters) { return Setup { waters } }
+
+  Setup {
+    waters: ask_waters(),
+    safe_distance: ask_safe_distance(),
+  } catch ask.NoAnswer.input_ended {
+    fail Unfinished {}
+  }
+}
+
+// Returns none for "plot", whose waters have a question of their own.
+fn ask_waters_or_plot() -> Waters? {
+  claim if succeeds {
+    if result is some(waters) { chose(waters.label) } else { chose("plot") }
+  }
+
+  var choices = Waters.all.map(waters => (Text(waters.label), some(waters)))
+  choices.push(("plot", none))
   pick("Where are the vessels?", choices)
 }
 
-// `earlier` has the vessels of earlier scenarios, oldest first.
-pub fn ask_scenario_at(place: Place, earlier: [Vessel]) -> Scenario {
-  if place is :waters(waters) { return ask_scenario(waters, none, earlier) }
-
-  waters = ask_waters()
-  ask_scenario(waters, ask_safe_distance(), earlier)
-}
-
-pub fn ask_waters() -> Waters {
+fn ask_waters() -> Waters {
   claim if succeeds { chose(result.label) }
 
   Waters.all[ask.choose("In which waters?", Waters.all.map(waters => Text(waters.label)))]
 }
 
-pub fn ask_safe_distance() -> Distance {
+fn ask_safe_distance() -> Distance {
   claim before ask.line(question) { question.starts_with("Safe passing distance,") }
   claim if succeeds {
     last ask.line returned typed
@@ -52,14 +68,14 @@ pub fn ask_safe_distance() -> Distance {
   )
 }
 
-// It's a plot if it has a safe distance.
-pub fn ask_scenario(waters: Waters, safe_distance: Distance?, earlier: [Vessel]) -> Scenario {
+// `earlier` has the vessels of earlier scenarios, oldest first.
+pub fn ask_scenario(setup: Setup, earlier: [Vessel]) -> Scenario {
   claim if ask.refuse failed { fails ask.BadLine }
 
   // Each vessel is one that was entered, and has a name of her own for the questions to go by.
   claim if succeeds {
-    result.waters == waters and every vessel in result.vessels {
-      any ask_vessel returned entered { is_as_told(entered, vessel, waters) }
+    result.setup == setup and every vessel in result.vessels {
+      any ask_vessel returned entered { is_as_told(entered, vessel, setup.waters) }
     }
   }
 
@@ -68,12 +84,10 @@ pub fn ask_scenario(waters: Waters, safe_distance: Distance?, earlier: [Vessel])
   }
 
   claim if succeeds {
-    every answer in result.answers { is_met_as_told(answer.pair, safe_distance) }
+    every answer in result.answers { is_met_as_told(answer.pair, setup.safe_distance) }
   }
 
-  claim if succeeds {
-    result.safe_distance == safe_distance and last ask_for_another returned false
-  }
+  claim if succeeds { last ask_for_another returned false }
 
   var vessels = List<Vessel>()
   while vessels.size < 2 or ask_for_another() {
@@ -82,10 +96,10 @@ pub fn ask_scenario(waters: Waters, safe_distance: Distance?, earlier: [Vessel])
       any ask_vessel returned entered { entered == vessel }
     }
 
-    vessels.push(ask_vessel(vessels, earlier, is_plot: safe_distance is not none))
+    vessels.push(ask_vessel(setup, vessels, earlier))
   }
 
-  ask_pairs(waters, safe_distance, vessels)
+  ask_pairs(setup, vessels)
 }
 
 fn ask_for_another() -> Bool {
@@ -94,26 +108,27 @@ fn ask_for_another() -> Bool {
   pick<Bool>("Is there another vessel?", [("yes", true), ("no", false)], suggested: 1)
 }
 
-fn ask_pairs(waters: Waters, safe_distance: Distance?, entered: [Vessel]) -> Scenario {
+fn ask_pairs(setup: Setup, entered: [Vessel]) -> Scenario {
   // What's carried from pair to pair stays with the vessel that it was said of.
   claim if succeeds {
-    result.waters == waters
-      and result.safe_distance == safe_distance
+    result.setup == setup
       and result.vessels.size == entered.size
-      and every at, vessel in entered { is_as_told(vessel, result.vessels[at], waters) }
+      and every at, vessel in entered { is_as_told(vessel, result.vessels[at], setup.waters) }
   }
 
   claim if succeeds {
-    every answer in result.answers { is_met_as_told(answer.pair, safe_distance) }
+    every answer in result.answers { is_met_as_told(answer.pair, setup.safe_distance) }
   }
 
   var vessels = copy entered, answers = List<Answer>()
   pairs = scenario.pairs_among(vessels.size)
   for done, (first, second) in pairs {
     invariant vessels.size == entered.size and answers.size == done
-    invariant every at, answer in answers { scenario.is_about(answer, waters, vessels, pairs[at]) }
+    invariant every at, answer in answers {
+      scenario.is_about(answer, setup.waters, vessels, pairs[at])
+    }
 
-    answer = ask_pair(waters, safe_distance, vessels[first], vessels[second])
+    answer = ask_pair(setup, vessels[first], vessels[second])
 
     // What was learned about each vessel holds for her other pairs too.
     vessels[first] = answer.pair.first
@@ -121,10 +136,10 @@ fn ask_pairs(waters: Waters, safe_distance: Distance?, entered: [Vessel]) -> Sce
     answers.push(answer)
   }
 
-  Scenario.new(waters, safe_distance, vessels, answers)
+  Scenario.new(setup, vessels, answers)
 }
 
-fn ask_vessel(others: [Vessel], earlier: [Vessel], is_plot: Bool) -> Vessel {
+fn ask_vessel(setup: Setup, others: [Vessel], earlier: [Vessel]) -> Vessel {
   claim if succeeds { last ask_name returned name and result.name == name }
   claim before ask.choose(question) {
     last ask_name returned name and question == "What is the status of {name}?"
@@ -140,7 +155,7 @@ fn ask_vessel(others: [Vessel], earlier: [Vessel], is_plot: Bool) -> Vessel {
   }
 
   claim if succeeds {
-    if is_plot {
+    if setup.safe_distance is not none {
       last ask_track(name, before) returned told
         and name == result.name
         and before == others
@@ -163,7 +178,7 @@ fn ask_vessel(others: [Vessel], earlier: [Vessel], is_plot: Bool) -> Vessel {
   }
 
   var entered = pick("What is the status of {name}?", choices, suggested)
-  if is_plot { entered.track = ask_track(name, others) }
+  if setup.safe_distance is not none { entered.track = ask_track(name, others) }
   entered
 }
 
@@ -237,15 +252,15 @@ fn ask_name(others: [Vessel], earlier: [Vessel]) -> Text {
   }
 }
 
-fn ask_pair(waters: Waters, safe_distance: Distance?, first: Vessel, second: Vessel) -> Answer {
+fn ask_pair(setup: Setup, first: Vessel, second: Vessel) -> Answer {
   claim if ask.refuse failed { fails ask.BadLine }
 
   // The ruling is on just what the user said, each fact in its own place.
   claim if succeeds {
-    result.pair.waters == waters
-      and is_as_told(first, result.pair.first, waters)
-      and is_as_told(second, result.pair.second, waters)
-      and is_met_as_told(result.pair, safe_distance)
+    result.pair.waters == setup.waters
+      and is_as_told(first, result.pair.first, setup.waters)
+      and is_as_told(second, result.pair.second, setup.waters)
+      and is_met_as_told(result.pair, setup.safe_distance)
   }
 
   // A vessel that's said to be overtaking gives way, whatever else is said.
@@ -260,12 +275,13 @@ fn ask_pair(waters: Waters, safe_distance: Distance?, first: Vessel, second: Ves
   // A follow-up is only ever the question that the rules need next.
   claim before follow_up(pair, question) { ruling.decide(pair) == :needs(question) }
 
-  var pair = meet(waters, safe_distance, first, second)
+  var pair = meet(setup, first, second)
   loop {
-    invariant pair.waters == waters and is_met_as_told(pair, safe_distance)
+    invariant pair.waters == setup.waters and is_met_as_told(pair, setup.safe_distance)
     invariant last meet returned sighted
       and (sighted.overtaker is none or pair.overtaker == sighted.overtaker)
-    invariant is_as_told(first, pair.first, waters) and is_as_told(second, pair.second, waters)
+    invariant is_as_told(first, pair.first, setup.waters)
+      and is_as_told(second, pair.second, setup.waters)
 
     return Answer.new(pair) catch question {
       follow_up(edit pair, question)
@@ -275,9 +291,9 @@ fn ask_pair(waters: Waters, safe_distance: Distance?, first: Vessel, second: Ves
 }
 
 // Works out how two vessels lie from a plot, or else asks.
-fn meet(waters: Waters, safe_distance: Distance?, first: Vessel, second: Vessel) -> Encounter {
-  distance = safe_distance else return ask_bearings(waters, first, second)
-  encounter.plotted(waters, distance, first, second)
+fn meet(setup: Setup, first: Vessel, second: Vessel) -> Encounter {
+  distance = setup.safe_distance else return ask_bearings(setup.waters, first, second)
+  encounter.plotted(setup.waters, distance, first, second)
 }
 
 fn ask_bearings(waters: Waters, first: Vessel, second: Vessel) -> Encounter {

@@ -4,6 +4,7 @@ import io
 import screen_io
 import system
 import ./ask
+import ./interview
 import ./session
 
 // Asks about two or more vessels, and says who gives way, who stands on and who mustn't impede.
@@ -22,7 +23,7 @@ fn main() -> u8 {
       screen_io.Interrupted(_) => 0
       ask.BadLine(bad) =>
         io.report(1, "keepclear: line {bad.number}: {system.unquoted_line(bad.reason)}")
-      session.Unfinished(_) =>
+      interview.Unfinished(_) =>
         io.report(1, "keepclear: the input ended in the middle of a scenario")
       system.FsError(reason) => io.report(2, "keepclear: the terminal failed: {reason}")
       io.Error(reason) => io.report(2, "keepclear: {reason}")

@@ -88,11 +88,12 @@ fn list_line(pair: Encounter) -> Text {
 }
 
 fn opening_lines(scenario: Scenario, number: Int) -> Text {
-  var page = "Scenario {number}: {scenario.waters.label}"
-  if scenario.safe_distance is some(distance) { page.add(", safe distance {distance.text()} nm") }
+  setup = scenario.setup
+  var page = "Scenario {number}: {setup.waters.label}"
+  if setup.safe_distance is some(distance) { page.add(", safe distance {distance.text()} nm") }
   page.add("\n")
   for vessel in scenario.vessels {
-    page.add("  {vessel.name}: {particulars(vessel, scenario.waters)}\n")
+    page.add("  {vessel.name}: {particulars(vessel, setup.waters)}\n")
   }
 
   page

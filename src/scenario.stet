@@ -71,13 +71,16 @@ pub spec fn is_about(
     and ruling.tells_more(answer.pair.second, vessels[second])
 }
 
+// What holds for all of a scenario's vessels. It's a radar plot if it has a safe passing distance,
+// and otherwise they're given by their relative bearings.
+pub data Setup { waters: Waters, safe_distance: Distance? = none }
+
 pub type Scenario {
-  pub readonly waters: Waters,
-  pub readonly safe_distance: Distance?,  // Only a plot has one.
+  pub readonly setup: Setup,
   pub readonly vessels: List<Vessel>,
   pub readonly answers: List<Answer>,
 }
-  claim answers_every_pair(@waters, @vessels, @answers)
+  claim answers_every_pair(@setup.waters, @vessels, @answers)
 
 // Whether every pair has one answer, which agrees with all that's known of its two vessels.
 spec fn answers_every_pair(waters: Waters, vessels: [Vessel], answers: [Answer]) -> Bool {
@@ -87,14 +90,13 @@ spec fn answers_every_pair(waters: Waters, vessels: [Vessel], answers: [Answer])
 }
 
 pub fn Scenario.new(
-  waters: Waters,
-  safe_distance: Distance?,
+  setup: Setup,
   take vessels: List<Vessel>,
   take answers: List<Answer>,
 ) -> Scenario {
-  proved require answers_every_pair(waters, vessels, answers)
+  proved require answers_every_pair(setup.waters, vessels, answers)
 
-  Scenario { waters, safe_distance, vessels, answers }
+  Scenario { setup, vessels, answers }
 }
 
 // Whether `truth` is the pair of this answer, with all that the scenario came to know of them.

@@ -6,9 +6,6 @@ import ./interview
 import ./report
 import ./scenario { Scenario }
 
-// The input ended with a scenario partly described.
-pub data Unfinished {}
-
 table Action | label: Str {
   describe   | "new scenario"
   review     | "show an earlier scenario"
@@ -53,16 +50,7 @@ fn next_action(history: [Scenario]) -> Action {
 
 fn describe(edit history: List<Scenario>) {
   // What's printed, and kept, is the scenario that was just described, in the waters just chosen.
-  claim before interview.ask_scenario(waters, safe_distance) {
-    if safe_distance is some(distance) {
-      last interview.ask_place returned :plot
-        and last interview.ask_waters returned waters
-        and last interview.ask_safe_distance returned distance
-    } else {
-      last interview.ask_place returned :waters(chosen) and chosen == waters
-    }
-  }
-
+  claim before interview.ask_scenario(setup) { last interview.ask_setup returned setup }
   claim before io.write_stdout(page) {
     last interview.ask_scenario returned described
       and page == "\n{report.text(described, old history.size + 1)}\n"
@@ -75,10 +63,9 @@ fn describe(edit history: List<Scenario>) {
   }
 
   earlier = history.flat_map(scenario => scenario.vessels)
-  place = interview.ask_place()
-  described = interview.ask_scenario_at(place, earlier) catch NoAnswer(reason) {
-    if reason is :input_ended { fail Unfinished {} }
-    fail reason
+  setup = interview.ask_setup()
+  described = interview.ask_scenario(setup, earlier) catch NoAnswer.input_ended {
+    fail interview.Unfinished {}
   }
 
   history.push(described)
@@ -91,7 +78,7 @@ fn review(history: [Scenario]) {
   }
 
   titles = history.map(
-    earlier => "{earlier.vessels.map(vessel => vessel.name).join(", ")} ({earlier.waters.label})"
+    earlier => "{earlier.vessels.map(vessel => vessel.name).join(", ")} ({earlier.setup.waters.label})"
   )
   show(history, ask.choose("Which scenario?", titles, suggested: history.size - 1))
 }
