@@ -51,7 +51,7 @@ fn ask_waters_or_plot() -> Waters? {
 fn ask_waters() -> Waters {
   claim if succeeds { chose(result.label) }
 
-  Waters.all[ask.choose("In which waters?", Waters.all.map(waters => Text(waters.label)))]
+  pick("In which waters?", Waters.all.map(waters => (Text(waters.label), waters)))
 }
 
 fn ask_safe_distance() -> Distance {
@@ -358,7 +358,7 @@ fn follow_up(edit pair: Encounter, question: Question) {
 }
 
 // Shows a menu of labels, and returns the value beside the chosen one.
-fn pick<T: Copy>(question: Str, choices: [(Text, T)], suggested: Size = 0) -> T {
+fn pick<T: Copy>(question: Str, choices: [(Text, T)], suggested: Size? = 0) -> T {
   choices[ask.choose(question, choices.map(choice => choice.0), suggested)].1
 }
 
@@ -416,50 +416,66 @@ fn ask_windward(pair: Encounter) -> Who {
   claim before ask.choose(question) { question == "Which is to windward?" }
   claim if succeeds { chose(ruling.own_vessel(pair, result).name) }
 
-  names: List<Text> = [pair.first.name, pair.second.name]
-  Who.all[ask.choose("Which is to windward?", names, suggested: none)]
+  pick("Which is to windward?", Who.all.map(who => (pair.vessel(who).name, who)), suggested: none)
 }
 
-// Doubt counts as overtaking, by Rule 13(c).
+// Where one is astern, the question is about her. A plot has already shown whether she's gaining,
+// so there it's only asked which came up. In both, doubt counts as overtaking, by Rule 13(c).
 fn ask_overtaker(pair: Encounter) -> Overtaker {
-  // Where one is astern, the question is about her, and "yes" makes her the overtaker. A plot has
-  // already shown whether she's gaining, so there it's only asked which came up.
-  claim before ask.choose(question) {
-    every who: Who {
-      if may_be_gaining(pair, who) {
-        question.starts_with("Is {ruling.own_vessel(pair, who).name} coming up")
-      }
-    }
-  }
-
-  claim before ask.choose(asked) {
-    may_be_gaining(pair, :first)
-      or may_be_gaining(pair, :second)
-      or asked.starts_with("Which came up from astern,")
+  claim never uses ask.choose except [ask_if_gaining, ask_which_came_up]
+  claim before ask_if_gaining(asked, who) { asked == pair and may_be_gaining(pair, who) }
+  claim before ask_which_came_up(asked) {
+    asked == pair and not may_be_gaining(pair, :first) and not may_be_gaining(pair, :second)
   }
 
   claim if succeeds {
-    has_follower = may_be_gaining(pair, :first) or may_be_gaining(pair, :second)
-    match result {
-      :neither => if has_follower { chose_one_starting("no,") } else { chose("neither") }
-      :vessel(who) if may_be_gaining(pair, who) => chose_one_starting("yes,")
-      :vessel(_) if has_follower => chose_one_starting("just passed by the vessel ahead,")
-      :vessel(who) => chose(ruling.own_vessel(pair, who).name)
-    }
+    (last ask_if_gaining returned told and result == told)
+      or (last ask_which_came_up returned named and result == named)
   }
 
   if pair.approach is none
       and Who.all.first_where(who => pair.is_following_in_stern_sector(who)) is some(follower) {
-    behind = pair.vessel(follower).name
-    ahead = pair.vessel(follower.other()).name
-    return pick<Overtaker>("Is {behind} coming up with {ahead} from astern?", [
-      ("yes, or in doubt", :vessel(follower)),
-      ("no, she isn't gaining", :neither),
-      ("just passed by the vessel ahead, which isn't yet clear", :vessel(follower.other())),
-    ])
+    return ask_if_gaining(pair, follower)
   }
 
-  question = "Which came up from astern, or may have, and isn't yet past and clear?"
-  chosen = ask.choose(question, ["neither", pair.first.name, pair.second.name], suggested: none)
-  if chosen == 0 { :neither } else { :vessel(Who.all[chosen - 1]) }
+  ask_which_came_up(pair)
+}
+
+fn ask_if_gaining(pair: Encounter, follower: Who) -> Overtaker {
+  claim before ask.choose(question) {
+    question.starts_with("Is {ruling.own_vessel(pair, follower).name} coming up")
+  }
+
+  claim if succeeds {
+    match result {
+      :neither => chose_one_starting("no,")
+      :vessel(who) if who == follower => chose_one_starting("yes,")
+      :vessel(_) => chose_one_starting("just passed by the vessel ahead,")
+    }
+  }
+
+  behind = pair.vessel(follower).name
+  ahead = pair.vessel(follower.other()).name
+  pick<Overtaker>("Is {behind} coming up with {ahead} from astern?", [
+    ("yes, or in doubt", :vessel(follower)),
+    ("no, she isn't gaining", :neither),
+    ("just passed by the vessel ahead, which isn't yet clear", :vessel(follower.other())),
+  ])
+}
+
+fn ask_which_came_up(pair: Encounter) -> Overtaker {
+  claim before ask.choose(question) { question.starts_with("Which came up from astern,") }
+  claim if succeeds {
+    if result is :vessel(who) { chose(ruling.own_vessel(pair, who).name) } else { chose("neither") }
+  }
+
+  pick<Overtaker>(
+    "Which came up from astern, or may have, and isn't yet past and clear?",
+    [
+      ("neither", :neither),
+      (pair.first.name, :vessel(:first)),
+      (pair.second.name, :vessel(:second)),
+    ],
+    suggested: none,
+  )
 }
