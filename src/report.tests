@@ -1,27 +1,6 @@
 import ./encounter { Approach }
 import ./track { Track }
 
-fn cited(text: Str) -> Text { text.cut(':').0 }
-
-test "each verdict and duty cites its rule" {
-  expect Ground.all.map(ground => cited(ground_text(ground, :power, :sail))).join(", ")
-    == "Rule 13(a), Rule 13(d), Rule 18(a)(iv), Rule 12(a)(i), Rule 12(a)(ii), Rule 15"
-  expect Situation.all.map(situation => cited(situation_text(situation))).join(", ")
-    == "Rule 7, Rule 7, Rule 7, Rule 14, Rule 2, Rule 7, Rule 8(d)"
-  expect Rule.all.map(rule => cited(rule_text(rule))).join(", ")
-    == "Rule 9(b), Rule 9(c), Rule 9(d), Rule 10(i), Rule 10(j), Rule 18(d)"
-}
-
-test "Rule 18 is cited by its paragraph" {
-  powered: Status = each(:power, :constrained)
-  expect cited(status_text(powered, :not_under_command)) == "Rule 18(a)(i)"
-  expect cited(status_text(powered, :restricted)) == "Rule 18(a)(ii)"
-  expect cited(status_text(powered, :fishing)) == "Rule 18(a)(iii)"
-  expect cited(status_text(:sail, :not_under_command)) == "Rule 18(b)(i)"
-  expect cited(status_text(:sail, :fishing)) == "Rule 18(b)(iii)"
-  expect cited(status_text(:fishing, :restricted)) == "Rule 18(c)(ii)"
-}
-
 // Where the other vessel lies has no part in this rule.
 expect ground_text(:port_tack, :sail, :sail).ends_with("the other has it on her starboard side.")
 

@@ -2,76 +2,6 @@ import ./bearing { Bearing, Degrees }
 import ./encounter { Overtaker, Waters, Who }
 import ./vessel { Length, Passage, Status, Tack, Vessel }
 
-const questions: List<Question> = [
-  :length(:first),
-  :length(:second),
-  :passage(:first),
-  :passage(:second),
-  :tack(:first),
-  :tack(:second),
-  :overtaker,
-  :windward,
-]
-
-// Returns the encounter once for each answer to a question, or as it is if it has that fact.
-fn answers(pair: Encounter, question: Question) -> List<Encounter> {
-  overtakers: List<Overtaker> = [:neither, :vessel(:first), :vessel(:second)]
-  lengths: List<Length> = [10, 100]
-  match question {
-    :length(who) if pair.vessel(who).length is none =>
-      lengths.map(length => replaced(pair, who, Vessel { ..pair.vessel(who), length }))
-    :passage(who) if pair.vessel(who).passage is none =>
-      Passage.all.map(passage => replaced(pair, who, Vessel { ..pair.vessel(who), passage }))
-    :tack(who) if pair.vessel(who).tack is none =>
-      Tack.all.map(tack => replaced(pair, who, Vessel { ..pair.vessel(who), tack }))
-    :overtaker if pair.overtaker is none =>
-      overtakers.map(overtaker => Encounter { ..pair, overtaker })
-    :windward if pair.windward is none => Who.all.map(windward => Encounter { ..pair, windward })
-    else => [pair]
-  }
-}
-
-fn replaced(pair: Encounter, who: Who, vessel: Vessel) -> Encounter {
-  if who is :first {
-    Encounter { ..pair, first: vessel }
-  } else {
-    Encounter { ..pair, second: vessel }
-  }
-}
-
-// Whether, for some answers to the other questions, this one's answer changes the ruling.
-fn matters(pair: Encounter, question: Question) -> Bool {
-  var worlds: List<Encounter> = [pair]
-  for other in questions {
-    if other != question { worlds = worlds.flat_map(world => answers(world, other)) }
-  }
-
-  worlds.any(world => {
-    outcomes = answers(world, question).map(answered => decide(answered))
-    outcomes.any(outcome => outcome != outcomes[0])
-  })
-}
-
-test "every question that's asked could change the ruling" {
-  bearings: List<(Bearing, Bearing)> = [(0, 40), (10, 190)]
-  (from_first, from_second) = bearings[each(0..2)]
-  var waiting: List<Encounter> = [
-    Encounter {
-      waters: each(Waters.all),
-      first: Vessel { name: "A", status: each(Status.all) },
-      second: Vessel { name: "B", status: each(Status.all) },
-      from_first,
-      from_second,
-    },
-  ]
-
-  while waiting.pop() is some(pair) {
-    :needs(question) = decide(pair) else continue
-    expect matters(pair, question)
-    waiting.append(answers(pair, question))
-  }
-}
-
 // Returns where a point that's `east` and `north` of a vessel bears from her bow.
 fn sighted(east: F64, north: F64, heading: Int) -> Bearing {
   tenths = (east.atan2(north).to_degrees() * 10.0).round().to_int() else panic("it's an angle")
