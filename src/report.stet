@@ -14,6 +14,7 @@ import ./vessel { Status, Vessel }
 
 const page_width = 79
 const heading_width = 14
+const assumption = "neither is still overtaking the other (Rule 13(d))"
 
 // Where a pair stands in the report. The first two are printed in full.
 type Section = at_risk | other_in_full | listed
@@ -73,16 +74,14 @@ fn add_list(edit page: Text, scenario: Scenario) {
   if lines.is_empty() { return }
   page.add("\nNo risk of collision: neither gives way or stands on (Rule 7)\n")
   page.add(lines)
-  if has_star {
-    page.add("  * Assumes neither is still overtaking the other (Rule 13(d))\n")
-  }
+  if has_star { page.add("  * Assumes {assumption}\n") }
 }
 
 fn list_line(pair: Encounter) -> Text {
   claim shows_listed(result, pair)
 
   approach = pair.approach else panic("only a plot's pairs are listed")
-  closest: Text = if approach.cpa is some(cpa) { "CPA {cpa_text(cpa)}" } else { "not closing" }
+  closest = cpa_text(approach.cpa, label: "CPA ")
   star = if assumes_no_overtaking(pair) { " *" } else { "" }
   "  {pair.first.name} and {pair.second.name}: range {approach.range.text()} nm, {closest}{star}\n"
 }
@@ -164,15 +163,18 @@ fn approach_rows(pair: Encounter) -> List<Row> {
   claim shows_approach(result, pair)
 
   approach = pair.approach else return []
-  closest: Text = if approach.cpa is some(cpa) { cpa_text(cpa) } else { "not closing" }
   [
     Row { heading: "Range", body: "{approach.range.text()} nm" },
-    Row { heading: "CPA", body: closest },
+    Row { heading: "CPA", body: cpa_text(approach.cpa) },
     Row { heading: "Risk", body: if approach.has_risk() { "yes" } else { "no" } },
   ]
 }
 
-fn cpa_text(cpa: Cpa) -> Text { "{cpa.distance.text()} nm in {cpa.time.text()} min" }
+// `label` goes before the figures, if there are any.
+fn cpa_text(cpa: Cpa?, label: Str = "") -> Text {
+  closest = cpa else return "not closing"
+  "{label}{closest.distance.text()} nm in {closest.time.text()} min"
+}
 
 // The overtaker is none only if it was neither asked for nor given with a bearing or a track.
 fn assumes_no_overtaking(pair: Encounter) -> Bool {
@@ -181,7 +183,7 @@ fn assumes_no_overtaking(pair: Encounter) -> Bool {
 
 fn assumption_rows(pair: Encounter) -> List<Row> {
   if not assumes_no_overtaking(pair) { return [] }
-  [Row { heading: "Assumes", body: "neither is still overtaking the other (Rule 13(d))" }]
+  [Row { heading: "Assumes", body: assumption }]
 }
 
 fn sighting(pair: Encounter, who: Who) -> Text {
