@@ -1,6 +1,4 @@
-import ./bearing { Bearing, Degrees }
-import ./encounter { Overtaker, Waters, Who }
-import ./vessel { Length, Passage, Status, Tack, Vessel }
+import ./bearing { Degrees }
 
 // Returns where a point that's `east` and `north` of a vessel bears from her bow.
 fn sighted(east: F64, north: F64, heading: Int) -> Bearing {
