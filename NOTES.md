@@ -27,12 +27,7 @@ The code cites these by name, so that "Rule" and a number always means one of th
 10. **Refused lines.** Once a piped line is refused, no later line is used, and the exit code isn't 0.
 
 ## Other rules that a user would notice
-- The rules are the international collision regulations (COLREGs, 1972), for vessels under way and in
-  sight of one another. There are no inland rules, no restricted visibility (Rule 19), and only the
-  six statuses that SPEC.md lists.
 - Head-on, neither vessel gives way or stands on, and each alters course to starboard (Rule 14).
-- Pairs are judged one by one. Outside a plot, the user gives the bearing of each vessel from the
-  other, and different pairs' bearings aren't checked against each other.
 - A length is asked for only where Rule 9(b) or 10(j) could turn on it, so never in open water.
 - A vessel constrained by her draft gives way and stands on as the power-driven vessel that she is
   (Rule 3(h)), even to a sailing vessel. The duty not to impede her (Rule 18(d)) is reported too.
@@ -60,19 +55,23 @@ The code cites these by name, so that "Rule" and a number always means one of th
 - In a plot, the first of these that fits decides for a pair:
   1. A vessel that a contact's line makes the overtaker gives way.
   2. If they're closing, a vessel in the other's stern sector and heading her way is overtaking if
-     she has come from that sector, as README.md defines it. She gives way under Rule 13(a), at any
-     CPA, with no question.
+     her *track is from astern*. That is, the direction of her motion relative to the other, rounded
+     to 0.1°, is less than 67.5° from the other's course. She gives way under Rule 13(a), at any CPA,
+     with no question.
   3. If there's risk, or their range is less than the safe distance, and their bearings alone would
      have overtaking asked about, I'm asked which came up from astern. One that I name gives way.
   4. Without risk, neither gives way or stands on, under Rule 7, and the wind isn't asked about.
   5. With risk, Rules 18, 12 and 2 decide at any bearings, even with one vessel astern of the other.
      Power-driven vessels that are neither head-on nor crossing, as when one is astern, get Rule
      8(d): neither gives way or stands on.
-- In a plot's list of the pairs without risk, each has one line, which isn't wrapped.
+- Each group of pairs in a report is in the order of entry. In a plot's list, each pair has one line,
+  which isn't wrapped. An empty list has no heading, and the line about the star is there only if a
+  pair has one.
+- An empty line for the safe distance means 1 mile.
 - Where the stand-on vessel has a duty not to impede, the Rule 8(f) note says that the other must
   still keep clear "if there is risk of collision". Under Rule 13 it says so without that condition.
 - A plot's bearings are rounded to 0.1°, its distances to 0.01 mile and its times to 0.1 minute,
-  halves up, and it's judged by the rounded figures.
+  halves up.
 - A plot's pair is closing if its CPA is still ahead, and either its time is at least 0.1 minute or
   it's less than the range, as they're rounded. So a closing pair's time may show as 0.0.
 - In a plot, directions are 0 to 360 and speeds 0 to 99.9 knots, with one decimal at most. Distances
@@ -100,6 +99,8 @@ The code cites these by name, so that "Rule" and a number always means one of th
   after one scenario. Any other menu refuses it, whatever it would suggest on a terminal. So one
   that's left after the last scenario is refused, at "What next?".
 - Piped lines may end in CR LF. Those after "quit" aren't read.
+- On a terminal, the questions still show if standard output or standard error is redirected. If the
+  output goes to a pipe, "What next?" waits a fifth of a second for the report to show.
 - Earlier scenarios and vessels last until the program ends, and nothing is saved. A recalled vessel
   has her latest status and length, but is asked again about the wind, the channel or lane, and her
   line in a plot.

@@ -1,38 +1,22 @@
 # Who Keeps Clear Calculator
 
-A console for navigation instructors and students. Describe two or more vessels, and for every pair
-it says who gives way, who stands on, who mustn't impede, and which rule of the international
-collision regulations (COLREGs) each answer rests on. It's for vessels in sight of one another. A
-tack has to be given, so Rule 12(a)(iii), on doubt about the other vessel's tack, isn't covered.
+This is a console for navigation instructors and students. You describe two or more vessels, and for
+every pair it says who gives way, who stands on, who mustn't impede, and which rule of the
+international collision regulations (COLREGs) each answer rests on. Read [its limits](#limits) before
+you rely on an answer.
 
 ## Running it
+
+Build it, and start it:
 
     stet build -o tmp/keepclear
     tmp/keepclear
 
-It asks for the waters, each vessel's name and status, and each pair's bearings, or else takes
-[a radar plot](#a-plot). It asks about length, the channel or lane, the wind and overtaking only when
-the answer could turn on them.
+It asks for the waters, each vessel's name and status, and each pair's bearings. It asks about
+length, the channel or lane, the wind and overtaking only when the answer could turn on them.
 
-- In a menu, type a choice's number, its start or its abbreviation, in any case. Text that fits no
-  choice, or several, picks nothing. Or use the arrows: Enter alone takes the marked choice. Esc
-  drops the scenario, and Ctrl-C or Ctrl-D quits.
-- A bearing is relative to the bow: `320`, `112.5`, `red 40` or `G50`. A length is in meters.
-- If a vessel came up from astern of the other and isn't yet past and clear, add the word to her
-  bearing, as in `030 overtaking`. She then gives way, however she has turned since. Where overtaking
-  was neither said nor asked about, the answer ends with an "Assumes" row.
-- After a scenario, you can start another or show an earlier one. To reuse a vessel, give her name
-  again (Up brings it back), and choose "as before".
-
-On a terminal, the questions still show if standard output or standard error is redirected.
-
-To save a lesson and see it too, run `tmp/keepclear | tee log`. When the output goes to a pipe, the
-questions are plain lines. There are no arrows or Esc, Enter alone doesn't take a suggested choice,
-and Ctrl-D ends the input. "What next?" waits a fifth of a second for the other program to show the
-report. If that program is slower, the question can still get ahead of the report, or land partway
-through it. The saved report isn't affected.
-
-Answers can also be piped in, one to a line. The questions go to standard error.
+You can also pipe in the answers, one to a line. The questions go to standard error, which this
+example hides. It has a tanker meet a yacht in a narrow channel.
 
     printf '%s\n' narrow Tanker power Petrel sail no 'red 40' 'green 50' following confined |
       tmp/keepclear 2> /dev/null
@@ -61,21 +45,30 @@ prints
                   collision, Tanker must still keep clear.
       Assumes     neither is still overtaking the other (Rule 13(d))
 
-A terminal asks again after an answer that can't be used. Any other input stops at that line, gives
-its number and what was expected on standard error, and exits with 1. Earlier reports stand.
+The "Assumes" row appears when overtaking wasn't said, asked about or shown by a plot.
 
-### A plot
+### Answering
 
-Choose "plot" at "Where are the vessels?", and give the waters and a safe passing distance in
-nautical miles (an empty line means 1). One line then follows each vessel's status:
+- In a menu, type a choice's number, its start or its abbreviation, in any case. Text that fits no
+  choice, or several, picks nothing. You can also use the arrows, and Enter takes the marked choice.
+  Esc drops the scenario, and Ctrl-C or Ctrl-D quits.
+- A bearing is relative to the bow, as in `320`, `112.5`, `red 40` or `G50`. A length is in meters.
+- If a vessel came up from astern of the other and isn't yet past and clear, add the word to her
+  bearing, as in `030 overtaking`. She then gives way, however she has turned since.
+- After a scenario, you can start another or show an earlier one. To reuse a vessel, give her name
+  again (Up brings it back), and choose "as before".
+- A terminal asks again after an answer that can't be used. A pipe stops at that line, gives its
+  number and what was expected, and exits with 1. Earlier reports stand.
 
-- For the first, her true course and her speed in knots: `000 12`.
-- For each contact, her true bearing and range from the first, then her course and speed:
-  `045 4 270 12`. Add `overtaking` if she's overtaking the first, or `overtaken` if the first is
+### A radar plot
+
+In place of bearings, you can give a plot. Choose "plot" at the first question, and give the waters
+and a safe passing distance in nautical miles. One line then follows each vessel's status:
+
+- For the first vessel, give her true course and her speed in knots, as in `000 12`.
+- For each contact, give her true bearing and range from the first, and then her course and speed, as
+  in `045 4 270 12`. Add `overtaking` if she's overtaking the first, or `overtaken` if the first is
   overtaking her.
-
-Every pair is worked out on a flat sea, at steady courses and speeds, with its closest point of
-approach (CPA).
 
     printf '%s\n' plot open 1 A power '000 12' B power '025 4 270 12' no | tmp/keepclear 2> /dev/null
 
@@ -98,150 +91,118 @@ prints
       Not impede  no duty
       Assumes     neither is still overtaking the other (Rule 13(d))
 
-There's risk of collision if a pair is closing and its CPA is less than the safe distance. Without
-risk, only an overtaker gives way. With risk and no overtaker, status and the wind decide at any
-bearings, even with one vessel astern of the other. Power-driven vessels that are neither head-on
-nor crossing each act in good time, under Rule 8(d).
+There's risk of collision if a pair is closing and its closest point of approach (CPA) is less than
+the safe distance. Without risk, only an overtaker gives way. [NOTES.md](NOTES.md) has the five steps
+by which a plot decides.
 
-A vessel that's closing in the other's stern sector is overtaking, at any CPA, with no question and
-no "Assumes" row, only if she has *come from astern*. That is, the direction of her motion relative
-to the other, rounded to 0.1°, is less than 67.5° from the other's course. Otherwise you're asked
-which came up from astern if there's risk or they're within the safe distance. If not, they're *well
-clear*: neither gives way, and the pair has the "Assumes" row or its star.
-
-**One plot can't always tell who came up from astern.** That rule takes both vessels to have held
-their courses and speeds all along. If either has turned or changed speed, it can miss the overtaker
-or name the wrong one, so add `overtaking` or `overtaken` when you know.
-
-A plot of three or more vessels prints the pairs at risk first, in full, and ends with a list of
-those without risk.
-
-    printf '%s\n' plot open 1 A power '000 12' B power '025 4 270 12' yes C power '045 4 270 12' no |
-      tmp/keepclear 2> /dev/null
-
-prints "A and C" in full, and then
+A plot of three or more vessels prints the pairs at risk in full, and then any others that have an
+overtaker or a duty not to impede. It lists the rest, with a star in place of the "Assumes" row. With
+a third vessel, C, at `045 4 270 12`, the example prints "A and C" in full, and then this:
 
     No risk of collision: neither gives way or stands on (Rule 7)
       A and B: range 4.00 nm, CPA 1.37 nm in 13.3 min *
       B and C: range 1.39 nm, not closing *
       * Assumes neither is still overtaking the other (Rule 13(d))
 
-A star stands for the "Assumes" row. A pair that has an overtaker or a duty not to impede is never
-listed. Without risk, it's printed in full between the pairs at risk and the list.
+### Saving a lesson
 
-**The safe distance only stands in for a watchkeeper's judgment under Rule 7.** The regulations give
-no such figure, and if there's any doubt, risk of collision is deemed to exist.
+To save the reports and see them too, run `tmp/keepclear | tee log`. When the output goes to a pipe,
+the questions are plain lines. There are no arrows or Esc, Enter doesn't take a suggested choice, and
+Ctrl-D ends the input. If the pipe's reader is slow, "What next?" can show before or inside the
+report, but the saved report isn't affected.
 
-## What's proved, and what's tested
+## Limits
 
-A pair's *ruling* is who gives way, who stands on and who mustn't impede, and under which rules.
-NOTES.md says how the regulations were read where they leave room. The proofs show that the program
-follows that reading, and not that the reading is right. They leave out most of how your typing is
-read and how the report is laid out, as "Only tested" says below.
+- **It covers only vessels that are under way and in sight of one another,** with one of the six
+  statuses in its menu. It has no inland rules, and no restricted visibility (Rule 19).
+- **It follows one reading of the regulations,** which NOTES.md gives where they leave room. Nothing
+  proves that this reading is right.
+- **It can miss an overtaker, so add `overtaking` or `overtaken` when you know.**
+  - From bearings, it asks only if one vessel is more than 22.5° abaft the other's beam and heading
+    her way, or if their headings are less than 90° apart. It can miss one that has made a large turn.
+  - A plot asks the same, but only if the pair is at risk or within the safe distance, and it doesn't
+    already show an overtaker. It can miss one that's well clear.
+  - A plot takes both vessels to have held their courses and speeds all along. If either has turned
+    or changed speed, it can miss the overtaker or name the wrong one.
+  - There's no way to add the word between two contacts, so take the plot from one of them.
+- **The safe distance only stands in for a watchkeeper's judgment under Rule 7.** The regulations
+  give no such figure, and if there's any doubt, risk of collision is deemed to exist.
+- **A plot is worked on a flat sea, and judged by its rounded figures.** A CPA that's less than 3
+  seconds ahead, and that rounds to the same figure as the range, counts as "not closing", and so as
+  no risk. A figure that's a hair short of a half (by under 1e-14 of the most that it could be) is
+  rounded up.
+- **A vessel within 6° of the other's bow can still count as crossing** after she has crossed it.
+- **You have to give a tack when you're asked for one,** so Rule 12(a)(iii), on doubt about the other
+  vessel's tack, isn't covered.
+- **Pairs are judged one by one.** The bearings that you give for different pairs aren't checked
+  against each other.
 
-**The ruling for any pair** (src/guarantees.stet and src/guarantees/steering.stet):
+## What's proved
 
-- A vessel that you say is overtaking gives way, whatever the bearings and statuses.
-- The two vessels never both give way, even if each is entered first in turn.
-- With the same facts in the other order, each vessel has the same role, reason and duties.
-- Who keeps clear doesn't depend on the waters, a length, the use of a channel or lane, or being
-  constrained by draft, so a duty not to impede never turns into one to keep clear.
+`stet prove` proves what follows for every input. The proofs are about runs that finish, so they
+don't show that the program never crashes. A pair's *ruling* is who gives way, who stands on and who
+mustn't impede, and under which rules.
+
+**The ruling for any pair**
+
+- A vessel that you say is overtaking gives way, whatever the bearings, statuses and CPA.
+- The two vessels never both give way. Given the same facts, neither the order of entry nor the other
+  vessels change a pair's roles, reasons or duties. In a plot of three or more, the first vessel has
+  to be the same.
 - A duty not to impede is in the ruling exactly when Rule 9(b), (c) or (d), 10(i) or (j), or 18(d)
-  applies, whoever keeps clear.
-- A vessel gives way under Rule 12, 13, 15 or 18, or neither does under Rule 2, 7 or 14, exactly when
-  that rule applies.
-- Outside a plot, unless you say that the one astern isn't gaining:
-  - Vessels that are closing, at any speeds ahead, are never told that they aren't.
-  - On a collision course one gives way, unless they're head-on, or both are fishing, or each is not
-    under command or restricted. Under Rule 15, it's never the one that has the other to port.
-- Vessels side by side on parallel or diverging courses are never told that they're crossing. One
-  that's within 6° of the other's bow can still count as crossing after she has crossed it.
-- Vessels on headings within 6° of reciprocal are never told that they're crossing.
+  applies. Nothing that such a duty comes from changes who keeps clear.
+- A vessel gives way under Rule 12, 13, 15 or 18, or neither does under Rule 2, 7, 8(d) or 14,
+  exactly when that rule applies.
+- Vessels are never called crossing if their headings are within 6° of reciprocal, or if they're side
+  by side on parallel or diverging courses.
+- Outside a plot, unless you say that the one astern isn't gaining, vessels that are closing, at any
+  speeds ahead, are never told that they aren't. On a collision course one gives way, unless they're
+  head-on, or both are fishing, or each is not under command or restricted.
 
-**In a plot** (src/guarantees/risk.stet and src/guarantees/figures.stet). The rulings are proved for
-any bearings, range, CPA and relative motion. That those are the right ones for the lines that you
-typed is only tested. So is whether a pair is closing. A CPA that's less than 3 seconds ahead, and
-that rounds to the same figure as the range, counts as "not closing", and so as no risk.
+**The ruling in a plot, whatever its figures**
 
 - A pair at risk never gets a Rule 7 answer. Unless one is overtaking, Rule 18 decides between
   different ranks, Rule 12 between sailing vessels and Rule 2 between hampered ones of one rank, at
-  any bearings. Power-driven vessels get the answer for their bearings, with Rule 8(d) in place of
-  Rule 7.
-- Without risk, only an overtaker gives way, and the wind isn't asked about.
-- A vessel that's closing in the stern sector, and has come from astern, gives way at any CPA,
-  unless you say that the other is overtaking. No other vessel is called the overtaker without your
-  word.
-- No CPA cancels the duty of an overtaker that you name, or a duty not to impede.
-- A pair has the same bearings, range, CPA and ruling whichever of two contacts comes first. So does
-  a plot of two vessels, whichever of them it's taken from.
+  any bearings. Without risk, only an overtaker gives way.
+- A vessel that's closing in the stern sector, heading the other's way on a track from astern, gives
+  way at any CPA, unless you say that the other is overtaking. No other vessel is called the
+  overtaker without your word.
 
-**The follow-up questions** (src/guarantees/questions.stet):
+**The questions**
 
-- Each could change the ruling, for some replies to the rest, and none asks for a fact that's known.
-- No length, use of a channel or lane, or fact about the wind that wasn't asked for could have
-  changed the ruling.
-- Outside a plot, you have to say who is overtaking if one vessel is more than 22.5° abaft the
-  other's beam and heading her way, or if their headings are less than 90° apart. That this catches
-  every overtaker, while both hold their courses, is only tested.
-- A plot asks the same, but only if the pair is at risk or within the safe distance, and it doesn't
-  already show an overtaker.
-
-So an overtaker can be missed if she has made a large turn. In a plot she can also be missed if
-she's well clear, or if either vessel has changed course or speed. Adding the word to her bearing or
-her line prevents that. Between two contacts of a plot there's no way to add it, so take the plot
-from one of them.
-
-**Any number of vessels** (src/scenario.stet):
-
-- Every pair gets one ruling, which is the one for its facts.
-- If you give the same facts when asked, neither the order of entry nor the other vessels change a
-  pair's roles, reasons or duties. In a plot of three or more, the first vessel has to be the same.
-
-**From your replies to the page** (src/ask.stet, src/interview.stet, src/report.stet,
-src/session.stet and src/main.stet):
-
-- A terminal and a pipe match text to a menu's choices in the same way. That the text is just what
-  you typed is only tested.
-- Each fact that a ruling uses is your reply to a question about that vessel or pair, or was recalled
-  at your choice, or was worked out from those two vessels' lines of a plot. What you said of one
-  vessel is never used for another.
-- "Overtaking" after a bearing makes that vessel the overtaker. No later reply undoes that, and the
-  word is never accepted for both vessels of a pair.
-- An overtaker that a contact's line names stays the overtaker too, for just that contact and the
-  first vessel. That "overtaking" and "overtaken" are read the right way round there is only tested.
+- Each follow-up could change the ruling, for some replies to the rest, and none asks for a fact
+  that's known. No length, use of a channel or lane, or fact about the wind that wasn't asked for
+  could have changed it. Overtaking is asked about just where "Limits" says.
+- Each fact that a ruling uses is your reply about that vessel or pair, or was recalled at your
+  choice, or was worked out from those two vessels' lines of a plot.
+- A terminal and a pipe match text to a menu's choices in the same way. While you describe a
+  scenario, each choice means what its label says.
 - No contact is accepted whose range from an earlier vessel works out as 0.00.
-- While you describe a scenario, each menu choice means what its label says.
-- A report has every pair exactly once: those at risk in full, then any others in full, then the
-  list. That each group is in the order of entry is only tested.
-- A pair is listed exactly when it's in a plot of three or more, with no risk, no overtaker and no
-  duty not to impede.
-- For a pair in full, the report has the right names and rule numbers under "Gives way", "Stands on"
-  and "Not impede", with a row for each duty. Only a plot has the "Range", "CPA" and "Risk" rows,
-  which show the figures that the ruling used.
-- A pair in full ends with the "Assumes" row exactly when overtaking wasn't said, asked about or
-  shown by a plot.
-- A listed pair's line has the figures of its "Range" and "CPA" rows, and a star exactly when it would
-  have the "Assumes" row. The list has its heading only if it has a pair, and its last line about the
-  star only if a pair has one.
-- The report that's printed is of the scenario that you just described, or chose to see again.
-- If a line is refused and the input isn't a terminal, the exit code is 1. That every bad line is
-  refused, that its number is right and that no later line is used are only tested.
+- If a piped line is refused, the exit code is 1.
 
-**Only tested:**
+**The report**
 
-- Reading what you type: keys and lines, a bearing, a length or a line of a plot, and a choice that's
-  picked by its start, its abbreviation or the arrows.
-- Telling whether two names are the same, and recalling a vessel's latest description.
-- Where the questions show, that a piped report shows straight on a terminal, the menus between
-  scenarios, and the other exit codes.
-- Writing a bearing, wrapping the rows, and the lines that head a report. The sentence that explains
-  each rule isn't proved, and only some are tested.
+- It's of the scenario that you just described, or chose to see again.
+- It has every pair exactly once, in full or in the list as described above.
+- A pair in full has the ruling's names and rule numbers under the right headings, with a row for
+  each duty. Every plotted pair shows the range and CPA that its ruling used.
+- A pair has the "Assumes" row, or its star, exactly when overtaking wasn't said, asked about or shown
+  by a plot.
 
-One test enters generated fleets of three in every order, through the whole program. One script runs
-200 vessels, and another types into the program on a pseudo-terminal. A third checks some 46,000
-plotted pairs against a model that works to 60 digits: their figures, their order in the report, and
-the number of questions. The program itself works in floats, so a figure that's a hair short of a
-half (by under 1e-14 of the most that it could be) is rounded up too.
+## What's only tested
 
-A bearing's range, and that a length is above 0, are checked at run time as they're read. The proofs
-are about runs that finish, so they don't show that the program never crashes.
+`stet test --scripts` runs the tests, which are all that check these jobs:
+
+- They check how keys, lines, bearings, lengths and a plot's lines are read, and how a choice is
+  picked by its start, its abbreviation or the arrows. A bearing's range, and that a length is above
+  0, are also checked as they're read.
+- They check a plot's figures, and whether a pair is closing. One script compares some 46,000 plotted
+  pairs with a model that works to 60 digits.
+- They check that, outside a plot, the question about overtaking catches every overtaker while both
+  vessels hold their courses.
+- They check that a bad piped line is refused under the right number, that no later line is used, and
+  the other exit codes.
+- They check how names are told apart, how a vessel is recalled, the menus between scenarios, and
+  where the questions show. One script types into the program on a pseudo-terminal.
+- They check the report's layout, its opening lines, how a bearing is written, and the order of the
+  pairs in each group. Of the sentences that explain each rule, only some are tested.
